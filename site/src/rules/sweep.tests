@@ -1,0 +1,17 @@
+import ./fixtures { eastward, seabed_with, square }
+
+const steps = wire.steps_between(eastward(1, 1, 9, 4))
+
+test "a wire snags on the first rock that it meets" {
+  swept = run(seabed_with([("B8", 20), ("D5", 60)]), steps, 7)
+  expect swept.snag == square("D5") and swept.steps.size == 13
+}
+
+test "a wire passes over a rock that's deeper than it, but not one that's just as deep" {
+  expect run(seabed_with([("C5", 71)]), steps, 7).snag is none
+  expect run(seabed_with([("C5", 70)]), steps, 7).snag == square("C5")
+}
+
+test "a rock outside the strip doesn't catch the wire" {
+  expect run(seabed_with([("A5", 20), ("E5", 20), ("C10", 20)]), steps, 7).steps == steps
+}

@@ -1,0 +1,67 @@
+// How much of a plotted tow the launches can make, and what it costs. Nothing here depends on a
+// hidden rock, so all of it can be shown to the player beforehand.
+import ./grid { Point, Square, side }
+import ./seabed { Seabed }
+import ./wire { Step, Wire }
+
+pub const longest_wire = 8 * side
+
+// Setting the wire burns this many liters, and then each launch burns one for every square it runs.
+pub const setting_cost = 10
+
+pub type Limit = land | wire_length | fuel
+
+// `limit` says why the tow is shorter than what was plotted, if it is.
+pub data Tow { steps: List<Step>, limit: Limit? }
+
+pub fn plan(wires: [Wire], seabed: Seabed, fuel: Int) -> Tow {
+  claim result.steps.is_empty() or cost(result.steps) <= fuel
+  claim every step in result.steps { fits(step.from) and fits(step.to) }
+
+  var steps = List<Step>(), run = 0
+  for step in wire.steps_between(wires) {
+    invariant run == steps.sum(distance_run)
+
+    if not fits(step.from) or not fits(step.to) { return Tow { steps, limit: :wire_length } }
+    if not is_afloat(step.from, seabed) or not is_afloat(step.to, seabed) {
+      return Tow { steps, limit: :land }
+    }
+
+    run += distance_run(step)
+    if liters_for(run) > fuel { return Tow { steps, limit: :fuel } }
+    steps.push(step)
+  }
+
+  Tow { steps, limit: none }
+}
+
+pub fn cost(steps: [Step]) -> Int { liters_for(steps.sum(distance_run)) }
+
+fn liters_for(run: Int) -> Int { setting_cost + run.ceil_div(side) }
+
+// How far the two launches go between them.
+fn distance_run(step: Step) -> u16 {
+  distance(step.from.red, step.to.red) + distance(step.from.green, step.to.green)
+}
+
+fn distance(from: Point, to: Point) -> u16 {
+  u16(F64(squared_distance(from, to)).sqrt().round().to_int_clamped(0, 16_384))
+}
+
+fn squared_distance(from: Point, to: Point) -> Int {
+  (to.x - from.x) * (to.x - from.x) + (to.y - from.y) * (to.y - from.y)
+}
+
+pub fn fits(wire: Wire) -> Bool {
+  squared_distance(wire.red, wire.green) <= longest_wire * longest_wire
+}
+
+// Neither launch, nor the wire between them, may be on land or off the chart.
+fn is_afloat(wire: Wire, seabed: Seabed) -> Bool {
+  parts = 32
+  every part in 0..=parts {
+    x = wire.red.x + (wire.green.x - wire.red.x) * part / parts
+    y = wire.red.y + (wire.green.y - wire.red.y) * part / parts
+    Square.under(Point { x, y }) is some(square) and not seabed.is_land(square)
+  }
+}
