@@ -101,3 +101,22 @@ pub fn all_squares() -> List<Square> {
 
   List.filled_by(square_count, index => Square { index })
 }
+
+pub fn squares_meeting(bounds: Bounds) -> List<Square> {
+  claim every square: Square {
+    if square.bounds().meets(bounds) { result.has(square) }
+  }
+
+  (first_row, end_row) = (max((bounds.top - 1) / side, 0), min(bounds.bottom / side + 1, rows))
+  var found = List<Square>()
+  for index in first_row * columns..end_row * columns {
+    invariant every earlier: Square {
+      if earlier.index < index and earlier.bounds().meets(bounds) { found.has(earlier) }
+    }
+
+    square = Square { index }
+    if square.bounds().meets(bounds) { found.push(square) }
+  }
+
+  found
+}
