@@ -1,5 +1,6 @@
 // Seabeds and tows for the tests of the rules.
 import ./grid { Point, Square, side, square_count }
+import ./line
 import ./seabed { Decimeters, Peak, Seabed }
 import ./wire { Wire }
 
@@ -20,4 +21,9 @@ pub fn eastward(left: Int, top: Int, right: Int, bottom: Int) -> List<Wire> {
     x = left * side + at * side / 4
     Wire { red: Point { x, y: top * side }, green: Point { x, y: bottom * side } }
   })
+}
+
+// The numbers count squares from the chart's northwest corner.
+pub fn points(places: [(F64, F64)]) -> List<Point> {
+  places.map(((x, y)) => line.nearest_point(line.vector(x, y) * F64(side)))
 }
