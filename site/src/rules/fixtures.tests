@@ -1,7 +1,10 @@
 // Seabeds and tows for the tests of the rules.
+import ./courses { Courses, Spread }
 import ./grid { Point, Square, side, square_count }
+import ./harbor { Harbor }
 import ./line
 import ./seabed { Decimeters, Peak, Seabed }
+import ./ship { Ship }
 import ./wire { Wire }
 
 pub fn square(name: Str) -> Square {
@@ -26,4 +29,18 @@ pub fn eastward(left: Int, top: Int, right: Int, bottom: Int) -> List<Wire> {
 // The numbers count squares from the chart's northwest corner.
 pub fn points(places: [(F64, F64)]) -> List<Point> {
   places.map(((x, y)) => line.nearest_point(line.vector(x, y) * F64(side)))
+}
+
+pub fn straight(from: F64, to: F64, y: F64, spread: Spread) -> Courses {
+  :abreast(points([(from, y), (to, y)]), spread)
+}
+
+// She's three squares long, and has to go along the middle of row F.
+pub fn collier() -> Ship {
+  ends = points([(3.0, 5.5), (15.0, 5.5)])
+  Ship { name: "Collier", draft: 7, length: 192, beam: 48, anchorage: ends[0], berth: ends[1] }
+}
+
+pub fn harbor_with(rocks: [(Str, Decimeters)]) -> Harbor {
+  Harbor { seabed: seabed_with(rocks), ships: [collier()], fuel: 100 }
 }

@@ -15,7 +15,7 @@ pub type Limit = land | wire_length | fuel
 pub data Tow { steps: List<Step>, limit: Limit? }
 
 pub fn plan(wires: [Wire], seabed: Seabed, fuel: Int) -> Tow {
-  claim result.steps.is_empty() or cost(result.steps) <= fuel
+  claim result.steps.is_empty() or price(result.steps) <= fuel
   claim every step in result.steps { fits(step.from) and fits(step.to) }
 
   var steps = List<Step>(), run = 0
@@ -35,7 +35,20 @@ pub fn plan(wires: [Wire], seabed: Seabed, fuel: Int) -> Tow {
   Tow { steps, limit: none }
 }
 
-pub fn cost(steps: [Step]) -> Int { liters_for(steps.sum(distance_run)) }
+pub spec fn price(steps: [Step]) -> Int { setting_cost + steps.sum(distance_run).ceil_div(side) }
+
+pub fn cost(steps: [Step]) -> Int {
+  claim result == price(steps)
+
+  liters_for(steps.sum(distance_run))
+}
+
+pub proof fn stopping_early_costs_less(made: [Step], planned: [Step]) {
+  require made.is_prefix_of(planned)
+  claim 0 <= price(made) <= price(planned)
+
+  prove planned == made + planned[made.size..]
+}
 
 fn liters_for(run: Int) -> Int { setting_cost + run.ceil_div(side) }
 

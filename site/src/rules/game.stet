@@ -1,0 +1,103 @@
+// One visit to a harbor: the fuel that's left, the survey so far, and the ships that are in.
+import ./courses { Courses }
+import ./grid { Point, Square }
+import ./harbor { Harbor }
+import ./hull { is_under }
+import ./passage { Passage, is_proved }
+import ./seabed { Meters }
+import ./ship { Ship }
+import ./survey { Survey }
+import ./sweep { Sweep }
+import ./tow { Tow }
+import ./wire
+
+pub data Arrival { ship: Ship, route: List<Point>, passage: Passage }
+
+pub type Game {
+  pub readonly harbor: Harbor,
+  pub readonly survey: Survey,
+  pub readonly fuel: Int,
+  pub readonly arrivals: List<Arrival>,
+}
+  claim @survey.seabed == @harbor.seabed
+  claim 0 <= @fuel <= @harbor.fuel
+  // A ship comes in only over squares that are proved to her draft.
+  claim every arrival in @arrivals {
+    arrival.passage.draft == arrival.ship.draft and is_proved(arrival.passage, @survey.chart)
+  }
+
+// Whatever the player does, no ship that's brought in touches the bottom.
+pub proof fn no_ship_grounds(game: Game, square: Square) {
+  claim every arrival in game.arrivals {
+    every hull in arrival.passage.hulls {
+      if is_under(square, hull) { game.harbor.seabed.depth(square) > arrival.ship.draft * 10 }
+    }
+  }
+}
+
+pub fn Game.new(harbor: Harbor) -> Game {
+  var survey = Survey(harbor.seabed)
+  for (courses, depth) in harbor.old_sweeps {
+    _ = survey.sweep(wire.steps_between(courses.wires()), depth)
+  }
+
+  Game { harbor, survey, fuel: harbor.fuel, arrivals: [] }
+}
+
+pub fn Game.plan(self, courses: Courses) -> Tow { tow.plan(courses.wires(), @harbor.seabed, @fuel) }
+
+// Gives none if the launches can't set out. They only burn fuel as far as a snag.
+pub fn Game.sweep(edit self, courses: Courses, depth: Meters) -> Sweep? {
+  claim match result {
+    some(made) => @survey.sweeps == old @survey.sweeps + [made]
+      and made.depth == depth
+      and @fuel == old @fuel - tow.price(made.steps)
+    none => identical(self, old self)
+  }
+
+  claim @arrivals == old @arrivals
+
+  steps = @plan(courses).steps
+  if steps.is_empty() { return none }
+  made = @survey.sweep(steps, depth)
+  proof tow.stopping_early_costs_less(made.steps, steps)
+  @fuel -= tow.cost(made.steps)
+  made
+}
+
+// The player's sweeps, without the harbor master's.
+pub fn Game.own_sweeps(self) -> [Sweep] { @survey.sweeps[@harbor.old_sweeps.size..] }
+
+pub fn Game.arrival_of(self, ship: Ship) -> Arrival? {
+  @arrivals.first_where(it => it.ship == ship)
+}
+
+pub fn Game.waiting(self) -> List<Ship> { @harbor.ships.filter(ship => @arrival_of(ship) is none) }
+
+// Brings a waiting ship in, if her route reaches her berth and is certified.
+pub fn Game.sail(edit self, ship: Ship, route: [Point]) -> Bool {
+  claim if result {
+    route.last() == ship.berth
+      and @arrivals == old @arrivals + [Arrival { ship, route, passage: ship.passage(route) }]
+  } else {
+    identical(self, old self)
+  }
+
+  claim @fuel == old @fuel and identical(@survey, old @survey)
+
+  if not @waiting().has(ship) or route.last() != ship.berth { return false }
+  passage = ship.passage(route)
+  if passage.judge(@survey.chart) is not :certified { return false }
+  @arrivals.push(Arrival { ship, route, passage })
+  true
+}
+
+pub fn Game.is_won(self) -> Bool { @waiting().is_empty() }
+
+// The least fuel that's left at the end for two stars, and for three.
+pub fn Game.star_marks(self) -> (Int, Int) { (Int(@harbor.fuel) / 5, Int(@harbor.fuel) * 2 / 5) }
+
+pub fn Game.stars(self) -> Int {
+  (two, three) = @star_marks()
+  if not @is_won() { 0 } else if @fuel >= three { 3 } else if @fuel >= two { 2 } else { 1 }
+}

@@ -1,0 +1,15 @@
+// Everything that's given at the start of a game.
+import ./courses { Courses }
+import ./grid { Square }
+import ./seabed { Meters, Seabed }
+import ./ship { Ship }
+
+// The harbor master has already made `old_sweeps`, over the anchorage and the berths. `soundings`
+// are the squares whose depths an old chart gives, which are hints and prove nothing.
+pub data Harbor {
+  seabed: Seabed,
+  ships: List<Ship>,
+  fuel: u16,
+  old_sweeps: List<(Courses, Meters)> = [],
+  soundings: List<Square> = [],
+}
