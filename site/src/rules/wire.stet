@@ -4,6 +4,10 @@ import ./grid { Bounds, Point, Square, last_spot, turn }
 // A wire is stretched straight between the red launch and the green one.
 pub data Wire { red: Point, green: Point }
 
+pub fn Wire.middle(self) -> Point {
+  Point { x: (@red.x + @green.x) / 2, y: (@red.y + @green.y) / 2 }
+}
+
 // One short move of both launches. A tow is a list of these.
 pub data Step { from: Wire, to: Wire }
 
