@@ -40,13 +40,15 @@ fn block_round(center: Vector, spread: Spread) -> Courses {
   :abreast([point_at(center - vector(2.5, 0.0)), point_at(center + vector(2.5, 0.0))], spread)
 }
 
-// There's one sounding in each block of three squares by three, unless it falls on land.
+// East of the anchorage, most blocks of three squares by three have a sounding, unless it would be
+// beside the shore.
 fn old_soundings(seabed: Seabed, edit rng: Rng) -> List<Square> {
   var soundings = List<Square>()
   for row in 0..grid.rows by 3 {
-    for column in 0..grid.columns by 3 {
+    for column in 6..grid.columns by 3 {
       square = Square.at(column + rng.below(3), row + rng.below(3)) else continue
-      if not seabed.is_land(square) and rng.chance(0.6) { soundings.push(square) }
+      is_by_shore = grid.squares_meeting(square.bounds()).any(near => seabed.is_land(near))
+      if not is_by_shore and rng.chance(0.7) { soundings.push(square) }
     }
   }
 

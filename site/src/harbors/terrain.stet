@@ -30,7 +30,7 @@ pub fn shape(recipe: Recipe, layout: Layout, edit rng: Rng) -> Seabed {
   for square in rng.sample(terrain.squares_clear_by(4.5), recipe.islets) {
     terrain.islets.push(Islet {
       center: place_of(square.center()),
-      radius: 0.9 + 0.8 * rng.float(),
+      radius: 1.1 + 0.7 * rng.float(),
     })
   }
 
