@@ -11,11 +11,13 @@ body { background: radial-gradient(circle at 35% 40%, #173349, #0b1825 75%) fixe
 
 .desk {
   display: grid;
-  place-items: center;
+  grid-template-columns: minmax(0, 1fr) 19.5rem;
+  gap: 1rem;
   height: 100dvh;
   padding: 1rem;
-  container-type: size;
 }
+
+.table { display: grid; place-items: center; container-type: size }
 
 /* The proportions are those in src/picture/frame.stet. */
 .sheet {
@@ -28,3 +30,5 @@ body { background: radial-gradient(circle at 35% 40%, #173349, #0b1825 75%) fixe
 }
 
 .sheet canvas { position: absolute; inset: 0; width: 100%; height: 100%; border-radius: inherit }
+
+#chart { cursor: crosshair; touch-action: none }

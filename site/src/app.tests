@@ -1,12 +1,12 @@
-import test_tabs { css, open_tab, wait }
+import test_tabs
+import ./player { color, open_game, tints }
 
 with test_tabs
 
-test "the chart shows sea in the west and land in the east" {
-  tab = open_tab("/")
-  wait(100ms)
-  box = tab.bounding_box(css("#paper"))
-  sea = tab.color_at(css("#paper"), box.width * 0.03, box.height * 0.49)
-  land = tab.color_at(css("#paper"), box.width * 0.975, box.height * 0.04)
+test "the chart opens with sea in the west, land in the east, and two patches already swept" {
+  tab = open_game()
+  (sea, land) = (color(tab, 0.3, 8.3, canvas: "#paper"), color(tab, 20.5, 0.3, canvas: "#paper"))
   expect sea.g > sea.r and land.r > land.g
+  expect tints(tab, "K2 Q6 J29 N33") == [:proved, :proved, :proved, :proved]
+  expect tints(tab, "J2 Q7 J28 O33") == [:blank, :blank, :blank, :blank]
 }

@@ -1,13 +1,48 @@
-// The chart on the screen.
+// The chart on the screen. It's two canvases, so that the printed one is seldom painted again.
 import browser
-import ./harbors/catalog
-import ./harbors/generator
-import ./picture/brush
+import ./picture/brush { Brush }
 import ./picture/frame { Frame }
+import ./picture/marks
 import ./picture/paper
+import ./picture/plans
+import ./play
+import ./plotter
+import ./rules/grid { Point }
+import ./rules/line
 
-var harbor = generator.build(catalog.find(1).recipe)
 var frame: Frame? = none
+
+pub view Sheet() {
+  task print {
+    restart on @frame, play.voyage.number
+
+    await next_draw()
+    brush = brush_for(document.element("canvas#paper")) else return
+    paper.paint(brush, play.game.harbor)
+  }
+
+  task draw {
+    restart on @frame, play.voyage, plotter.sketch, plotter.spread
+
+    await next_draw()
+    paint(brush_for(document.element("canvas#chart")) else return)
+  }
+
+  <div class="sheet" on.mount={measure(element)}>
+    <canvas id="paper" aria-hidden="true"></canvas>
+    <canvas
+      id="chart"
+      role="img"
+      aria-label="Chart"
+      on.pointerdown={
+        if event.button == 0 { plotter.press(event.id, point_of(event), reach_of(event)) }
+      }
+      on.pointermove={plotter.drag(event.id, point_of(event))}
+      on.pointerup={plotter.release(event.id)}
+      on.pointercancel={plotter.cancel()}
+    ></canvas>
+  </div>
+}
 
 fn measure(element: HTMLElement) {
   ResizeObserver(_ => {
@@ -16,16 +51,22 @@ fn measure(element: HTMLElement) {
   }).observe(element)
 }
 
-pub view Sheet() {
-  task paint_paper {
-    restart on @frame
+fn brush_for(canvas: HTMLCanvasElement) -> Brush? { brush.start(canvas, try @frame) }
 
-    await next_draw()
-    canvas = document.element("canvas#paper")
-    paper.paint(brush.start(canvas, @frame else return) else return, @harbor)
-  }
+fn frame_of(event: PointerEvent) -> Frame { Frame { width: event.width, height: event.height } }
 
-  <div class="sheet" on.mount={measure(element)}>
-    <canvas id="paper" role="img" aria-label="Chart"></canvas>
-  </div>
+fn point_of(event: PointerEvent) -> Point {
+  line.nearest_on_chart(frame_of(event).place_at(event.x, event.y))
+}
+
+// How near a press has to be to take hold of something. A finger is less exact than a mouse.
+fn reach_of(event: PointerEvent) -> F64 {
+  (if event.touch { 18.0 } else { 12.0 }) / frame_of(event).scale()
+}
+
+fn paint(brush: Brush) {
+  marks.paint_proved(brush, play.game.survey.chart, plotter.ship.draft)
+  marks.paint_berths(brush, play.game, plotter.ship)
+  marks.paint_ships(brush, play.game, plotter.ship, none)
+  plans.paint_tow(brush, plotter.sketch, plotter.wires, plotter.tow, plotter.crossed)
 }

@@ -1,0 +1,66 @@
+// What the survey has added to the chart.
+import ../rules/chart { Chart }
+import ../rules/game { Game }
+import ../rules/grid
+import ../rules/line { vector_of }
+import ../rules/seabed { Meters }
+import ../rules/ship { Ship }
+import ./brush { Brush, cream, ink, sans, serif }
+import ./vessels
+
+pub const magenta = "#b0258a"
+
+// Deeper water is bluer, and water that's too shallow for `draft` is gray.
+pub fn paint_proved(brush: Brush, chart: Chart, draft: Meters) {
+  squares = grid.all_squares().filter(square => chart.depth(square) > 0)
+  for depth in Set.of(squares.map(square => chart.depth(square))) {
+    alike = squares.filter(square => chart.depth(square) == depth)
+    fill = if depth < draft {
+      "hsl(170 14% {86 - depth}%)"
+    } else {
+      "hsl({156 + 5 * depth} 58% {84 - 5 * depth / 2}%)"
+    }
+
+    brush.squares(alike, fill, inset: 1.0)
+    for square in alike {
+      brush.text("{depth}", vector_of(square.center()), "600 26px {sans}", "rgb(12 45 75 / 0.62)")
+    }
+  }
+}
+
+pub fn paint_berths(brush: Brush, game: Game, chosen: Ship?) {
+  for ship in game.waiting() {
+    place = vector_of(ship.berth)
+    brush.faded(if ship == chosen { 1.0 } else { 0.6 }, () => {
+      brush.disc(place, 46.0, "rgb(255 255 255 / 0.75)")
+      brush.stroke(magenta, 5.0, dashes: [14.0, 10.0])
+      brush.disc(place, 17.0, "#ffb52e")
+      brush.stroke(ink, 3.0)
+      brush.ring(place, 6.0, ink, 3.0)
+      brush.text(
+        ship.name,
+        place + brush.frame.way(0.0, 74.0),
+        "italic bold 33px {serif}",
+        magenta,
+        halo: cream,
+      )
+    })
+  }
+}
+
+// `under_way` is left out, since she's drawn as she moves.
+pub fn paint_ships(brush: Brush, game: Game, chosen: Ship?, under_way: Ship?) {
+  for ship in game.waiting() {
+    if ship == under_way { continue }
+    brush.faded(
+      if ship == chosen { 1.0 } else { 0.55 },
+      () => vessels.paint_ship(brush, ship, ship.at_anchor()),
+    )
+  }
+
+  for arrival in game.arrivals {
+    poses = arrival.ship.poses(arrival.route)
+    brush.line(poses.map(pose => pose.place), magenta, 3.5, dashes: [2.0, 12.0])
+    vessels.paint_ship(brush, arrival.ship, poses[poses.size - 1])
+  }
+}

@@ -1,0 +1,67 @@
+// Helpers for playing the page. Positions count squares from the chart's northwest corner.
+import test_tabs { BrowserTab, TestColor, css, open_blank_tab, wait }
+import ./rules/fixtures { square }
+
+pub fn open_game(width: Int = 1280, height: Int = 800) -> BrowserTab {
+  tab = open_blank_tab()
+  tab.resize(width, height)
+  tab.set_frame_rate(10)
+  tab.visit("/")
+  wait(200ms)
+  tab
+}
+
+// The sheet is 37.5 squares long, with a margin of three quarters of a square.
+pub fn pixel(tab: BrowserTab, x: F64, y: F64) -> (F64, F64) {
+  box = tab.bounding_box(css("#chart"))
+  size = max(box.width, box.height) / 37.5
+  (east, south) = ((x + 0.75) * size, (y + 0.75) * size)
+  if box.height > box.width { (south, box.height - east) } else { (east, south) }
+}
+
+pub fn point(tab: BrowserTab, x: F64, y: F64) {
+  (left, top) = pixel(tab, x, y)
+  tab.point_at(css("#chart"), left, top)
+}
+
+// One place makes a click, and more make a drag.
+pub fn draw(tab: BrowserTab, places: [(F64, F64)]) {
+  for at, (x, y) in places {
+    point(tab, x, y)
+    if at == 0 { tab.pointer_down() }
+  }
+
+  tab.pointer_up()
+  wait(100ms)
+}
+
+pub fn color(tab: BrowserTab, x: F64, y: F64, canvas: Str = "#chart") -> TestColor {
+  wait(100ms)
+  (left, top) = pixel(tab, x, y)
+  tab.color_at(css(canvas), left, top)
+}
+
+pub type Tint = blank | planned | proved | too_shallow | unproved | other
+
+// How a square is colored in. This looks beside its number.
+pub fn tint(tab: BrowserTab, name: Str) -> Tint {
+  TestColor { r, g, b, a } =
+    color(tab, F64(square(name).column()) + 0.17, F64(square(name).row()) + 0.22)
+  if a == 0 {
+    :blank
+  } else if r > g + 90 {
+    :unproved
+  } else if r > b + 90 {
+    :planned
+  } else if a == 255 and b > r + 50 {
+    :proved
+  } else if a == 255 and r > 170 and 0 < b - r < 20 {
+    :too_shallow
+  } else {
+    :other
+  }
+}
+
+pub fn tints(tab: BrowserTab, names: Str) -> List<Tint> {
+  names.words().list().map(name => tint(tab, name))
+}

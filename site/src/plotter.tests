@@ -1,0 +1,67 @@
+import test_tabs { css }
+import ./player { color, draw, open_game, pixel, point, tint, tints }
+
+with test_tabs
+
+test "a drag shows the squares that the tow would prove, and Undo takes it back" {
+  tab = open_game()
+  expect tab.is_disabled("Undo") and tab.is_disabled("Clear")
+  draw(tab, [(8.5, 8.5), (11.0, 8.5), (14.5, 8.5)])
+  expect tints(tab, "H10 J14") == [:planned, :planned]
+  expect tints(tab, "F11 L11 H8 H16") == [:blank, :blank, :blank, :blank]
+  tab.click("Undo")
+  expect tint(tab, "H10") == :blank and tab.is_disabled("Undo")
+}
+
+test "clicks add legs, and the spread widens a tow that's already drawn" {
+  tab = open_game()
+  draw(tab, [(8.5, 8.5)])
+  draw(tab, [(14.5, 8.5)])
+  expect tint(tab, "G11") == :blank
+  tab.type("Spread", "6")
+  expect tint(tab, "G11") == :planned
+}
+
+test "dragging a dot moves it, and dragging a leg bends it" {
+  tab = open_game()
+  draw(tab, [(8.5, 8.5), (14.5, 8.5)])
+  draw(tab, [(14.5, 8.5), (20.5, 8.5)])
+  expect tints(tab, "H19 N15") == [:planned, :blank]
+  draw(tab, [(14.5, 8.5), (14.5, 14.0)])
+  expect tints(tab, "H15 N15") == [:blank, :planned]
+}
+
+test "each launch can have a course of its own, and green's follows red's" {
+  tab = open_game()
+  tab.click("Red")
+  draw(tab, [(8.5, 6.5), (14.5, 6.5)])
+  expect tab.attribute("Green", "aria-pressed") == "true" and tab.is_disabled("Spread")
+  draw(tab, [(8.5, 8.5), (14.5, 13.5)])
+  expect tints(tab, "H11 K14 L10") == [:planned, :planned, :blank]
+  (red, green) = (color(tab, 11.5, 6.5), color(tab, 11.5, 11.0))
+  expect red.r > red.g + 90 and green.g > green.r + 70
+
+  tab.click("Clear")
+  expect tint(tab, "H11") == :blank and color(tab, 11.5, 6.5) == red
+}
+
+test "a touch that's interrupted draws nothing, and a second finger is ignored" {
+  tab = open_game()
+  ((x, y), (end_x, _), (_, low_y)) =
+    (pixel(tab, 8.5, 8.5), pixel(tab, 14.5, 8.5), pixel(tab, 8.5, 17.5))
+  tab.finger_down(css("#chart"), x, y)
+  tab.finger_down(css("#chart"), x, low_y, finger: 2)
+  tab.finger_move(css("#chart"), end_x, low_y, finger: 2)
+  tab.finger_up(finger: 2)
+  tab.finger_move(css("#chart"), end_x, y)
+  expect tints(tab, "H11 R11") == [:planned, :blank]
+  tab.cancel_touch()
+  expect tint(tab, "H11") == :blank and tab.is_disabled("Undo")
+}
+
+test "a drag that leaves the chart ends at its edge, and the pointer then draws no more" {
+  tab = open_game()
+  draw(tab, [(5.5, 7.5), (-1.2, 7.5)])
+  point(tab, 12.0, 7.5)
+  expect tints(tab, "G3 G10") == [:planned, :blank]
+}

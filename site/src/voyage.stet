@@ -1,0 +1,56 @@
+// A game, along with the orders that led to it and a report on each sweep.
+import ./harbors/catalog { HarborNumber }
+import ./harbors/generator
+import ./rules/courses { Courses }
+import ./rules/game { Game }
+import ./rules/grid { Point }
+import ./rules/seabed { Meters }
+import ./rules/sweep { Sweep }
+import ./rules/wire { Step }
+
+// `ship` is a position in the harbor's list of ships.
+pub type Order = sweep(courses: Courses, depth: Meters) | sail(ship: Int, route: List<Point>)
+
+// `last_step` is the one that snagged, if any did. `gained` counts the squares that are now proved
+// deeper than they were.
+pub data Report { sweep: Sweep, last_step: Step, liters: Int, gained: Int }
+
+pub type Voyage {
+  pub readonly number: HarborNumber,
+  pub readonly game: Game,
+  pub readonly orders: List<Order> = [],
+  pub readonly reports: List<Report> = [],
+}
+
+// Any order that the rules refuse is left out.
+pub fn Voyage.new(number: HarborNumber, orders: [Order] = []) -> Voyage {
+  var voyage = Voyage { number, game: Game(generator.build(catalog.find(number).recipe)) }
+  for order in orders { _ = voyage.obey(order) }
+  voyage
+}
+
+pub fn Voyage.obey(edit self, order: Order) -> Bool {
+  is_obeyed = not @game.is_won() and match order {
+    :sweep(courses, depth) => @sweep(courses, depth)
+    :sail(ship, route) =>
+      copy @game.harbor.ships.get(ship) is some(found) and @game.sail(found, route)
+  }
+
+  if is_obeyed { @orders.push(order) }
+  is_obeyed
+}
+
+fn Voyage.sweep(edit self, courses: Courses, depth: Meters) -> Bool {
+  (chart, fuel) = (copy @game.survey.chart, @game.fuel)
+  planned = @game.plan(courses).steps
+  sweep = @game.sweep(courses, depth) else return false
+  @reports.push(Report {
+    last_step: planned[min(sweep.steps.size, planned.size - 1)],
+    liters: fuel - @game.fuel,
+    gained: grid.all_squares()
+      .count(square => @game.survey.chart.depth(square) > chart.depth(square)),
+    sweep,
+  })
+
+  true
+}

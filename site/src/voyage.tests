@@ -1,0 +1,24 @@
+import ./rules/fixtures { points }
+
+// Pilchard Cove's anchorage is already swept as far as column 6.
+fn outward(length: F64, depth: Meters) -> Order {
+  y = F64(Voyage(1).game.harbor.ships[0].anchorage.y) / 64.0
+  :sweep(:abreast(points([(4.0, y), (4.0 + length, y)]), 3), depth)
+}
+
+test "a report counts only the squares that a sweep has deepened" {
+  voyage = Voyage(1, orders: [outward(4.0, 7), outward(4.0, 7), outward(5.0, 6)])
+  expect voyage.reports.map(it => (it.gained, it.liters)) == [(6, 18), (0, 18), (3, 20)]
+}
+
+test "the same orders give the same game" {
+  played = Voyage(1, orders: [outward(4.0, 7), outward(25.0, 7)])
+  expect played.reports[1].sweep.snag is not none
+  expect Voyage(1, orders: played.orders) == played
+}
+
+test "orders that break the rules are dropped" {
+  berth = Voyage(1).game.harbor.ships[0].berth
+  voyage = Voyage(1, orders: [:sail(0, [berth]), :sail(7, [berth]), :sweep(:abreast([], 3), 7)])
+  expect voyage.orders.is_empty() and voyage.game.arrivals.is_empty()
+}
