@@ -1,11 +1,15 @@
 // The controls beside the chart.
 import icons { Icon }
+import ./gauges { Fuel, Logbook }
+import ./play
 import ./plotter
 import ./sketch { Pen }
 
 pub view Panel() {
   <aside class="panel">
-    <SweepControls/>
+    <Fuel/>
+    <section class="controls"><SweepControls/></section>
+    <Logbook/>
   </aside>
 }
 
@@ -15,6 +19,18 @@ view SweepControls() {
     <PenButton pen={:red} label="Red"/>
     <PenButton pen={:green} label="Green"/>
   </div>
+  <label class="slider">
+    <span>"Depth"</span>
+    <input
+      type="range"
+      aria-label="Depth"
+      min="3"
+      max="12"
+      value={plotter.depth}
+      on.input={plotter.set_depth(value)}
+    />
+    <output>"{plotter.depth} m"</output>
+  </label>
   <label class="slider">
     <span>"Spread"</span>
     <input
@@ -30,6 +46,11 @@ view SweepControls() {
   </label>
   <div class="actions">
     <Erasers/>
+    <GoButton
+      label={if plotter.cost is some(liters) { "Sweep · {liters} L" } else { "Sweep" }}
+      is_ready={plotter.cost is not none}
+      on.go={plotter.sweep()}
+    />
   </div>
 }
 
@@ -61,5 +82,17 @@ view Erasers() {
     on.click={plotter.clear()}
   >
     <Icon name={icons.eraser}/>
+  </button>
+}
+
+// While an order is being shown, this skips to its end. The second click of a double-click doesn't.
+view GoButton(label: Str, is_ready: Bool, on.go) {
+  <button
+    class="go"
+    class.primary={not play.is_busy}
+    disabled={not is_ready and not play.is_busy}
+    on.click={if not play.is_busy { on.go() } else if event.click_count < 2 { play.skip_show() }}
+  >
+    if play.is_busy { "Skip" } else { {label} }
   </button>
 }

@@ -65,3 +65,18 @@ pub fn tint(tab: BrowserTab, name: Str) -> Tint {
 pub fn tints(tab: BrowserTab, names: Str) -> List<Tint> {
   names.words().list().map(name => tint(tab, name))
 }
+
+pub fn sweep(tab: BrowserTab, places: [(F64, F64)]) {
+  draw(tab, places)
+  go(tab)
+}
+
+// Presses the main button, and skips what follows.
+pub fn go(tab: BrowserTab) {
+  tab.click(css(".go"))
+  wait(100ms)
+  tab.click("Skip")
+  wait(200ms)
+}
+
+pub fn fuel(tab: BrowserTab) -> Text { tab.texts(css(".fuel strong"))[0] }

@@ -3,11 +3,14 @@ import extra/undo
 import ./play
 import ./rules/courses { Spread }
 import ./rules/grid { Point }
+import ./rules/seabed { Meters }
+import ./rules/tow
 import ./rules/wire
 import ./sketch { Dot, Pen, Sketch }
 
 pub var sketch = Sketch {}
 pub var spread: Spread = 4
+pub var depth: Meters = play.game.harbor.ships[0].draft
 var history = undo.History<Sketch>.new(max_steps: 100)
 
 // The launch that's being drawn for, while they have separate courses.
@@ -17,10 +20,13 @@ pub live ship = play.game.harbor.ships[0]
 pub live pen: Pen = if @sketch.is_separate { @launch } else { :middle }
 pub live courses = @sketch.courses(@spread)
 pub live wires = @courses.wires()
-pub live tow = play.game.plan(@courses)
-pub live crossed = wire.crossed_squares(@tow.steps)
+pub live plan = play.game.plan(@courses)
+pub live crossed = wire.crossed_squares(@plan.steps)
 
-pub live can_undo = @history.can_undo()
+// What the sweep would burn if it didn't snag. It's none if the launches can't set out.
+pub live cost: Int? = if @plan.steps.is_empty() { none } else { tow.cost(@plan.steps) }
+
+pub live can_undo = not play.is_busy and @history.can_undo()
 pub live can_clear = not @sketch.line(@pen).is_empty()
 
 // `from` is the first point of the stroke that's being drawn.
@@ -33,7 +39,7 @@ var gesture: Gesture? = none
 
 // A press on a dot or a leg takes hold of it, and one anywhere else adds to the line.
 pub fn press(pointer: Int, point: Point, reach: F64) {
-  if @gesture is not none { return }
+  if @gesture is not none or play.is_busy { return }
   before = copy @sketch
   pens: List<Pen> = if @sketch.is_separate { [:red, :green] } else { [@pen] }
   held = @sketch.dot_near(pens, point, reach) else @sketch.bend(@pen, none, point, reach / 2.0)
@@ -93,3 +99,12 @@ pub fn choose_pen(pen: Pen) {
 }
 
 pub fn set_spread(spread: Spread) { @spread = spread }
+pub fn set_depth(depth: Meters) { @depth = depth }
+
+// The courses are cleared for the next sweep, and Undo brings them back to try at another depth.
+pub fn sweep() {
+  if @gesture is none and play.give(:sweep(@courses, @depth)) {
+    change(it => it.clear_courses())
+    @launch = :red
+  }
+}

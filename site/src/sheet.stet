@@ -2,9 +2,8 @@
 import browser
 import ./picture/brush { Brush }
 import ./picture/frame { Frame }
-import ./picture/marks
 import ./picture/paper
-import ./picture/plans
+import ./picture/scene
 import ./play
 import ./plotter
 import ./rules/grid { Point }
@@ -22,10 +21,10 @@ pub view Sheet() {
   }
 
   task draw {
-    restart on @frame, play.voyage, plotter.sketch, plotter.spread
+    restart on @frame, play.voyage, play.is_busy, play.seconds, plotter.sketch, plotter.spread
 
     await next_draw()
-    paint(brush_for(document.element("canvas#chart")) else return)
+    scene.paint(brush_for(document.element("canvas#chart")) else return)
   }
 
   <div class="sheet" on.mount={measure(element)}>
@@ -62,11 +61,4 @@ fn point_of(event: PointerEvent) -> Point {
 // How near a press has to be to take hold of something. A finger is less exact than a mouse.
 fn reach_of(event: PointerEvent) -> F64 {
   (if event.touch { 18.0 } else { 12.0 }) / frame_of(event).scale()
-}
-
-fn paint(brush: Brush) {
-  marks.paint_proved(brush, play.game.survey.chart, plotter.ship.draft)
-  marks.paint_berths(brush, play.game, plotter.ship)
-  marks.paint_ships(brush, play.game, plotter.ship, none)
-  plans.paint_tow(brush, plotter.sketch, plotter.wires, plotter.tow, plotter.crossed)
 }

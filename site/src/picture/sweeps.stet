@@ -1,0 +1,94 @@
+// A sweep that's under way, and the marks that a snag leaves on the chart.
+import ../rules/line { Vector, vector, vector_of }
+import ../rules/seabed { Seabed }
+import ../towing { Launches, Towing, Vee }
+import ../voyage { Report }
+import ../words
+import ./brush { Brush, cream, ink, sans }
+import ./vessels { green, red }
+
+pub fn paint_towing(brush: Brush, tow: Towing, seabed: Seabed, seconds: F64) {
+  paint_wakes(brush, tow, seconds)
+  ending = tow.ending(seconds)
+  if ending > 0.0 and towing.vee(tow.report, seabed, strain_at(ending)) is some(vee) {
+    paint_splash(brush, vee.point, ending)
+    vessels.paint_wire(brush, vee.bends())
+    paint_launches(brush, vee.launches)
+    brush.faded(3.0 * ending - 1.2, () => paint_rock(brush, vee, seabed))
+    return
+  }
+
+  launches = tow.launches_at(seconds)
+  brush.faded(1.0 - ending, () => {
+    vessels.paint_wire(brush, [launches.red.place, launches.green.place])
+    paint_launches(brush, launches)
+  })
+}
+
+// The wire stretches, springs back a little, and settles.
+fn strain_at(ending: F64) -> F64 { 1.0 - (-5.0 * ending).exp() * (7.0 * ending).cos() }
+
+fn paint_launches(brush: Brush, launches: Launches) {
+  vessels.paint_launch(brush, launches.red, red)
+  vessels.paint_launch(brush, launches.green, green)
+}
+
+fn paint_wakes(brush: Brush, tow: Towing, seconds: F64) {
+  made = tow.report.sweep.steps[..tow.steps_made(seconds).floor().to_int_clamped(0)]
+  brush.faded(1.0 - tow.ending(seconds), () => {
+    brush.line(made.map(step => vector_of(step.to.red)), red, 3.0)
+    brush.line(made.map(step => vector_of(step.to.green)), green, 3.0)
+    for age, step in made[max(made.size - 10, 0)..].reversed() {
+      for end in [step.from.red, step.from.green] {
+        brush.disc(
+          vector_of(end),
+          9.0 + 1.8 * F64(age),
+          "rgb(255 255 255 / {0.6 - 0.06 * F64(age)})",
+        )
+      }
+    }
+  })
+}
+
+fn paint_splash(brush: Brush, place: Vector, ending: F64) {
+  for delay in [0.0, 0.15, 0.3] {
+    spread = (ending - delay) / 0.7
+    if 0.0 < spread < 1.0 {
+      brush.faded(1.0 - spread, () => brush.ring(place, 150.0 * spread, red, 6.0))
+    }
+  }
+}
+
+// Each snag leaves its V in pencil, and the latest one is the darkest.
+pub fn paint_snags(brush: Brush, reports: [Report], seabed: Seabed) {
+  for at, report in reports {
+    vee = towing.vee(report, seabed, 1.0) else continue
+    brush.faded(if at == reports.size - 1 { 0.85 } else { 0.3 }, () => {
+      brush.line(vee.bends(), ink, 3.5)
+      brush.disc(vee.launches.red.place, 8.0, red)
+      brush.disc(vee.launches.green.place, 8.0, green)
+    })
+  }
+
+  for vee in reports.filter_map(report => towing.vee(report, seabed, 1.0)) {
+    paint_rock(brush, vee, seabed)
+  }
+}
+
+// This is the chart symbol for a sunken rock: a cross in a dotted ring, with its depth.
+fn paint_rock(brush: Brush, vee: Vee, seabed: Seabed) {
+  brush.disc(vee.point, 23.0, "#ffd9cf")
+  brush.stroke(ink, 4.0, dashes: [0.1, 7.9])
+  for arm in [vector(13.0, 0.0), vector(0.0, 13.0)] {
+    brush.line([vee.point - arm, vee.point + arm], red, 6.0)
+  }
+
+  depth = words.depth(seabed.depth(vee.rock))
+  brush.text(
+    depth,
+    vee.point + brush.frame.way(0.0, -44.0),
+    "bold 34px {sans}",
+    "#a8281c",
+    halo: cream,
+  )
+}
