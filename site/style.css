@@ -5,6 +5,13 @@
 :root {
   color-scheme: dark;
   --font-heading: Georgia, "Times New Roman", serif;
+  --background: #0e2030;
+  --card: #13293c;
+  --popover: #13293c;
+  --muted: #0e2030;
+  --secondary: #223d54;
+  --border: #2a455c;
+  --muted-foreground: #a5b8c8;
 }
 
 body { background: radial-gradient(circle at 35% 40%, #173349, #0b1825 75%) fixed }

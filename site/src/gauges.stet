@@ -1,12 +1,18 @@
 // The fuel gauge and the log of sweeps.
 import icons { Icon }
+import ./forecast
 import ./play
 import ./plotter
 import ./words
 
 pub view Fuel() {
   live tank = F64(play.game.harbor.fuel)
-  live planned = plotter.cost else 0
+  live planned = if plotter.job == :sweeping and play.takes_orders {
+    forecast.cost else 0
+  } else {
+    0
+  }
+
   live marks = play.game.star_marks()
 
   <section class="fuel" aria-label="Fuel">

@@ -1,16 +1,71 @@
 // The controls beside the chart.
 import icons { Icon }
+import widgets/tabs
+import ./forecast
 import ./gauges { Fuel, Logbook }
 import ./play
-import ./plotter
+import ./plotter { Job }
 import ./sketch { Pen }
+import ./words
 
 pub view Panel() {
   <aside class="panel">
     <Fuel/>
-    <section class="controls"><SweepControls/></section>
+    <Fleet/>
+    <section class="controls" aria-label="Orders">
+      <tabs.Tabs
+        id="jobs"
+        aria-label="Job"
+        items={Job.all}
+        selected={plotter.job}
+        on.select={plotter.choose_job(value)}
+      >
+        view label(job) { {job.label} }
+      </tabs.Tabs>
+      <tabs.Panel id="jobs" class="job">
+        match plotter.job {
+          :sweeping => <SweepControls/>
+          :piloting => <PilotControls/>
+        }
+      </tabs.Panel>
+    </section>
     <Logbook/>
   </aside>
+}
+
+view Fleet() {
+  <div class="fleet" role="group" aria-label="Ships">
+    for ship in play.game.harbor.ships key ship.name {
+      is_in = play.game.arrival_of(ship) is not none
+      <button
+        class="plain"
+        aria-pressed={ship == plotter.ship and not is_in}
+        disabled={is_in or play.is_busy}
+        on.click={plotter.choose_ship(ship)}
+      >
+        <i>{ship.name}</i>
+        <small>
+          if is_in { "✓ berthed" } else { "draws {ship.draft} m" }
+        </small>
+      </button>
+    }
+  </div>
+}
+
+view PilotControls() {
+  <p class="certificate" class.signed={forecast.is_certified}>
+    <Icon name={if forecast.is_certified { icons.badge_check } else { icons.badge_alert }}/>
+    <span>
+      <strong>
+        if forecast.is_certified { "Certified for {plotter.ship.draft} m" } else { "Not certified" }
+      </strong>
+      <small>{words.verdict(forecast.verdict, forecast.reaches_berth, plotter.ship.draft)}</small>
+    </span>
+  </p>
+  <div class="actions">
+    <Erasers/>
+    <GoButton label="Bring her in" is_ready={forecast.is_certified}/>
+  </div>
 }
 
 view SweepControls() {
@@ -47,9 +102,8 @@ view SweepControls() {
   <div class="actions">
     <Erasers/>
     <GoButton
-      label={if plotter.cost is some(liters) { "Sweep · {liters} L" } else { "Sweep" }}
-      is_ready={plotter.cost is not none}
-      on.go={plotter.sweep()}
+      label={if forecast.cost is some(liters) { "Sweep · {liters} L" } else { "Sweep" }}
+      is_ready={forecast.cost is not none}
     />
   </div>
 }
@@ -86,12 +140,14 @@ view Erasers() {
 }
 
 // While an order is being shown, this skips to its end. The second click of a double-click doesn't.
-view GoButton(label: Str, is_ready: Bool, on.go) {
+view GoButton(label: Str, is_ready: Bool) {
   <button
     class="go"
     class.primary={not play.is_busy}
     disabled={not is_ready and not play.is_busy}
-    on.click={if not play.is_busy { on.go() } else if event.click_count < 2 { play.skip_show() }}
+    on.click={
+      if not play.is_busy { plotter.go() } else if event.click_count < 2 { play.skip_show() }
+    }
   >
     if play.is_busy { "Skip" } else { {label} }
   </button>

@@ -1,12 +1,14 @@
 // The game that's being played, and the order that's being carried out on the screen.
+import ./sailing { Sailing }
 import ./towing { Towing }
 import ./voyage { Order, Voyage }
 
-pub type Show = tow(Towing)
+pub type Show = tow(Towing) | passage(Sailing)
 
 fn Show.total_seconds(self) -> F64 {
   match self {
     :tow(towing) => towing.total_seconds()
+    :passage(sailing) => sailing.total_seconds()
   }
 }
 
@@ -18,12 +20,18 @@ pub var seconds = 0.0
 
 pub live game = @voyage.game
 pub live is_busy = @show is not none
+pub live takes_orders = not @is_busy and not @game.is_won()
 
 // Gives false if the rules refuse the order, or another is still being shown.
 pub fn give(order: Order) -> Bool {
   var next = copy @voyage
   if @is_busy or not next.obey(order) { return false }
-  (@show, @seconds) = (:tow(Towing(next.reports[next.reports.size - 1])), 0.0)
+  @show = match order {
+    :sweep(_, _) => :tow(Towing(next.reports[next.reports.size - 1]))
+    :sail(_, _) => :passage(Sailing(next.game.arrivals[next.game.arrivals.size - 1]))
+  }
+
+  @seconds = 0.0
   play_out(next)
   true
 }

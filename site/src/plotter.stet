@@ -1,33 +1,17 @@
-// The player's pencil: the sketch, the settings for the next sweep, and the gesture in progress.
+// The player's pencil: the sketch, the settings for the next order, and the gesture in progress.
 import extra/undo
 import ./play
 import ./rules/courses { Spread }
-import ./rules/grid { Point }
+import ./rules/grid { Point, side }
+import ./rules/line
 import ./rules/seabed { Meters }
-import ./rules/tow
-import ./rules/wire
+import ./rules/ship { Ship }
 import ./sketch { Dot, Pen, Sketch }
 
-pub var sketch = Sketch {}
-pub var spread: Spread = 4
-pub var depth: Meters = play.game.harbor.ships[0].draft
-var history = undo.History<Sketch>.new(max_steps: 100)
-
-// The launch that's being drawn for, while they have separate courses.
-var launch = Pen.red
-
-pub live ship = play.game.harbor.ships[0]
-pub live pen: Pen = if @sketch.is_separate { @launch } else { :middle }
-pub live courses = @sketch.courses(@spread)
-pub live wires = @courses.wires()
-pub live plan = play.game.plan(@courses)
-pub live crossed = wire.crossed_squares(@plan.steps)
-
-// What the sweep would burn if it didn't snag. It's none if the launches can't set out.
-pub live cost: Int? = if @plan.steps.is_empty() { none } else { tow.cost(@plan.steps) }
-
-pub live can_undo = not play.is_busy and @history.can_undo()
-pub live can_clear = not @sketch.line(@pen).is_empty()
+pub table Job | label: Str {
+  sweeping    | "Sweep a strip"
+  piloting    | "Pilot the ship"
+}
 
 // `from` is the first point of the stroke that's being drawn.
 type Grip = drawing(pen: Pen, from: Int) | moving(Dot)
@@ -35,16 +19,65 @@ type Grip = drawing(pen: Pen, from: Int) | moving(Dot)
 // `before` is the sketch as it was when the pointer went down.
 data Gesture { pointer: Int, grip: Grip, before: Sketch }
 
+pub var job = Job.sweeping
+pub var sketch = Sketch {}
+pub var spread: Spread = 4
+pub var depth: Meters = 7
+var history = undo.History<Sketch>.new(max_steps: 100)
 var gesture: Gesture? = none
+var chosen_ship: Ship? = none
+
+// The launch that's being drawn for, while they have separate courses.
+var launch = Pen.red
+
+// The ship that the player is working for. Once all of them are in, it's the deepest.
+pub live ship: Ship = (play.game.waiting().first_where(it => it == @chosen_ship)
+    else play.game.waiting().first())
+  else play.game.harbor.ships[0]
+
+pub live pen: Pen = if @job == :piloting {
+  :route
+} else if @sketch.is_separate {
+  @launch
+} else {
+  :middle
+}
+
+pub live is_drawing = @gesture is not none
+pub live can_undo = play.takes_orders and @history.can_undo()
+pub live can_clear = play.takes_orders and not @sketch.line(@pen).is_empty()
+
+task turn_to_next_ship {
+  restart on @ship
+
+  cancel()
+  @sketch.route.clear()
+  @history.clear()
+  @depth = @ship.draft
+}
 
 // A press on a dot or a leg takes hold of it, and one anywhere else adds to the line.
 pub fn press(pointer: Int, point: Point, reach: F64) {
-  if @gesture is not none or play.is_busy { return }
+  if @is_drawing or not play.takes_orders { return }
   before = copy @sketch
-  pens: List<Pen> = if @sketch.is_separate { [:red, :green] } else { [@pen] }
-  held = @sketch.dot_near(pens, point, reach) else @sketch.bend(@pen, none, point, reach / 2.0)
-  grip: Grip = if held is some(dot) { :moving(dot) } else { start_stroke(point) }
+  grip: Grip = if take_hold(point, reach) is some(dot) { :moving(dot) } else { start_stroke(point) }
   @gesture = Gesture { pointer, grip, before }
+}
+
+fn take_hold(point: Point, reach: F64) -> Dot? {
+  pens: List<Pen> = if @pen is :red | :green { [:red, :green] } else { [@pen] }
+  if @sketch.dot_near(pens, point, reach) is some(dot) { return dot }
+  if @pen != :route { return @sketch.bend(@pen, none, point, reach / 2.0) }
+
+  // A press on the ship starts her route again. One that has reached her berth can only be bent.
+  if line.distance(point, @ship.anchorage) < F64(side) { @sketch.route.clear() }
+  is_complete = @sketch.route.last() == @ship.berth
+  @sketch.bend(
+    :route,
+    @ship.anchorage,
+    point,
+    if is_complete { F64.infinity() } else { reach / 2.0 },
+  )
 }
 
 fn start_stroke(point: Point) -> Grip {
@@ -70,6 +103,7 @@ pub fn release(pointer: Int) {
     if pen == :red and @sketch.red.size > from + 1 and @sketch.green.is_empty() { @launch = :green }
   }
 
+  @sketch.fit_route(@ship.anchorage, @ship.berth)
   if @sketch != ended.before { @history.record(ended.before) }
 }
 
@@ -88,7 +122,7 @@ fn change(make_change: fn(edit Sketch)) {
 }
 
 pub fn undo() {
-  if @gesture is none { @history.undo(edit @sketch) } else { cancel() }
+  if @is_drawing { cancel() } else if @can_undo { @history.undo(edit @sketch) }
 }
 
 pub fn clear() { change(it => it.line(@pen).clear()) }
@@ -98,13 +132,28 @@ pub fn choose_pen(pen: Pen) {
   if pen != :middle { @launch = pen }
 }
 
+// Undo would otherwise change a line that isn't being shown.
+pub fn choose_job(job: Job) {
+  cancel()
+  if job != @job { @history.clear() }
+  @job = job
+}
+
+pub fn choose_ship(ship: Ship) { @chosen_ship = ship }
 pub fn set_spread(spread: Spread) { @spread = spread }
 pub fn set_depth(depth: Meters) { @depth = depth }
 
-// The courses are cleared for the next sweep, and Undo brings them back to try at another depth.
-pub fn sweep() {
-  if @gesture is none and play.give(:sweep(@courses, @depth)) {
-    change(it => it.clear_courses())
-    @launch = :red
+// Gives the order that has been drawn. A sweep's courses are then cleared, and Undo brings them
+// back to try at another depth.
+pub fn go() {
+  if @is_drawing { return }
+  match @job {
+    :sweeping => if play.give(:sweep(@sketch.courses(@spread), @depth)) {
+      change(it => it.clear_courses())
+      @launch = :red
+    }
+    :piloting => if play.game.harbor.ships.find(@ship) is some(index) {
+      _ = play.give(:sail(index, @sketch.route))
+    }
   }
 }

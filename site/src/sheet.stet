@@ -21,7 +21,15 @@ pub view Sheet() {
   }
 
   task draw {
-    restart on @frame, play.voyage, play.is_busy, play.seconds, plotter.sketch, plotter.spread
+    restart on @frame,
+      play.voyage,
+      play.is_busy,
+      play.seconds,
+      plotter.sketch,
+      plotter.spread,
+      plotter.depth,
+      plotter.job,
+      plotter.ship
 
     await next_draw()
     scene.paint(brush_for(document.element("canvas#chart")) else return)

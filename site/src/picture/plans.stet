@@ -7,10 +7,10 @@ import ../sketch { Sketch }
 import ./brush { Brush, cream, ink }
 import ./vessels { green, red }
 
-// `wires` is all that's plotted, `tow` is the part that can be made, and `crossed` is what it
+// `wires` is all that's plotted, `tow` is the part that can be made, and `gains` are what it
 // would prove if it didn't snag.
-pub fn paint_tow(brush: Brush, sketch: Sketch, wires: [Wire], tow: Tow, crossed: [Square]) {
-  brush.squares(crossed, "rgb(255 181 46 / 0.42)", inset: 1.0)
+pub fn paint_tow(brush: Brush, sketch: Sketch, wires: [Wire], tow: Tow, gains: [Square]) {
+  brush.squares(gains, "rgb(255 181 46 / 0.42)", inset: 1.0)
   for at in 0..wires.size by 6 {
     color = if at < tow.steps.size { "rgb(29 50 69 / 0.25)" } else { "rgb(207 59 46 / 0.3)" }
     brush.line([vector_of(wires[at].red), vector_of(wires[at].green)], color, 2.0)
@@ -55,7 +55,7 @@ fn paint_stop(brush: Brush, wire: Wire) {
   brush.line(ends, red, 8.0, dashes: [14.0, 16.0])
 }
 
-fn paint_dots(brush: Brush, points: [Point], color: Str) {
+pub fn paint_dots(brush: Brush, points: [Point], color: Str) {
   for point in points {
     brush.disc(vector_of(point), 10.5, "white")
     brush.stroke(color, 5.0)

@@ -1,26 +1,51 @@
 // Everything that's drawn over the printed chart, from the bottom up.
+import ../forecast
 import ../play
 import ../plotter
+import ../rules/chart { Chart }
+import ../rules/ship { Ship }
 import ./brush { Brush }
 import ./marks
 import ./plans
+import ./routes
 import ./sweeps
 
 pub fn paint(brush: Brush) {
-  survey = play.game.survey
-  chart = if play.show is some(:tow(tow)) {
-    tow.chart_at(survey.chart, play.seconds)
-  } else {
-    copy survey.chart
-  }
-
-  marks.paint_proved(brush, chart, plotter.ship.draft)
+  seabed = play.game.harbor.seabed
+  marks.paint_proved(brush, chart_so_far(), plotter.ship.draft)
   marks.paint_berths(brush, play.game, plotter.ship)
-  marks.paint_ships(brush, play.game, plotter.ship, none)
-  if play.show is none {
-    plans.paint_tow(brush, plotter.sketch, plotter.wires, plotter.plan, plotter.crossed)
+  if play.takes_orders and not plotter.sketch.route.is_empty() { paint_hull_check(brush) }
+  sweeps.paint_snags(brush, play.voyage.reports, seabed)
+  marks.paint_ships(brush, play.game, plotter.ship, under_way())
+  match play.show {
+    some(:tow(tow)) => sweeps.paint_towing(brush, tow, seabed, play.seconds)
+    some(:passage(sailing)) => routes.paint_sailing(brush, sailing, play.seconds)
+    none => if play.takes_orders { paint_sketch(brush) }
   }
+}
 
-  sweeps.paint_snags(brush, play.voyage.reports, survey.seabed)
-  if play.show is some(:tow(tow)) { sweeps.paint_towing(brush, tow, survey.seabed, play.seconds) }
+fn chart_so_far() -> Chart {
+  chart = play.game.survey.chart
+  if play.show is some(:tow(tow)) { tow.chart_at(chart, play.seconds) } else { chart }
+}
+
+fn under_way() -> Ship? {
+  if play.show is some(:passage(sailing)) { sailing.ship } else { none }
+}
+
+// This stays faintly while the player sweeps, to show what's left to do.
+fn paint_hull_check(brush: Brush) {
+  brush.faded(if plotter.job == :piloting { 1.0 } else { 0.4 }, () => {
+    routes.paint_lane(brush, forecast.passage)
+    routes.paint_verdict(brush, forecast.verdict)
+  })
+}
+
+fn paint_sketch(brush: Brush) {
+  sketch = plotter.sketch
+  if plotter.job == :sweeping {
+    plans.paint_tow(brush, sketch, forecast.wires, forecast.plan, forecast.gains)
+  } else if not sketch.route.is_empty() {
+    routes.paint_route(brush, plotter.ship, sketch.route, forecast.poses)
+  }
 }

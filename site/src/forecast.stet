@@ -1,0 +1,25 @@
+// What would come of the lines that have been drawn, as far as the player can know.
+import ./play
+import ./plotter
+import ./rules/tow
+import ./rules/wire
+
+live chart = play.game.survey.chart
+live courses = plotter.sketch.courses(plotter.spread)
+
+pub live wires = @courses.wires()
+pub live plan = play.game.plan(@courses)
+
+// What the sweep would burn if it didn't snag. It's none if the launches can't set out.
+pub live cost: Int? = if @plan.steps.is_empty() { none } else { tow.cost(@plan.steps) }
+
+// The squares that a clean pass would prove deeper than they're proved now.
+live crossed = wire.crossed_squares(@plan.steps)
+pub live gains = @crossed.filter(square => @chart.depth(square) < plotter.depth)
+
+live route = plotter.sketch.route
+pub live poses = plotter.ship.poses(@route)
+pub live passage = plotter.ship.passage(@route)
+pub live verdict = @passage.judge(@chart)
+pub live reaches_berth = @route.last() == plotter.ship.berth
+pub live is_certified = @reaches_berth and @verdict is :certified
