@@ -18,13 +18,13 @@ body { background: radial-gradient(circle at 35% 40%, #173349, #0b1825 75%) fixe
 
 .desk {
   display: grid;
-  grid-template-columns: minmax(0, 1fr) 19.5rem;
-  gap: 1rem;
+  grid-template: "masthead panel" auto "table panel" minmax(0, 1fr) / minmax(0, 1fr) 19.5rem;
+  gap: 0.6rem 1.25rem;
   height: 100dvh;
   padding: 1rem;
 }
 
-.table { display: grid; place-items: center; container-type: size }
+.table { grid-area: table; display: grid; place-items: center; container-type: size }
 
 /* The proportions are those in src/picture/frame.stet. */
 .sheet {

@@ -1,12 +1,16 @@
 // Sweep the Harbor, a game of charting rocks with a towed wire.
+import widgets/dialog
 import widgets/tooltips
+import ./masthead { Masthead }
 import ./panel { Panel }
 import ./sheet { Sheet }
 
 view Page() {
   <main class="desk">
+    <Masthead/>
     <div class="table"><Sheet/></div>
     <Panel/>
+    <dialog.ConfirmDialog/>
     <tooltips.Tooltips/>
   </main>
 }

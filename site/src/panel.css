@@ -1,4 +1,4 @@
-.panel { display: flex; flex-direction: column; gap: 0.9rem; min-height: 0 }
+.panel { grid-area: panel; display: flex; flex-direction: column; gap: 0.9rem; min-height: 0 }
 
 .controls {
   padding: 0.25rem 0.85rem 0.85rem;

@@ -6,31 +6,36 @@ import ./gauges { Fuel, Logbook }
 import ./play
 import ./plotter { Job }
 import ./sketch { Pen }
+import ./victory { Victory }
 import ./words
 
 pub view Panel() {
   <aside class="panel">
     <Fuel/>
     <Fleet/>
-    <section class="controls" aria-label="Orders">
-      <tabs.Tabs
-        id="jobs"
-        aria-label="Job"
-        items={Job.all}
-        selected={plotter.job}
-        on.select={plotter.choose_job(value)}
-      >
-        view label(job) { {job.label} }
-      </tabs.Tabs>
-      <tabs.Panel id="jobs" class="job">
-        match plotter.job {
-          :sweeping => <SweepControls/>
-          :piloting => <PilotControls/>
-        }
-      </tabs.Panel>
-    </section>
+    if play.game.is_won() { <Victory/> } else { <Orders/> }
     <Logbook/>
   </aside>
+}
+
+view Orders() {
+  <section class="controls" aria-label="Orders">
+    <tabs.Tabs
+      id="jobs"
+      aria-label="Job"
+      items={Job.all}
+      selected={plotter.job}
+      on.select={plotter.choose_job(value)}
+    >
+      view label(job) { {job.label} }
+    </tabs.Tabs>
+    <tabs.Panel id="jobs" class="job">
+      match plotter.job {
+        :sweeping => <SweepControls/>
+        :piloting => <PilotControls/>
+      }
+    </tabs.Panel>
+  </section>
 }
 
 view Fleet() {

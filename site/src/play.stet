@@ -1,4 +1,7 @@
 // The game that's being played, and the order that's being carried out on the screen.
+import storage
+import ./harbors/catalog { HarborNumber }
+import ./progress { Progress }
 import ./sailing { Sailing }
 import ./towing { Towing }
 import ./voyage { Order, Voyage }
@@ -12,11 +15,17 @@ fn Show.total_seconds(self) -> F64 {
   }
 }
 
+live saved = storage.slot("sweep-the-harbor", Progress {}, on.outside_change: follow_other_tab())
+pub live progress = @saved.value
+
 // While an order is being shown, this is the game as it was before, so that nothing gives away how
 // the order ends.
-pub var voyage = Voyage(1)
+pub var voyage = @progress.voyage(@progress.harbor)
 pub var show: Show? = none
 pub var seconds = 0.0
+
+// This goes up whenever a harbor is opened or started over.
+pub var visits = 0
 
 pub live game = @voyage.game
 pub live is_busy = @show is not none
@@ -26,6 +35,9 @@ pub live takes_orders = not @is_busy and not @game.is_won()
 pub fn give(order: Order) -> Bool {
   var next = copy @voyage
   if @is_busy or not next.obey(order) { return false }
+
+  // It's saved at once, so that reloading the page can't take back a sweep that's going badly.
+  @saved.change(it => it.keep(next))
   @show = match order {
     :sweep(_, _) => :tow(Towing(next.reports[next.reports.size - 1]))
     :sail(_, _) => :passage(Sailing(next.game.arrivals[next.game.arrivals.size - 1]))
@@ -53,3 +65,24 @@ action play_out(next: Voyage) {
 }
 
 pub fn skip_show() { @seconds = @show?.total_seconds() else 0.0 }
+
+pub fn open(number: HarborNumber) {
+  @saved.change(it => it.harbor = number)
+  resume(number)
+}
+
+pub fn start_over() {
+  fresh = Voyage(@voyage.number)
+  @saved.change(it => it.keep(fresh))
+  resume(fresh.number)
+}
+
+fn follow_other_tab() {
+  if @progress.orders_in(@voyage.number) != @voyage.orders { resume(@voyage.number) }
+}
+
+fn resume(number: HarborNumber) {
+  play_out.stop()
+  (@voyage, @show) = (@progress.voyage(number), none)
+  @visits += 1
+}

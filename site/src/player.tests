@@ -83,3 +83,10 @@ pub fn fuel(tab: BrowserTab) -> Text { tab.texts(css(".fuel strong"))[0] }
 
 // This goes through the gap in Pilchard Cove's ledge, from the ship to her buoy.
 pub const way_in = [(3.5, 13.5), (9.0, 11.0), (16.0, 8.8), (19.0, 8.8), (30.5, 11.5)]
+
+pub fn win_first_harbor(tab: BrowserTab) {
+  sweep(tab, way_in)
+  tab.click("Pilot the ship")
+  draw(tab, way_in)
+  go(tab)
+}

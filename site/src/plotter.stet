@@ -47,8 +47,15 @@ pub live is_drawing = @gesture is not none
 pub live can_undo = play.takes_orders and @history.can_undo()
 pub live can_clear = play.takes_orders and not @sketch.line(@pen).is_empty()
 
+task start_afresh {
+  restart on play.visits
+
+  cancel()
+  (@sketch, @job, @launch, @chosen_ship) = (Sketch {}, :sweeping, :red, none)
+}
+
 task turn_to_next_ship {
-  restart on @ship
+  restart on @ship, play.visits
 
   cancel()
   @sketch.route.clear()

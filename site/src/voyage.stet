@@ -1,4 +1,5 @@
 // A game, along with the orders that led to it and a report on each sweep.
+import json { Json }
 import ./harbors/catalog { HarborNumber }
 import ./harbors/generator
 import ./rules/courses { Courses }
@@ -10,6 +11,7 @@ import ./rules/wire { Step }
 
 // `ship` is a position in the harbor's list of ships.
 pub type Order = sweep(courses: Courses, depth: Meters) | sail(ship: Int, route: List<Point>)
+pub Order is Json
 
 // `last_step` is the one that snagged, if any did. `gained` counts the squares that are now proved
 // deeper than they were.

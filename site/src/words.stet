@@ -20,4 +20,10 @@ pub fn verdict(verdict: Verdict, reaches_berth: Bool, draft: Meters) -> Text {
   }
 }
 
+pub fn drafts(fleet: [Meters]) -> Text {
+  "{if fleet.size == 1 { "Draft" } else { "Drafts" }} {fleet.map(draft => "{draft}").join(", ")} m."
+}
+
+pub fn stars(count: Int) -> Text { "★".repeat(count) + "☆".repeat(3 - count) }
+
 expect depth(64) == "6.4" and depth(120) == "12.0"

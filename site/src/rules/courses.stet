@@ -1,4 +1,5 @@
 // The courses that are drawn for the launches, and the wire that follows from them.
+import json { Json }
 import ./grid { Point, side }
 import ./line { nearest_on_chart }
 import ./wire { Wire }
@@ -10,6 +11,8 @@ pub type Spread = Int where 2 <= it <= 7
 pub type Courses =
   | abreast(middle: List<Point>, spread: Spread)
   | separate(red: List<Point>, green: List<Point>)
+
+pub Courses is Json
 
 const step_length = F64(side) / 4.0
 

@@ -1,5 +1,6 @@
 // The chart's squares, and the points in them. Every position is a whole number of units, so the
 // rules never round.
+import json { Json }
 
 pub const columns = 36
 pub const rows = 24
@@ -15,6 +16,7 @@ pub type Coordinate = Int where -4096 <= it <= 4096
 
 // x runs east from the chart's west edge, and y runs south from its north edge.
 pub data Point { x: Coordinate, y: Coordinate }
+pub Point is Json
 
 pub fn Point.is_on_chart(self) -> Bool { 0 <= @x < width and 0 <= @y < height }
 

@@ -1,0 +1,77 @@
+// The bar above the chart, and the list of harbors that it opens.
+import icons { Icon }
+import widgets/dialog
+import ./harbors/catalog { HarborNumber }
+import ./play
+import ./words
+
+pub view Masthead() {
+  var is_choosing = false
+
+  <header>
+    <h1>"Sweep the Harbor"</h1>
+    <button class="ghost harbor" data-tip="Choose a harbor" on.click={@is_choosing = true}>
+      <span>{catalog.find(play.voyage.number).name}</span>
+      <Icon name={icons.chevron_down}/>
+    </button>
+    <button
+      class="ghost icon"
+      aria-label="Start over"
+      data-tip="Start over"
+      disabled={play.progress.orders_in(play.voyage.number).is_empty()}
+      on.click={ask_to_start_over()}
+    >
+      <Icon name={icons.rotate_ccw}/>
+    </button>
+  </header>
+  if @is_choosing { <Harbors on.close={@is_choosing = false}/> }
+}
+
+action ask_to_start_over() {
+  skip if running
+
+  detail = "Your chart of this harbor will be wiped, and the fuel refilled. You keep any stars."
+  if await dialog.confirm(
+    "Start this harbor over?",
+    detail: detail,
+    accept: "Wipe the chart",
+    is_destructive: true,
+  ) {
+    play.start_over()
+  }
+}
+
+view Harbors(on.close) {
+  fn choose(number: HarborNumber) {
+    if number != play.voyage.number { play.open(number) }
+    on.close()
+  }
+
+  // Past the chosen harbors, the list has those that have been played, and the next that hasn't.
+  live next_uncharted = play.progress.first_unwon(catalog.chosen.size + 1)
+
+  <dialog.Dialog aria-label="Harbors" class="harbors" on.close={on.close()}>
+    <h2>"Harbors"</h2>
+    <ul>
+      for number in 1..=catalog.harbor_count
+          if number <= @next_uncharted or play.progress.orders.has(number) {
+        entry = catalog.find(number)
+        stars = play.progress.stars_in(number)
+        <li>
+          <button
+            class="plain"
+            aria-current={number == play.voyage.number}
+            on.click={choose(number)}
+          >
+            <b>{entry.name}</b>
+            <span class="stars" role="img" aria-label="{stars} of 3 stars">
+              {words.stars(stars)}
+            </span>
+            <small>"{entry.blurb} {words.drafts(entry.recipe.fleet.map(it => it.draft))}"</small>
+          </button>
+        </li>
+      }
+    </ul>
+    <button on.click={on.close()}>"Close"</button>
+  </dialog.Dialog>
+}

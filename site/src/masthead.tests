@@ -1,0 +1,97 @@
+import test_tabs { BrowserTab, css, wait }
+import ./player { draw, fuel, open_game, sweep, tint, win_first_harbor }
+
+with test_tabs
+
+const short_tow = [(7.5, 10.5), (13.5, 10.5)]
+
+fn choose(tab: BrowserTab, harbor: Str) {
+  tab.click(css(".harbor"))
+  tab.click(css(".harbors b", text: harbor))
+  wait(200ms)
+}
+
+test "a win is totted up, and leads on to the next harbor with a clean sketch" {
+  tab = open_game()
+  sweep(tab, [(13.5, 13.5), (25.5, 13.5)])
+  spent = 200 - (fuel(tab).strip_suffix(" L")?.to_int() else 0)
+  win_first_harbor(tab)
+  expect tab.texts(css(".tally"))
+    == ["2 sweeps, 1 rock charted, and {200 - spent - 67} L to spare."]
+  expect tab.texts(css(".victory .stars")) == ["★★★"]
+
+  tab.click("On to Gannet Sound")
+  expect tab.value("Depth") == "8" and tab.is_disabled("Undo") and tab.is_disabled("Sweep")
+  tab.click(css(".harbor"))
+  expect tab.texts(css(".harbors .stars"))[..2] == ["★★★", "☆☆☆"]
+    and tab.count(css(".harbors li")) == 7
+}
+
+test "reloading in the middle of a sweep keeps the sweep and its cost" {
+  tab = open_game()
+  draw(tab, short_tow)
+  tab.click("Sweep · 22 L")
+  tab.reload()
+  expect fuel(tab) == "178 L" and tint(tab, "J13") == :proved
+}
+
+test "each harbor keeps its own chart, even if it's left in the middle of a sweep" {
+  tab = open_game()
+  draw(tab, short_tow)
+  tab.click("Sweep · 22 L")
+  choose(tab, "Gannet Sound")
+  wait(3s)
+  expect tab.is_visible("Northern Star") and tab.count(css(".log li")) == 0
+  tab.reload()
+  expect tab.is_visible("Northern Star")
+  choose(tab, "Pilchard Cove")
+  expect fuel(tab) == "178 L" and tab.count(css(".log li")) == 1
+}
+
+test "starting over asks first, and keeps the stars" {
+  tab = open_game()
+  expect tab.is_disabled("Start over")
+  win_first_harbor(tab)
+  tab.click("Start over")
+  tab.click("Cancel")
+  expect fuel(tab) == "133 L"
+  tab.click("Start over")
+  tab.click("Wipe the chart")
+  expect fuel(tab) == "200 L" and tint(tab, "J13") == :blank
+  tab.click(css(".harbor"))
+  expect tab.texts(css(".harbors .stars"))[0] == "★★★"
+}
+
+test "two tabs in one harbor draw on the same tank" {
+  (first, second) = (open_game(), open_game())
+  draw(first, short_tow)
+  first.click("Sweep · 22 L")
+  sweep(second, [(20.5, 10.5), (24.5, 10.5)])
+  wait(3s)
+  expect fuel(first) == "160 L" and fuel(second) == "160 L"
+}
+
+test "a saved passage that was never certified isn't believed" {
+  tab = open_game()
+  tab.store(
+    :local,
+    "sweep-the-harbor",
+    `{"orders":[[1,[{"sail":[0,[{"x":1952,"y":736}]]}]]],"best_stars":[[1,2]]}`,
+  )
+  tab.reload()
+  expect tab.is_visible("draws 7 m")
+  tab.click(css(".harbor"))
+  expect tab.texts(css(".harbors .stars"))[0] == "★★☆"
+}
+
+test "choosing another ship sets the wire to her draft, and drops the route" {
+  tab = open_game()
+  choose(tab, "Saint Abb’s Pool")
+  expect tab.value("Depth") == "9"
+  tab.click("Pilot the ship")
+  draw(tab, [(12.0, 12.0)])
+  tab.click(css(".fleet i", text: "Wren"))
+  expect tab.is_disabled("Clear")
+  tab.click("Sweep a strip")
+  expect tab.value("Depth") == "5"
+}

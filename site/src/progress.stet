@@ -1,0 +1,38 @@
+// What's kept in the browser. A game is saved as its orders and played again when it's loaded, so a
+// chart only ever comes from the rules.
+import json { Json }
+import ./harbors/catalog { HarborNumber }
+import ./voyage { Order, Voyage }
+
+type Stars = Int where 0 <= it <= 3
+
+// `harbor` is the one that was last opened.
+pub data Progress {
+  harbor: HarborNumber = 1,
+  orders: Map<Int, List<Order>> = Map(),
+  best_stars: Map<Int, Stars> = Map(),
+}
+
+pub Progress is Json
+
+pub fn Progress.orders_in(self, number: HarborNumber) -> List<Order> { @orders.get(number) else [] }
+pub fn Progress.stars_in(self, number: HarborNumber) -> Int { @best_stars.get(number) else 0 }
+
+pub fn Progress.voyage(self, number: HarborNumber) -> Voyage {
+  Voyage(number, orders: @orders_in(number))
+}
+
+pub fn Progress.keep(edit self, voyage: Voyage) {
+  @harbor = voyage.number
+  @orders[voyage.number] = voyage.orders
+  @best_stars[voyage.number] = max(@stars_in(voyage.number), voyage.game.stars())
+}
+
+// The first harbor from `start` on that hasn't been won, or `start` itself if they all have.
+pub fn Progress.first_unwon(self, start: HarborNumber) -> HarborNumber {
+  for number in start..=catalog.harbor_count {
+    if @stars_in(number) == 0 { return number }
+  }
+
+  start
+}
