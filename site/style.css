@@ -18,7 +18,7 @@ body { background: radial-gradient(circle at 35% 40%, #173349, #0b1825 75%) fixe
 
 .desk {
   display: grid;
-  grid-template: "masthead panel" auto "table panel" minmax(0, 1fr) / minmax(0, 1fr) 19.5rem;
+  grid-template: "masthead panel" auto "table panel" minmax(0, 1fr) "advice panel" auto / minmax(0, 1fr) 19.5rem;
   gap: 0.6rem 1.25rem;
   height: 100dvh;
   padding: 1rem;

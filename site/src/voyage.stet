@@ -42,6 +42,8 @@ pub fn Voyage.obey(edit self, order: Order) -> Bool {
   is_obeyed
 }
 
+pub fn Voyage.has_just_sailed(self) -> Bool { @orders.last() is some(:sail(_, _)) }
+
 fn Voyage.sweep(edit self, courses: Courses, depth: Meters) -> Bool {
   (chart, fuel) = (copy @game.survey.chart, @game.fuel)
   planned = @game.plan(courses).steps

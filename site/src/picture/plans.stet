@@ -1,10 +1,11 @@
 // The lines that the player is drawing, and what would come of following them.
 import ../rules/grid { Point, Square }
-import ../rules/line { Pose, vector_of }
+import ../rules/line { Pose, vector, vector_of }
+import ../rules/ship { Ship }
 import ../rules/tow { Tow }
 import ../rules/wire { Wire }
 import ../sketch { Sketch }
-import ./brush { Brush, cream, ink }
+import ./brush { Brush, cream, ink, serif }
 import ./vessels { green, red }
 
 // `wires` is all that's plotted, `tow` is the part that can be made, and `gains` are what it
@@ -60,4 +61,31 @@ pub fn paint_dots(brush: Brush, points: [Point], color: Str) {
     brush.disc(vector_of(point), 10.5, "white")
     brush.stroke(color, 5.0)
   }
+}
+
+// Before the first sweep, a pair of launches shows where to begin.
+pub fn paint_invitation(brush: Brush, ship: Ship) {
+  start = Pose { place: vector_of(ship.anchorage) + vector(200.0, 0.0), heading: 0.0 }
+  brush.faded(0.6, () => {
+    vessels.paint_wire(brush, [start.offset(0.0, -128.0), start.offset(0.0, 128.0)])
+    for (abeam, color) in [(-128.0, red), (128.0, green)] {
+      brush.line([start.offset(0.0, abeam), start.offset(480.0, abeam)], color, 5.0, dashes: [
+        4.0, 16.0,
+      ])
+      vessels.paint_launch(brush, Pose { ..start, place: start.offset(0.0, abeam) }, color)
+    }
+  })
+
+  brush.line([start.offset(40.0, 0.0), start.offset(460.0, 0.0)], ink, 5.0)
+  brush.shape(
+    [start.offset(490.0, 0.0), start.offset(450.0, -17.0), start.offset(450.0, 17.0)],
+    ink,
+  )
+  brush.text(
+    "Drag to plot a tow",
+    start.offset(250.0, 0.0) + brush.frame.way(0.0, -44.0),
+    "italic bold 42px {serif}",
+    ink,
+    halo: cream,
+  )
 }

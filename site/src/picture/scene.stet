@@ -4,6 +4,7 @@ import ../play
 import ../plotter
 import ../rules/chart { Chart }
 import ../rules/ship { Ship }
+import ../sketch { Sketch }
 import ./brush { Brush }
 import ./marks
 import ./plans
@@ -44,6 +45,10 @@ fn paint_hull_check(brush: Brush) {
 fn paint_sketch(brush: Brush) {
   sketch = plotter.sketch
   if plotter.job == :sweeping {
+    if play.voyage.orders.is_empty() and sketch == Sketch {} {
+      plans.paint_invitation(brush, plotter.ship)
+    }
+
     plans.paint_tow(brush, sketch, forecast.wires, forecast.plan, forecast.gains)
   } else if not sketch.route.is_empty() {
     routes.paint_route(brush, plotter.ship, sketch.route, forecast.poses)

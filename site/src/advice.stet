@@ -1,0 +1,163 @@
+// The line under the chart, which says what has happened and what to do next.
+import ./forecast
+import ./outlook
+import ./play
+import ./plotter
+import ./rules/tow { Limit }
+import ./voyage { Report }
+import ./words
+
+type Tone = plain | good | warning
+
+data Advice { headline: Text, detail: Text, tone: Tone = :plain }
+
+live name = plotter.ship.name
+live is_linked = outlook.is_linked(play.game.survey.chart, plotter.ship)
+live is_lost = outlook.is_lost(play.game)
+
+pub view AdviceLine() {
+  live advice = current_advice()
+
+  // A screen reader waits for the end of a gesture, rather than reading out each move.
+  <p class="advice tone-{@advice.tone.name}" role="status" aria-busy={plotter.is_drawing}>
+    <strong>{@advice.headline}</strong> " " <span>{@advice.detail}</span>
+  </p>
+}
+
+fn plain(headline: Str, detail: Str) -> Advice { Advice { headline, detail } }
+fn good(headline: Str, detail: Str) -> Advice { Advice { headline, detail, tone: :good } }
+fn warning(headline: Str, detail: Str) -> Advice { Advice { headline, detail, tone: :warning } }
+
+fn current_advice() -> Advice {
+  if play.show is some(:tow(tow)) {
+    return plain("Towing.", "The wire is set at {tow.report.sweep.depth} m.")
+  }
+
+  if play.is_busy {
+    return good("Under way.", "{@name} is following your route.")
+  }
+
+  if play.game.is_won() { return good("Well piloted.", "The harbor is open.") }
+  if @is_lost {
+    return warning(
+      "Out of fuel.",
+      "The channel isn’t finished, so start this harbor over or choose another.",
+    )
+  }
+
+  if plotter.job == :piloting { return on_route() }
+  if outlook.is_out_of_fuel(play.game) {
+    return warning("Out of fuel.", "Pilot {@name} in over what you’ve proved, or start over.")
+  }
+
+  if not forecast.wires.is_empty() { on_courses() } else { before_courses() }
+}
+
+fn on_route() -> Advice {
+  if forecast.is_certified {
+    return good("Her route is certified.", "Bring her in when you’re ready.")
+  }
+
+  if forecast.verdict is not :certified {
+    return warning(
+      "Her hull leaves proved water.",
+      "Drag the route’s dots to keep her clear, or go back and sweep the red squares.",
+    )
+  }
+
+  if not @is_linked {
+    return plain(
+      "There’s no way in yet.",
+      "You can still draw a route from {@name} to her buoy, to see which squares she needs.",
+    )
+  }
+
+  plain(
+    "Draw her route.",
+    "Drag from {@name} to her buoy, keeping her whole hull on the blue squares.",
+  )
+}
+
+table limit_headline(limit: Limit) -> Str {
+  :land        => "Land is in the way."
+  :wire_length => "The launches are more than 8 squares apart."
+  :fuel        => "There isn’t the fuel for all of that."
+}
+
+fn on_courses() -> Advice {
+  (steps, depth) = (forecast.plan.steps, plotter.depth)
+  if outlook.charted_rock_ahead(play.game, steps, depth) is some(rock) {
+    return warning(
+      "The wire would catch the rock at {rock.name()}.",
+      "Steer round it, or set the wire shallower.",
+    )
+  }
+
+  if forecast.plan.limit is some(limit) {
+    return warning(
+      limit_headline(limit),
+      if steps.is_empty() {
+        "The tow can’t start there."
+      } else {
+        "The tow will stop at the red bar."
+      },
+    )
+  }
+
+  if forecast.gains.is_empty() {
+    return warning(
+      "This would prove nothing new.",
+      "The wire has to cross the whole of a square, deeper than before.",
+    )
+  }
+
+  headline = "A clean pass proves {forecast.gains.size.with_noun("more square", "more squares")} to {depth} m."
+  if depth < plotter.ship.draft {
+    return warning(headline, "That’s too shallow for {@name}, who draws {plotter.ship.draft} m.")
+  }
+
+  plain(headline, "Drag a dot to adjust the course, or press Sweep.")
+}
+
+fn before_courses() -> Advice {
+  sketch = plotter.sketch
+  if sketch.is_separate and sketch.red.is_empty() != sketch.green.is_empty() {
+    missing = if sketch.red.is_empty() { "red" } else { "green" }
+    return plain(
+      "The {missing} launch needs a course too.",
+      "Draw it the same way, up to 8 squares from the other.",
+    )
+  }
+
+  if plotter.can_clear {
+    return plain("The tow starts here.", "Click where it goes next.")
+  }
+
+  if @is_linked {
+    return good(
+      "Proved water reaches {@name}’s buoy.",
+      "Choose “Pilot the ship”, and draw her route.",
+    )
+  }
+
+  if play.voyage.reports.last() is some(report) and not play.voyage.has_just_sailed() {
+    return on_report(report)
+  }
+
+  plain(
+    "{@name} draws {plotter.ship.draft} m, and needs a proved channel to her buoy.",
+    "Drag across the water to plot a tow for the launches.",
+  )
+}
+
+fn on_report(report: Report) -> Advice {
+  headline = "{words.outcome(report, play.game.harbor.seabed)}."
+  if report.sweep.snag is none {
+    return good(headline, "Start the next tow on proved water, so that the strips join.")
+  }
+
+  warning(
+    headline,
+    "Nothing beyond it is proved. If it’s part of a ledge, that gets half a meter deeper with each square toward its gap.",
+  )
+}

@@ -1,0 +1,66 @@
+import test_tabs { BrowserTab, css }
+import ./player { draw, fuel, open_game, sweep, way_in }
+
+with test_tabs
+
+fn headline(tab: BrowserTab) -> Text { tab.texts(css(".advice strong"))[0] }
+fn detail(tab: BrowserTab) -> Text { tab.texts(css(".advice span"))[0] }
+
+test "the advice leads from the first tow to the certificate" {
+  tab = open_game()
+  expect headline(tab) == "Marigold draws 7 m, and needs a proved channel to her buoy."
+
+  // Three rows of columns 6 to 9 are crossed, and column 6 is proved already.
+  draw(tab, [(4.5, 12.5), (9.5, 12.5)])
+  expect headline(tab) == "A clean pass proves 9 more squares to 7 m."
+  tab.type("Depth", "6")
+  expect detail(tab) == "That’s too shallow for Marigold, who draws 7 m."
+  tab.type("Depth", "7")
+  tab.click("Clear")
+
+  sweep(tab, way_in)
+  expect headline(tab) == "Proved water reaches Marigold’s buoy."
+  tab.click("Pilot the ship")
+  expect headline(tab) == "Draw her route."
+  draw(tab, way_in)
+  expect headline(tab) == "Her route is certified."
+}
+
+test "a rock is warned of once it has been charted, and not before" {
+  tab = open_game()
+  tab.type("Spread", "2")
+  draw(tab, [(13.5, 13.5), (25.5, 13.5)])
+  expect headline(tab) == "A clean pass proves 11 more squares to 7 m."
+  player.go(tab)
+  expect headline(tab) == "Snagged at N18, 5.9 m down."
+  tab.click("Undo")
+  expect headline(tab) == "The wire would catch the rock at N18."
+}
+
+test "courses that can't be towed say why" {
+  tab = open_game()
+  draw(tab, [(16.0, 1.0), (16.0, 9.0)])
+  expect (headline(tab), detail(tab)) == ("Land is in the way.", "The tow can’t start there.")
+  expect tab.is_disabled("Sweep")
+  tab.click("Clear")
+
+  tab.click("Red")
+  draw(tab, [(8.0, 8.0), (14.0, 8.0)])
+  expect headline(tab) == "The green launch needs a course too."
+  draw(tab, [(8.0, 12.0), (14.0, 19.0)])
+  expect headline(tab) == "The launches are more than 8 squares apart."
+  expect detail(tab) == "The tow will stop at the red bar."
+}
+
+test "the last of the fuel cuts a tow short, and then the game is lost" {
+  tab = open_game()
+  tab.type("Depth", "3")
+  for _ in 0..3 { sweep(tab, [(2.5, 10.5), (27.5, 10.5)]) }
+  draw(tab, [(2.5, 10.5), (27.5, 10.5)])
+  expect fuel(tab) == "20 L" and headline(tab) == "There isn’t the fuel for all of that."
+  expect tab.is_enabled("Sweep · 20 L")
+  player.go(tab)
+  expect fuel(tab) == "0 L" and headline(tab) == "Out of fuel."
+  draw(tab, [(2.5, 10.5), (27.5, 10.5)])
+  expect tab.is_disabled("Sweep")
+}

@@ -1,0 +1,44 @@
+// What a player could work out from their own chart.
+import ./rules/chart { Chart }
+import ./rules/game { Game }
+import ./rules/grid { Square }
+import ./rules/seabed { Meters }
+import ./rules/ship { Ship }
+import ./rules/tow
+import ./rules/wire { Step }
+
+// Whether squares that are proved to a ship's draft join her anchorage to her berth, side by side.
+// She can't get in unless they do, though they may still be too narrow for her.
+pub fn is_linked(chart: Chart, ship: Ship) -> Bool {
+  var seen = Set<Square>(), frontier = [Square.under(ship.anchorage)].filter_map(it => it)
+  while frontier.pop() is some(square) {
+    if seen.has(square) or chart.depth(square) < ship.draft { continue }
+    if square == Square.under(ship.berth) { return true }
+    seen.add(square)
+    for (right, down) in [(1, 0), (-1, 0), (0, 1), (0, -1)] {
+      frontier.push(Square.at(square.column() + right, square.row() + down) else continue)
+    }
+  }
+
+  false
+}
+
+// The shortest useful tow takes each launch one square.
+pub fn is_out_of_fuel(game: Game) -> Bool { game.fuel < tow.setting_cost + 2 }
+
+pub fn is_lost(game: Game) -> Bool {
+  is_out_of_fuel(game) and game.waiting().any(ship => not is_linked(game.survey.chart, ship))
+}
+
+// The first rock that's already charted and would catch a wire on these steps.
+pub fn charted_rock_ahead(game: Game, steps: [Step], depth: Meters) -> Square? {
+  seabed = game.harbor.seabed
+  rocks = game.survey.rocks().filter(rock => not seabed.is_deeper_than(rock, depth))
+  for step in steps {
+    if rocks.first_where(rock => step.passes_over(seabed.peak_point(rock))) is some(found) {
+      return found
+    }
+  }
+
+  none
+}

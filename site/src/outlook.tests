@@ -1,0 +1,32 @@
+import ./rules/fixtures { collier, harbor_with, square, straight }
+
+fn chart_of(names: Str, depth: Meters) -> Chart {
+  var chart = Chart()
+  chart.record(names.words().list().map(square), depth)
+  chart
+}
+
+test "a link needs the ship's draft all the way, and squares that meet at a corner aren't linked" {
+  row = "F4 F5 F6 F7 F8 F9 F10 F11 F12 F13 F14 F15 F16"
+  expect is_linked(chart_of(row, 7), collier())
+  expect not is_linked(chart_of(row, 6), collier())
+  expect not is_linked(chart_of(row.replace("F9", "G9"), 7), collier())
+  expect is_linked(chart_of(row.replace("F9", "G8 G9 G10"), 7), collier())
+}
+
+test "only a rock that has been charted is warned of, and only at a depth that it would catch" {
+  var game = Game(harbor_with([("F7", 55)]))
+  steps = game.plan(straight(1.0, 17.0, 5.5, 3)).steps
+  expect charted_rock_ahead(game, steps, 7) is none
+  _ = game.sweep(straight(1.0, 17.0, 5.5, 3), 7)
+  expect charted_rock_ahead(game, steps, 6) == square("F7")
+  expect charted_rock_ahead(game, steps, 5) is none
+}
+
+test "an empty tank loses the game only if the channel isn't finished" {
+  for (depth, is_finished) in [(7, true), (6, false)] {
+    var game = Game(harbor_with([]))
+    for _ in 0..3 { _ = game.sweep(straight(1.0, 17.0, 5.5, 3), depth) }
+    expect game.fuel == 0 and is_lost(game) != is_finished
+  }
+}
