@@ -39,3 +39,12 @@ body { background: radial-gradient(circle at 35% 40%, #173349, #0b1825 75%) fixe
 .sheet canvas { position: absolute; inset: 0; width: 100%; height: 100%; border-radius: inherit }
 
 #chart { cursor: crosshair; touch-action: none }
+
+@media (prefers-reduced-motion: no-preference) {
+  #seabed { animation: reveal 1.8s ease-in-out }
+}
+
+@keyframes reveal {
+  from { clip-path: circle(0% at 85% 50%) }
+  to { clip-path: circle(110% at 85% 50%) }
+}

@@ -37,7 +37,13 @@ fn current_advice() -> Advice {
     return good("Under way.", "{@name} is following your route.")
   }
 
-  if play.game.is_won() { return good("Well piloted.", "The harbor is open.") }
+  if play.game.is_won() {
+    return good(
+      "Well piloted.",
+      "Here is the seabed as it really lies, with the rocks that could have caught {@name}.",
+    )
+  }
+
   if @is_lost {
     return warning(
       "Out of fuel.",

@@ -1,4 +1,5 @@
-// The chart on the screen. It's two canvases, so that the printed one is seldom painted again.
+// The chart on the screen. It's a stack of canvases, so that the printed ones are seldom painted
+// again.
 import browser
 import ./picture/brush { Brush }
 import ./picture/frame { Frame }
@@ -37,6 +38,7 @@ pub view Sheet() {
 
   <div class="sheet" on.mount={measure(element)}>
     <canvas id="paper" aria-hidden="true"></canvas>
+    if play.game.is_won() { <TrueSeabed/> }
     <canvas
       id="chart"
       role="img"
@@ -49,6 +51,19 @@ pub view Sheet() {
       on.pointercancel={plotter.cancel()}
     ></canvas>
   </div>
+}
+
+// This is wiped in over the printed chart.
+view TrueSeabed() {
+  task print {
+    restart on @frame, play.voyage.number
+
+    await next_draw()
+    brush = brush_for(document.element("canvas#seabed")) else return
+    paper.paint(brush, play.game.harbor, shows_seabed: true)
+  }
+
+  <canvas id="seabed" aria-hidden="true"></canvas>
 }
 
 fn measure(element: HTMLElement) {

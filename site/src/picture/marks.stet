@@ -28,6 +28,15 @@ pub fn paint_proved(brush: Brush, chart: Chart, draft: Meters) {
   }
 }
 
+// This lets the seabed show through.
+pub fn paint_swept_water(brush: Brush, chart: Chart) {
+  brush.squares(
+    grid.all_squares().filter(square => chart.depth(square) > 0),
+    "rgb(255 255 255 / 0.2)",
+    inset: 2.0,
+  )
+}
+
 pub fn paint_berths(brush: Brush, game: Game, chosen: Ship?) {
   for ship in game.waiting() {
     place = vector_of(ship.berth)
@@ -60,7 +69,12 @@ pub fn paint_ships(brush: Brush, game: Game, chosen: Ship?, under_way: Ship?) {
 
   for arrival in game.arrivals {
     poses = arrival.ship.poses(arrival.route)
-    brush.line(poses.map(pose => pose.place), magenta, 3.5, dashes: [2.0, 12.0])
+    brush.line(
+      poses.map(pose => pose.place),
+      if game.is_won() { cream } else { magenta },
+      5.0,
+      dashes: [2.0, 14.0],
+    )
     vessels.paint_ship(brush, arrival.ship, poses[poses.size - 1])
   }
 }

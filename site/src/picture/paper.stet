@@ -7,21 +7,27 @@ import ../rules/seabed { Seabed }
 import ../words
 import ./brush { Brush, cream, ink, serif }
 import ./contour { Field }
+import ./depths
 import ./frame { margin }
 import ./scenery
 
 const width = F64(grid.width)
 const height = F64(grid.height)
 
-pub fn paint(brush: Brush, harbor: Harbor) {
+pub fn paint(brush: Brush, harbor: Harbor, shows_seabed: Bool = false) {
   inland = grid.all_squares().map(square => distance_inland(harbor.seabed, square))
   shore = Field(inland, 0.35)
 
   brush.pen.fill_style = cream
   brush.pen.fill_rect(-2.0 * margin, -2.0 * margin, width + 4.0 * margin, height + 4.0 * margin)
-  paint_water(brush, shore)
-  paint_grid(brush)
-  paint_soundings(brush, harbor)
+  if shows_seabed {
+    depths.paint(brush, harbor)
+  } else {
+    paint_water(brush, shore)
+    paint_grid(brush)
+    paint_soundings(brush, harbor)
+  }
+
   paint_land(brush, shore)
   scenery.paint(brush, inland)
   paint_border(brush)

@@ -13,7 +13,12 @@ import ./sweeps
 
 pub fn paint(brush: Brush) {
   seabed = play.game.harbor.seabed
-  marks.paint_proved(brush, chart_so_far(), plotter.ship.draft)
+  if play.game.is_won() {
+    marks.paint_swept_water(brush, play.game.survey.chart)
+  } else {
+    marks.paint_proved(brush, chart_so_far(), plotter.ship.draft)
+  }
+
   marks.paint_berths(brush, play.game, plotter.ship)
   if play.takes_orders and not plotter.sketch.route.is_empty() { paint_hull_check(brush) }
   sweeps.paint_snags(brush, play.voyage.reports, seabed)
