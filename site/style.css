@@ -5,16 +5,19 @@
 :root {
   color-scheme: dark;
   --font-heading: Georgia, "Times New Roman", serif;
-  --background: #0e2030;
-  --card: #13293c;
-  --popover: #13293c;
-  --muted: #0e2030;
-  --secondary: #223d54;
-  --border: #2a455c;
-  --muted-foreground: #a5b8c8;
+  --background: light-dark(white, #0e2030);
+  --card: light-dark(white, #13293c);
+  --popover: light-dark(white, #13293c);
+  --muted: light-dark(white, #0e2030);
+  --secondary: light-dark(white, #223d54);
+  --border: light-dark(silver, #2a455c);
+  --muted-foreground: light-dark(#444, #a5b8c8);
 }
 
 body { background: radial-gradient(circle at 35% 40%, #173349, #0b1825 75%) fixed }
+
+h2 { font-family: var(--font-heading) }
+dialog h2 { font-size: 1.4rem; font-weight: normal }
 
 .desk {
   display: grid;

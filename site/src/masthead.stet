@@ -2,6 +2,7 @@
 import icons { Icon }
 import widgets/dialog
 import ./harbors/catalog { HarborNumber }
+import ./help
 import ./play
 import ./words
 
@@ -13,6 +14,9 @@ pub view Masthead() {
     <button class="ghost harbor" data-tip="Choose a harbor" on.click={@is_choosing = true}>
       <span>{catalog.find(play.voyage.number).name}</span>
       <Icon name={icons.chevron_down}/>
+    </button>
+    <button class="ghost" aria-label="How to play" on.click={help.open()}>
+      <Icon name={icons.life_buoy}/><span class="wide-only">"How to play"</span>
     </button>
     <button
       class="ghost icon"

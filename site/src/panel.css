@@ -56,3 +56,7 @@
 
 .actions { display: flex; gap: 0.5rem }
 .go { flex: 1; font-weight: 600; font-variant-numeric: tabular-nums }
+
+@media (max-height: 44rem) {
+  .key { display: none }
+}

@@ -3,6 +3,7 @@ import icons { Icon }
 import widgets/tabs
 import ./forecast
 import ./gauges { Fuel, Logbook }
+import ./help { Legend }
 import ./play
 import ./plotter { Job }
 import ./sketch { Pen }
@@ -15,6 +16,7 @@ pub view Panel() {
     <Fleet/>
     if play.game.is_won() { <Victory/> } else { <Orders/> }
     <Logbook/>
+    <div class="key"><Legend/></div>
   </aside>
 }
 
@@ -84,8 +86,8 @@ view SweepControls() {
     <input
       type="range"
       aria-label="Depth"
-      min="3"
-      max="12"
+      min={plotter.shallowest_wire}
+      max={plotter.deepest_wire}
       value={plotter.depth}
       on.input={plotter.set_depth(value)}
     />

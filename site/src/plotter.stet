@@ -8,6 +8,9 @@ import ./rules/seabed { Meters }
 import ./rules/ship { Ship }
 import ./sketch { Dot, Pen, Sketch }
 
+pub const shallowest_wire = 3
+pub const deepest_wire = 12
+
 pub table Job | label: Str {
   sweeping    | "Sweep a strip"
   piloting    | "Pilot the ship"
@@ -114,6 +117,13 @@ pub fn release(pointer: Int) {
   if @sketch != ended.before { @history.record(ended.before) }
 }
 
+// This is a click that's made with the keyboard, under an id that no real pointer has.
+pub fn add_point(point: Point) {
+  keyboard = Int.min_value()
+  press(keyboard, point, 0.0)
+  release(keyboard)
+}
+
 // Puts the sketch back as it was before the gesture in progress, if there is one.
 pub fn cancel() {
   if @gesture.take() is some(ended) { @sketch = ended.before }
@@ -147,8 +157,8 @@ pub fn choose_job(job: Job) {
 }
 
 pub fn choose_ship(ship: Ship) { @chosen_ship = ship }
-pub fn set_spread(spread: Spread) { @spread = spread }
-pub fn set_depth(depth: Meters) { @depth = depth }
+pub fn set_spread(spread: Int) { @spread = Spread.of(spread) else return }
+pub fn set_depth(depth: Int) { @depth = depth.clamp(shallowest_wire, deepest_wire) }
 
 // Gives the order that has been drawn. A sweep's courses are then cleared, and Undo brings them
 // back to try at another depth.

@@ -4,13 +4,18 @@ import browser
 import ./picture/brush { Brush }
 import ./picture/frame { Frame }
 import ./picture/paper
+import ./picture/plans
 import ./picture/scene
 import ./play
 import ./plotter
-import ./rules/grid { Point }
+import ./rules/grid { Point, Square, side }
 import ./rules/line
+import ./words
 
 var frame: Frame? = none
+
+// Where the keyboard is pointing, once an arrow key has been pressed on the chart.
+var cursor: Point? = none
 
 pub view Sheet() {
   task print {
@@ -22,18 +27,12 @@ pub view Sheet() {
   }
 
   task draw {
-    restart on @frame,
-      play.voyage,
-      play.is_busy,
-      play.seconds,
-      plotter.sketch,
-      plotter.spread,
-      plotter.depth,
-      plotter.job,
-      plotter.ship
+    restart on @frame, @cursor, scene.inputs
 
     await next_draw()
-    scene.paint(brush_for(document.element("canvas#chart")) else return)
+    brush = brush_for(document.element("canvas#chart")) else return
+    scene.paint(brush)
+    if @cursor is some(point) { plans.paint_cursor(brush, point) }
   }
 
   <div class="sheet" on.mount={measure(element)}>
@@ -41,15 +40,21 @@ pub view Sheet() {
     if play.game.is_won() { <TrueSeabed/> }
     <canvas
       id="chart"
-      role="img"
-      aria-label="Chart"
-      on.pointerdown={
-        if event.button == 0 { plotter.press(event.id, point_of(event), reach_of(event)) }
-      }
+      role="application"
+      tabindex="0"
+      aria-label="Chart. The arrow keys move a cursor, and Space adds a point there."
+      on.keydown={steer(event)}
+      on.blur={@cursor = none}
+      on.pointerdown={press(event)}
       on.pointermove={plotter.drag(event.id, point_of(event))}
       on.pointerup={plotter.release(event.id)}
       on.pointercancel={plotter.cancel()}
     ></canvas>
+    <p class="sr-only cursor" aria-live="polite">
+      if @cursor is some(point) and Square.under(point) is some(square) {
+        {words.square(square, play.game)}
+      }
+    </p>
   </div>
 }
 
@@ -84,4 +89,29 @@ fn point_of(event: PointerEvent) -> Point {
 // How near a press has to be to take hold of something. A finger is less exact than a mouse.
 fn reach_of(event: PointerEvent) -> F64 {
   (if event.touch { 18.0 } else { 12.0 }) / frame_of(event).scale()
+}
+
+fn press(event: PointerEvent) {
+  @cursor = none
+  if event.button == 0 { plotter.press(event.id, point_of(event), reach_of(event)) }
+}
+
+fn steer(event: KeyEvent) {
+  match event.key {
+    "ArrowLeft" => move_cursor(-1.0, 0.0)
+    "ArrowRight" => move_cursor(1.0, 0.0)
+    "ArrowUp" => move_cursor(0.0, -1.0)
+    "ArrowDown" => move_cursor(0.0, 1.0)
+    " " => if @cursor is some(point) { plotter.add_point(point) }
+    else => return
+  }
+
+  event.prevent_default()
+}
+
+// The cursor starts on the ship, and moves by half a square.
+fn move_cursor(right: F64, down: F64) {
+  way = (@frame else return).way(right, down)
+  from = line.vector_of(@cursor else plotter.ship.anchorage)
+  @cursor = line.nearest_on_chart(from + way * F64(side / 2))
 }

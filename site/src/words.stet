@@ -1,4 +1,6 @@
 // How figures are written, on the chart and beside it.
+import ./rules/game { Game }
+import ./rules/grid { Square }
 import ./rules/passage { Verdict }
 import ./rules/seabed { Decimeters, Meters, Seabed }
 import ./voyage { Report }
@@ -18,6 +20,26 @@ pub fn verdict(verdict: Verdict, reaches_berth: Bool, draft: Meters) -> Text {
     :certified if reaches_berth => "Every square under her hull is proved."
     :certified => "Her route hasn’t reached her buoy."
   }
+}
+
+// What the chart shows in a square, for someone who can't see it.
+pub fn square(square: Square, game: Game) -> Text {
+  seabed = game.harbor.seabed
+  proved = game.survey.chart.depth(square)
+  if seabed.is_land(square) { return "{square.name()}, land" }
+
+  var text = "{square.name()}, " + if proved == 0 { "not proved" } else { "proved to {proved} m" }
+  if game.survey.rocks().has(square) {
+    text += ", rock at {depth(seabed.depth(square))} m"
+  } else if game.harbor.soundings.has(square) {
+    text += ", sounded at {depth(seabed.depth(square))} m"
+  }
+
+  for ship in game.waiting() {
+    if Square.under(ship.berth) == square { text += ", {ship.name}’s buoy" }
+  }
+
+  text
 }
 
 pub fn drafts(fleet: [Meters]) -> Text {

@@ -111,7 +111,7 @@ pub fn Brush.text(self, text: Str, place: Vector, font: Str, color: Str, halo: S
     @pen.text_baseline = :middle
     if halo is some(edge) {
       @pen.stroke_style = edge
-      @pen.line_width = 9
+      @pen.line_width = 14
       @pen.set_line_dash(List<F64>())
       @pen.stroke_text(text, 0, 0)
     }

@@ -18,7 +18,7 @@ pub fn paint_proved(brush: Brush, chart: Chart, draft: Meters) {
     fill = if depth < draft {
       "hsl(170 14% {86 - depth}%)"
     } else {
-      "hsl({156 + 5 * depth} 58% {84 - 5 * depth / 2}%)"
+      "hsl({162 + 4 * depth} 62% {81 - 3 * depth / 2}%)"
     }
 
     brush.squares(alike, fill, inset: 1.0)
@@ -40,7 +40,7 @@ pub fn paint_swept_water(brush: Brush, chart: Chart) {
 pub fn paint_berths(brush: Brush, game: Game, chosen: Ship?) {
   for ship in game.waiting() {
     place = vector_of(ship.berth)
-    brush.faded(if ship == chosen { 1.0 } else { 0.6 }, () => {
+    brush.faded(if ship == chosen { 1.0 } else { 0.75 }, () => {
       brush.disc(place, 46.0, "rgb(255 255 255 / 0.75)")
       brush.stroke(magenta, 5.0, dashes: [14.0, 10.0])
       brush.disc(place, 17.0, "#ffb52e")
@@ -61,10 +61,12 @@ pub fn paint_berths(brush: Brush, game: Game, chosen: Ship?) {
 pub fn paint_ships(brush: Brush, game: Game, chosen: Ship?, under_way: Ship?) {
   for ship in game.waiting() {
     if ship == under_way { continue }
-    brush.faded(
-      if ship == chosen { 1.0 } else { 0.55 },
-      () => vessels.paint_ship(brush, ship, ship.at_anchor()),
-    )
+    if ship == chosen and game.harbor.ships.size > 1 {
+      brush.shape(ship.hull(ship.at_anchor()).corners.map(vector_of), "white")
+      brush.stroke("white", 22.0)
+    }
+
+    vessels.paint_ship(brush, ship, ship.at_anchor())
   }
 
   for arrival in game.arrivals {

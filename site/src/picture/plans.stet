@@ -63,9 +63,9 @@ pub fn paint_dots(brush: Brush, points: [Point], color: Str) {
   }
 }
 
-// Before the first sweep, a pair of launches shows where to begin.
+// In the first harbor, a pair of launches shows where to begin.
 pub fn paint_invitation(brush: Brush, ship: Ship) {
-  start = Pose { place: vector_of(ship.anchorage) + vector(200.0, 0.0), heading: 0.0 }
+  start = Pose { place: vector_of(ship.anchorage) + vector(140.0, 0.0), heading: 0.0 }
   brush.faded(0.6, () => {
     vessels.paint_wire(brush, [start.offset(0.0, -128.0), start.offset(0.0, 128.0)])
     for (abeam, color) in [(-128.0, red), (128.0, green)] {
@@ -83,9 +83,19 @@ pub fn paint_invitation(brush: Brush, ship: Ship) {
   )
   brush.text(
     "Drag to plot a tow",
-    start.offset(250.0, 0.0) + brush.frame.way(0.0, -44.0),
+    start.offset(270.0, 0.0) + brush.frame.way(0.0, -44.0),
     "italic bold 42px {serif}",
     ink,
     halo: cream,
   )
+}
+
+pub fn paint_cursor(brush: Brush, point: Point) {
+  center = vector_of(point)
+  for (color, width) in [(cream, 11.0), (ink, 4.5)] {
+    brush.ring(center, 24.0, color, width)
+    for arm in [vector(1.0, 0.0), vector(0.0, 1.0), vector(-1.0, 0.0), vector(0.0, -1.0)] {
+      brush.line([center + arm * 14.0, center + arm * 40.0], color, width)
+    }
+  }
 }

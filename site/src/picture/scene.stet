@@ -11,6 +11,12 @@ import ./plans
 import ./routes
 import ./sweeps
 
+// The scene has to be painted again whenever any of these changes.
+pub live inputs = (
+  (play.visits, play.voyage.orders.size, play.is_busy, play.seconds),
+  (plotter.sketch, plotter.spread, plotter.depth, plotter.job, plotter.ship),
+)
+
 pub fn paint(brush: Brush) {
   seabed = play.game.harbor.seabed
   if play.game.is_won() {
@@ -50,7 +56,7 @@ fn paint_hull_check(brush: Brush) {
 fn paint_sketch(brush: Brush) {
   sketch = plotter.sketch
   if plotter.job == :sweeping {
-    if play.voyage.orders.is_empty() and sketch == Sketch {} {
+    if play.voyage.number == 1 and play.voyage.orders.is_empty() and sketch == Sketch {} {
       plans.paint_invitation(brush, plotter.ship)
     }
 

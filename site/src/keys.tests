@@ -1,0 +1,55 @@
+import test_tabs { BrowserTab, css, role, wait }
+import ./player { fuel, open_game, point, tint }
+
+with test_tabs
+
+fn press_times(tab: BrowserTab, key: Str, times: Int) {
+  for _ in 0..times { tab.press(key) }
+}
+
+test "a tow can be plotted and swept without a pointer" {
+  tab = open_game()
+  tab.focus(css("#chart"))
+  press_times(tab, "up", 4)
+  tab.press("space")
+  press_times(tab, "right", 12)
+  expect tab.texts(css(".cursor")) == ["L10, not proved"]
+  tab.press("space")
+  tab.press("]")
+  tab.press("s")
+  wait(2s)
+  expect fuel(tab) == "178 L"
+  tab.press("left")
+  tab.press("left")
+  expect tab.texts(css(".cursor")) == ["L9, proved to 8 m"]
+}
+
+test "the keys stop at the ends of the sliders" {
+  tab = open_game()
+  for key in ["]", "."] { press_times(tab, key, 8) }
+  expect tab.texts(css("output")) == ["12 m", "7 squares"]
+  for key in ["[", ","] { press_times(tab, key, 12) }
+  expect tab.texts(css("output")) == ["3 m", "2 squares"]
+}
+
+test "in the middle of a drag, S does nothing and Escape drops the stroke" {
+  tab = open_game()
+  point(tab, 8.5, 8.5)
+  tab.pointer_down()
+  point(tab, 14.5, 8.5)
+  tab.press("s")
+  expect tint(tab, "H11") == :planned and not tab.is_visible("Skip")
+  tab.press("escape")
+  point(tab, 16.5, 8.5)
+  tab.pointer_up()
+  expect tint(tab, "H11") == :blank and tab.is_disabled("Undo")
+}
+
+test "the help opens from a key, and keeps the other keys from the game" {
+  tab = open_game()
+  tab.press("?")
+  expect tab.is_visible(role(:dialog, "How to play"))
+  tab.press("]")
+  tab.click("Back to the chart")
+  expect tab.value("Depth") == "7" and tab.count(role(:dialog)) == 0
+}
