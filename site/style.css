@@ -10,6 +10,7 @@
   --popover: light-dark(white, #13293c);
   --muted: light-dark(white, #0e2030);
   --secondary: light-dark(white, #223d54);
+  --input: light-dark(#666, #7f98ad);
   --border: light-dark(silver, #2a455c);
   --muted-foreground: light-dark(#444, #a5b8c8);
 }
@@ -50,4 +51,15 @@ dialog h2 { font-size: 1.4rem; font-weight: normal }
 @keyframes reveal {
   from { clip-path: circle(0% at 85% 50%) }
   to { clip-path: circle(110% at 85% 50%) }
+}
+
+/* On a tall screen the chart is turned, and the controls go under it. */
+@media (orientation: portrait) {
+  .desk { display: flex; flex-direction: column; gap: 0.4rem; height: auto; padding: 0.4rem }
+  .table { height: clamp(24rem, 100svh - 20.5rem, 145vw) }
+  .sheet { aspect-ratio: 1632 / 2400; width: min(100cqw, 100cqh * 1632 / 2400) }
+}
+
+@media (orientation: landscape) and (max-height: 32rem) {
+  .desk { gap: 0.25rem 0.5rem; padding: 0.25rem 0.5rem }
 }

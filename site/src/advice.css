@@ -1,4 +1,5 @@
 .advice {
+  position: relative;
   grid-area: advice;
   height: 3.6rem;
   margin: 0;
@@ -14,3 +15,7 @@ strong { color: #f7f0dc }
 span { color: var(--muted-foreground) }
 .tone-good strong { color: #7fdca4 }
 .tone-warning strong { color: #ffa595 }
+
+@media (max-width: 50rem), (max-height: 32rem) {
+  .advice { padding: 0.1rem 0.6rem; font-size: 0.8rem; line-height: 1.3 }
+}

@@ -1,5 +1,5 @@
 import test_tabs { css }
-import ./player { color, open_game, tints, win_first_harbor }
+import ./player { color, fuel, open_game, sweep, tints, win_first_harbor }
 
 with test_tabs
 
@@ -18,4 +18,18 @@ test "the seabed is shown only after a win, with the ledge paler than the water 
   (ledge, gap) =
     (color(tab, 16.9, 17.0, canvas: "#seabed"), color(tab, 16.9, 8.5, canvas: "#seabed"))
   expect ledge.r > gap.r
+}
+
+test "on a phone the chart is turned, a tow goes where it's drawn, and Sweep is on the screen" {
+  tab = open_game(width: 390, height: 800)
+  (chart, button) = (tab.bounding_box(css("#chart")), tab.bounding_box(css(".go")))
+  expect chart.height > chart.width and button.y + button.height <= 800.0
+  expect not tab.overflows_horizontally(css("html"))
+
+  sweep(tab, [(7.5, 10.5), (13.5, 10.5)])
+  expect fuel(tab) == "178 L" and tints(tab, "J9 L13 I9 K14") == [:proved, :proved, :blank, :blank]
+
+  // Up on the screen is now east.
+  tab.press_in(css("#chart"), "up")
+  expect tab.texts(css(".cursor")) == ["N5, proved to 7 m"]
 }

@@ -20,7 +20,7 @@
 .marks span::before { content: ""; position: absolute; inset: -0.7rem auto 100% 50%; border-left: 2px solid #0b1825 }
 .fuel .marks .missed { color: #5d6c7a }
 
-.log { display: flex; flex: 1; flex-direction: column; gap: 0.4rem; min-height: 0 }
+.log { display: flex; flex: 1; flex-direction: column; gap: 0.4rem; min-height: 6rem }
 .log h2 { margin: 0; font-size: 1.05rem; font-weight: normal; font-style: italic }
 .log p { margin: 0; font-size: 0.85rem }
 .log ol { margin: 0; padding: 0; overflow-y: auto; list-style: none; font-size: 0.85rem }
@@ -36,3 +36,11 @@
 .log b { grid-row: span 2; color: #7fcbe4 }
 .log .snagged b { color: #ff9484 }
 .log small { color: var(--muted-foreground) }
+
+@media (orientation: portrait) {
+  .fuel { display: grid; order: -1; grid-template-columns: auto 1fr; column-gap: 0.75rem; padding: 0 0.3rem }
+  .fuel p:first-child { grid-row: span 2; gap: 0.5rem }
+  .fuel strong { font-size: 1.15rem }
+  .marks { height: 0.9rem }
+  .log { order: 1; padding: 0.4rem }
+}

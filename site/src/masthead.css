@@ -9,7 +9,7 @@ h1 {
   white-space: nowrap;
 }
 
-.harbor { min-width: 0; margin-inline-end: auto; color: #f0b840; font: italic 1.15rem var(--font-heading) }
+.harbor { flex: 0 1 auto; min-width: 0; margin-inline-end: auto; color: #f0b840; font: italic 1.15rem var(--font-heading) }
 .harbor span { overflow: hidden; padding-inline-end: 2px; text-overflow: ellipsis }
 
 .harbors ul { display: grid; gap: 0.4rem; margin: 0.75rem 0; padding: 0; list-style: none }
@@ -31,3 +31,14 @@ h1 {
 .harbors b { font: 1.15rem var(--font-heading) }
 .harbors small { grid-column: span 2; color: var(--muted-foreground) }
 .stars { color: #f0b840; letter-spacing: 0.1em }
+
+@media (orientation: portrait) {
+  header { order: -2; padding-inline-start: 0.3rem }
+}
+
+@media (max-width: 66rem) {
+  .help-words { display: none }
+  header { gap: 0 }
+  h1 { width: min-content; margin: 0; font-size: 0.85rem; line-height: 1.1; white-space: normal; min-width: 4.2rem }
+  .harbor { padding-inline: 0.4rem; font-size: 1rem }
+}

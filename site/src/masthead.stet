@@ -16,7 +16,7 @@ pub view Masthead() {
       <Icon name={icons.chevron_down}/>
     </button>
     <button class="ghost" aria-label="How to play" on.click={help.open()}>
-      <Icon name={icons.life_buoy}/><span class="wide-only">"How to play"</span>
+      <Icon name={icons.life_buoy}/><span class="help-words">"How to play"</span>
     </button>
     <button
       class="ghost icon"

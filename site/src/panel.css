@@ -1,4 +1,4 @@
-.panel { grid-area: panel; display: flex; flex-direction: column; gap: 0.9rem; min-height: 0 }
+.panel { grid-area: panel; display: flex; flex-direction: column; gap: 0.9rem; min-height: 0; overflow-y: auto }
 
 .controls {
   padding: 0.25rem 0.85rem 0.85rem;
@@ -59,4 +59,15 @@
 
 @media (max-height: 44rem) {
   .key { display: none }
+}
+
+@media (orientation: portrait) {
+  .panel { display: contents }
+  .controls { padding: 0 0.6rem 0.6rem }
+  .job { grid-template-columns: 1fr 1fr; gap: 0.4rem 1rem; padding-top: 0.4rem }
+  .pens, .actions, .certificate { grid-column: span 2 }
+  .slider { grid-template-columns: auto 1fr; gap: 0; font-size: 0.8rem }
+  .slider input { grid-area: 2 / 1 / auto / span 2; height: 1.5rem; min-height: 0 }
+  .certificate { min-height: 5rem; padding: 0.4rem 0.75rem }
+  .fleet, .key { order: 1 }
 }

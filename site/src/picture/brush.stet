@@ -106,6 +106,7 @@ pub fn Brush.squares(self, squares: [Square], color: Str, inset: F64 = 0.0) {
 // Text is centered on its place, and is upright however the chart is turned.
 pub fn Brush.text(self, text: Str, place: Vector, font: Str, color: Str, halo: Str? = none) {
   @at(Pose { place, heading: if @frame.is_turned() { pi / 2.0 } else { 0.0 } }, () => {
+    @pen.scale(@frame.text_scale(), @frame.text_scale())
     @pen.font = font
     @pen.text_align = :center
     @pen.text_baseline = :middle

@@ -15,6 +15,9 @@ pub fn Frame.is_turned(self) -> Bool { @height > @width }
 // How many pixels there are to one of the grid's units.
 pub fn Frame.scale(self) -> F64 { max(max(@width, @height), 1.0) / sheet_width }
 
+// On a small sheet the lettering is larger than its share, so that it can still be read.
+pub fn Frame.text_scale(self) -> F64 { (0.3 / @scale()).clamp(1.0, 1.4) }
+
 pub fn Frame.place_at(self, x: F64, y: F64) -> Vector {
   along = if @is_turned() { vector(@height - y, x) } else { vector(x, y) }
   along / @scale() - vector(margin, margin)
