@@ -4,6 +4,7 @@ import widgets/dialog
 import ./harbors/catalog { HarborNumber }
 import ./help
 import ./play
+import ./sound
 import ./words
 
 pub view Masthead() {
@@ -17,6 +18,14 @@ pub view Masthead() {
     </button>
     <button class="ghost" aria-label="How to play" on.click={help.open()}>
       <Icon name={icons.life_buoy}/><span class="help-words">"How to play"</span>
+    </button>
+    <button
+      class="ghost icon"
+      aria-label={if sound.is_on { "Mute" } else { "Unmute" }}
+      data-tip="Sound"
+      on.click={sound.toggle()}
+    >
+      <Icon name={if sound.is_on { icons.volume_2 } else { icons.volume_x }}/>
     </button>
     <button
       class="ghost icon"

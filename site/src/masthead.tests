@@ -95,3 +95,10 @@ test "choosing another ship sets the wire to her draft, and drops the route" {
   tab.click("Sweep a strip")
   expect tab.value("Depth") == "5"
 }
+
+test "muting is remembered" {
+  tab = open_game()
+  tab.click("Mute")
+  tab.reload()
+  expect tab.is_visible("Unmute")
+}

@@ -3,6 +3,7 @@ import storage
 import ./harbors/catalog { HarborNumber }
 import ./progress { Progress }
 import ./sailing { Sailing }
+import ./sound { Cue }
 import ./towing { Towing }
 import ./voyage { Order, Voyage }
 
@@ -12,6 +13,15 @@ fn Show.total_seconds(self) -> F64 {
   match self {
     :tow(towing) => towing.total_seconds()
     :passage(sailing) => sailing.total_seconds()
+  }
+}
+
+// The sound that tells how an order ends, and when it comes.
+fn Show.cue(self) -> (Cue, F64) {
+  match self {
+    :tow(towing) =>
+      (if towing.report.sweep.snag is none { :clean_pass } else { :snag }, towing.tow_seconds())
+    :passage(sailing) => (:arrival, sailing.total_seconds())
   }
 }
 
@@ -44,6 +54,7 @@ pub fn give(order: Order) -> Bool {
   }
 
   @seconds = 0.0
+  sound.prepare()
   play_out(next)
   true
 }
@@ -51,17 +62,25 @@ pub fn give(order: Order) -> Bool {
 action play_out(next: Voyage) {
   restart if running
 
+  playing = copy @show else return
+  (cue, cue_seconds) = playing.cue()
   if Window.matches_media("(prefers-reduced-motion: reduce)") { skip_show() }
+  await run_until(cue_seconds)
+  sound.play(cue)
+  await run_until(playing.total_seconds())
+  (@voyage, @show) = (next, none)
+}
+
+fn run_until(end: F64) {
+  if @seconds >= end { return }
   var last_frame = await Window.next_frame()
-  while @show is some(playing) and @seconds < playing.total_seconds() {
+  while @seconds < end {
     now = await Window.next_frame()
 
     // A hidden tab gets no frames, so a long gap counts as a short one.
     @seconds += min(now - last_frame, 100.0) / 1000.0
     last_frame = now
   }
-
-  (@voyage, @show) = (next, none)
 }
 
 pub fn skip_show() { @seconds = @show?.total_seconds() else 0.0 }

@@ -50,3 +50,11 @@ test "Undo brings the courses back for another depth, and refunds nothing" {
   expect tint(tab, "J9") == :proved and fuel(tab) == "156 L"
   expect log(tab)[0] == "8 m" and log(tab)[3] == "5 m"
 }
+
+test "someone who asks for less motion gets the result at once" {
+  tab = open_game()
+  tab.set_reduced_motion(true)
+  draw(tab, [(7.5, 10.5), (13.5, 10.5)])
+  tab.click("Sweep · 22 L")
+  expect fuel(tab) == "178 L"
+}
