@@ -9,7 +9,7 @@
   --card: light-dark(white, #13293c);
   --popover: light-dark(white, #13293c);
   --muted: light-dark(white, #0e2030);
-  --secondary: light-dark(white, #1a344a);
+  --secondary: light-dark(white, #183146);
   --input: light-dark(#666, #7f98ad);
   --border: light-dark(silver, #2a455c);
   --muted-foreground: light-dark(#444, #a5b8c8);

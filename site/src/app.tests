@@ -1,5 +1,10 @@
+import random
 import test_tabs { css }
-import ./player { color, fuel, open_game, sweep, tints, win_first_harbor }
+import ./harbors/catalog
+import ./harbors/layout
+import ./rules/grid
+import ./rules/line
+import ./player { color, draw, fuel, go, open_game, sweep, tints, win_first_harbor }
 
 with test_tabs
 
@@ -32,4 +37,38 @@ test "on a phone the chart is turned, a tow goes where it's drawn, and Sweep is 
   // Up on the screen is now east.
   tab.press_in(css("#chart"), "up")
   expect tab.texts(css(".cursor")) == ["N5, proved to 7 m"]
+}
+
+fn places(points: [grid.Point]) -> List<(F64, F64)> {
+  points.map(point => (F64(point.x) / 64.0, F64(point.y) / 64.0))
+}
+
+test "a harbor with two ships is won only when both are in" {
+  set_time_limit(120s)
+  tab = open_game()
+  tab.click(css(".harbor"))
+  tab.click(css(".harbors b", text: "Saint Abb’s Pool"))
+  recipe = catalog.find(3).recipe
+  var rng = random.new(recipe.seed)
+  for channel in layout.lay_out(recipe, edit rng).channels {
+    expect tab.count(css(".victory")) == 0
+    tab.click("Sweep a strip")
+    sweep(tab, places([channel.ship.anchorage] + channel.waypoints))
+    tab.click("Pilot the ship")
+    draw(tab, places(line.simplified(channel.middle(), 8.0)))
+    go(tab)
+  }
+
+  expect tab.texts(css(".fleet small")) == ["✓ berthed", "✓ berthed"]
+  expect tab.texts(css(".log b")) == ["5 m", "9 m"] and tab.is_visible("Safely in")
+}
+
+test "pressing things at random never breaks the page" {
+  set_time_limit(120s)
+  tab = open_game()
+  for _ in 0..3 {
+    tab.reload()
+    draw(tab, [(4.0, 12.0), (12.0, 9.0), (25.0, 14.0)])
+    tab.run_random_steps(25)
+  }
 }

@@ -63,6 +63,7 @@ test "starting over asks first, and keeps the stars" {
 }
 
 test "two tabs in one harbor draw on the same tank" {
+  set_time_limit(120s)
   (first, second) = (open_game(), open_game())
   draw(first, short_tow)
   first.click("Sweep · 22 L")

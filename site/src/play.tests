@@ -1,6 +1,7 @@
 // These play Pilchard Cove. Its ledge has a gap in rows H to K, and is 5.9 m down at N18.
 import test_tabs { BrowserTab, css, wait }
-import ./player { draw, fuel, open_game, sweep, tint, tints }
+import ./rules/fixtures { square }
+import ./player { color, draw, fuel, open_game, sweep, tint, tints }
 
 with test_tabs
 
@@ -57,4 +58,27 @@ test "someone who asks for less motion gets the result at once" {
   draw(tab, [(7.5, 10.5), (13.5, 10.5)])
   tab.click("Sweep · 22 L")
   expect fuel(tab) == "178 L"
+}
+
+test "a snag leaves a cross on the rock, and a V that opens the way the launches went" {
+  tab = open_game()
+  tab.type("Spread", "2")
+  sweep(tab, [(13.5, 13.5), (25.5, 13.5)])
+  peak = Voyage(1).game.harbor.seabed.peak_point(square("N18"))
+  (x, y) = (F64(peak.x) / 64.0, F64(peak.y) / 64.0)
+  cross = color(tab, x, y)
+  expect cross.r > cross.g + 90
+
+  // Each launch ends a fifth of the way in toward the rock, and about a square and a half past it.
+  (red, green) = (color(tab, x + 1.5, 10.0 + y / 5.0), color(tab, x + 1.5, 11.6 + y / 5.0))
+  expect red.r > red.g + 90 and green.g > green.r + 70
+}
+
+test "the tank shows what would be left after the tow that's drawn" {
+  tab = open_game()
+  tab.type("Depth", "3")
+  sweep(tab, [(7.5, 10.5), (27.5, 10.5)])
+  draw(tab, [(7.5, 10.5), (27.5, 10.5)])
+  expect ["spending", "left"].map(part => tab.attribute(css(".tank .{part}"), "style"))
+    == [some("width: 75%;"), some("width: 50%;")]
 }

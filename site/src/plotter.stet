@@ -66,6 +66,14 @@ task turn_to_next_ship {
   @depth = @ship.draft
 }
 
+// A button that's let go in another window is never reported.
+task cancel_when_window_is_left {
+  loop {
+    await Window.wait_for(["blur"])
+    cancel()
+  }
+}
+
 // A press on a dot or a leg takes hold of it, and one anywhere else adds to the line.
 pub fn press(pointer: Int, point: Point, reach: F64) {
   if @is_drawing or not play.takes_orders { return }

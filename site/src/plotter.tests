@@ -65,3 +65,14 @@ test "a drag that leaves the chart ends at its edge, and the pointer then draws 
   point(tab, 12.0, 7.5)
   expect tints(tab, "G3 G10") == [:planned, :blank]
 }
+
+test "leaving the window in the middle of a drag drops the stroke" {
+  tab = open_game()
+  point(tab, 8.5, 8.5)
+  tab.pointer_down()
+  point(tab, 14.5, 8.5)
+  tab.hide()
+  tab.show()
+  point(tab, 16.5, 8.5)
+  expect tint(tab, "H11") == :blank
+}

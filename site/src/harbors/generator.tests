@@ -1,3 +1,4 @@
+import ../rules/fixtures
 import ../rules/game { Game }
 import ./catalog { HarborNumber }
 
@@ -25,4 +26,20 @@ test "a straight sweep from the anchorage to the berth snags, in each chosen har
   var game = Game(build(catalog.find(each(1..=6)).recipe))
   ship = copy game.harbor.ships[0]
   expect game.sweep(:abreast([ship.anchorage, ship.berth], 4), ship.draft)?.snag is not none
+}
+
+test "a ledge gets half a meter deeper with each square toward its gap, as the help says" {
+  seabed = build(catalog.find(1).recipe).seabed
+  depths = ["R18", "Q18", "P18", "O18", "N18", "M18", "L18"].map(
+    name => seabed.depth(fixtures.square(name))
+  )
+  expect depths == [39, 44, 49, 54, 59, 64, 69]
+}
+
+test "a smaller ship's berth is too shallow for the deepest ship's wire" {
+  harbor = build(catalog.find(each(3, 5, 6)).recipe)
+  for ship in harbor.ships[1..] {
+    berth = Square.under(ship.berth) else panic("a berth is off the chart")
+    expect not harbor.seabed.is_deeper_than(berth, harbor.ships[0].draft)
+  }
 }
