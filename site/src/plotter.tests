@@ -76,3 +76,12 @@ test "leaving the window in the middle of a drag drops the stroke" {
   point(tab, 16.5, 8.5)
   expect tint(tab, "H11") == :blank
 }
+
+test "Undo doesn't reach the launches' courses while the route is being drawn" {
+  tab = open_game()
+  draw(tab, [(8.5, 8.5), (14.5, 8.5)])
+  tab.click("Pilot the ship")
+  expect tab.is_disabled("Undo")
+  tab.click("Sweep a strip")
+  expect tint(tab, "H11") == :planned
+}

@@ -38,7 +38,7 @@ fn paint_course(brush: Brush, course: [Point], color: Str) {
   poses = line.poses_along(course, 16.0, 0.0)
   brush.line(course.map(vector_of), color, 5.5)
   if poses.last() is some(end) {
-    brush.shape([end.offset(22.0, 0.0), end.offset(-10.0, -15.0), end.offset(-10.0, 15.0)], color)
+    brush.shape([end.offset(38.0, 0.0), end.offset(0.0, -19.0), end.offset(0.0, 19.0)], color)
   }
 
   start = course.first() else return

@@ -1,0 +1,53 @@
+// These read the chart's drawings back from its pixels.
+import test_tabs { BrowserTab, wait }
+import ./player { color, draw, open_game, sweep, tint, way_in }
+import ./rules/fixtures { square }
+
+with test_tabs
+
+// How wide the writing across the middle of a square is, in twentieths of a square.
+fn ink_width(tab: BrowserTab, name: Str, canvas: Str) -> Int {
+  (left, top) = (F64(square(name).column()), F64(square(name).row()))
+  ground = color(tab, left + 0.17, top + 0.15, canvas: canvas)
+  inked = List.filled_by(15, at => at + 3).filter(at => {
+    color(tab, left + F64(at) / 20.0, top + 0.5, canvas: canvas).g < ground.g - 25
+  })
+
+  if inked.is_empty() { 0 } else { inked[inked.size - 1] - inked[0] + 1 }
+}
+
+test "a square is numbered with its own depth, and an old sounding is in its own square" {
+  set_time_limit(120s)
+  tab = open_game()
+  tab.type("Depth", "10")
+  sweep(tab, [(7.5, 10.5), (13.5, 10.5)])
+  expect 0 < ink_width(tab, "K3", "#chart") < 5 and ink_width(tab, "K11", "#chart") > 6
+  expect ink_width(tab, "L18", "#paper") > 6 and ink_width(tab, "L19", "#paper") == 0
+}
+
+test "squares are colored in behind the wire as it goes" {
+  tab = open_game()
+  draw(tab, [(7.5, 9.5), (27.5, 9.5)])
+  tab.click("Sweep · 50 L")
+  wait(1500ms)
+  expect tint(tab, "J9") == :proved and tint(tab, "J26") == :blank
+}
+
+// Her funnel is black, and is a quarter of a square aft of her middle.
+fn has_ship(tab: BrowserTab, x: F64, y: F64) -> Bool {
+  found = color(tab, x, y)
+  found.a == 255 and found.b < 130
+}
+
+test "a ship leaves her anchorage, and ends at her buoy" {
+  tab = open_game()
+  sweep(tab, way_in)
+  tab.click("Pilot the ship")
+  draw(tab, way_in)
+  expect has_ship(tab, 3.25, 13.5)
+  tab.click("Bring her in")
+  wait(2s)
+  expect not has_ship(tab, 3.25, 13.5)
+  wait(4s)
+  expect has_ship(tab, 30.25, 11.44) and not has_ship(tab, 3.25, 13.5)
+}
