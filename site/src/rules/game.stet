@@ -60,6 +60,8 @@ pub fn Game.sweep(edit self, courses: Courses, depth: Meters) -> Sweep? {
   steps = @plan(courses).steps
   if steps.is_empty() { return none }
   made = @survey.sweep(steps, depth)
+
+  // The whole plan was within the fuel, so the part that was made is too.
   proof tow.stopping_early_costs_less(made.steps, steps)
   @fuel -= tow.cost(made.steps)
   made

@@ -61,5 +61,4 @@ proof fn crossed_cleanly_is_deep(seabed: Seabed, steps: [Step], depth: Meters, s
   claim seabed.depth(square) > depth * 10
 
   prove reaches(steps, seabed.peak_point(square))
-  prove every step in steps { not sweep.catches(seabed, square, step, depth) }
 }

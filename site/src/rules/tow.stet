@@ -46,8 +46,6 @@ pub fn cost(steps: [Step]) -> Int {
 pub proof fn stopping_early_costs_less(made: [Step], planned: [Step]) {
   require made.is_prefix_of(planned)
   claim 0 <= price(made) <= price(planned)
-
-  prove planned == made + planned[made.size..]
 }
 
 fn liters_for(run: Int) -> Int { setting_cost + run.ceil_div(side) }

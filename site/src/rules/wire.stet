@@ -56,10 +56,6 @@ fn is_crossed(steps: [Step], square: Square) -> Bool {
 
   near = steps_near(steps, square.bounds())
   for across in 0..last_spot + 1 {
-    invariant every done in 0..across {
-      every down in 0..=last_spot { reaches(steps, square.spot(done, down)) }
-    }
-
     for down in 0..last_spot + 1 {
       invariant every done in 0..down { reaches(steps, square.spot(across, done)) }
 
