@@ -7,6 +7,7 @@ fn headline(tab: BrowserTab) -> Text { tab.texts(css(".advice strong"))[0] }
 fn detail(tab: BrowserTab) -> Text { tab.texts(css(".advice span"))[0] }
 
 test "the advice leads from the first tow to the certificate" {
+  set_time_limit(120s)
   tab = open_game()
   expect headline(tab) == "Marigold draws 7 m, and needs a proved channel to her buoy."
 

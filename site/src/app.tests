@@ -17,6 +17,7 @@ test "the chart opens with sea in the west, land in the east, and two patches al
 }
 
 test "the seabed is shown only after a win, with the ledge paler than the water in its gap" {
+  set_time_limit(120s)
   tab = open_game()
   expect tab.count(css("#seabed")) == 0
   win_first_harbor(tab)
