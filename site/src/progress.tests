@@ -1,0 +1,87 @@
+// A saved game is only its orders, so it depends on the harbor and the rules staying as they were.
+// If a test here fails, players' saved games would replay differently. Don't record new answers
+// unless that's meant, and then say so in README.md.
+import codec
+import random { Rng }
+import sha256
+import test_tabs { css }
+import ./player { fuel, open_game }
+import ./rules/courses { Courses }
+import ./rules/game { Game }
+import ./rules/grid { Point }
+
+// It takes in all that an order's outcome depends on, and leaves out names and old soundings.
+fn fingerprint(game: Game) -> Text {
+  var facts = "{game.fuel};"
+  for ship in game.harbor.ships {
+    facts.add("{ship.draft} {ship.length} {ship.beam} {ship.anchorage.x} {ship.anchorage.y} ")
+    facts.add("{ship.berth.x} {ship.berth.y};")
+  }
+
+  for square in grid.all_squares() {
+    (seabed, chart) = (game.harbor.seabed, game.survey.chart)
+    peak = seabed.peak_point(square)
+    facts.add("{seabed.depth(square)} {peak.x} {peak.y} {chart.depth(square)};")
+  }
+
+  for rock in game.survey.rocks() { facts.add("{rock.name()};") }
+  codec.hex(sha256.sha256(facts)[..4])
+}
+
+const recorded_harbors: [u8] = embed "golden/harbors.txt"
+
+fn harbor_line(number: HarborNumber) -> Text { "{number} {fingerprint(Voyage(number).game)}" }
+
+test "every harbor is just as it was when players first saved games in it" {
+  set_time_limit(120s)
+  number = each(1..=catalog.harbor_count)
+  expect harbor_line(number) == recorded_harbors.utf8_lossy().lines()[number - 1]
+}
+
+fn stray(from: Point, reach: Int, edit rng: Rng) -> Point {
+  Point { x: from.x + rng.between(-reach, reach), y: from.y + rng.between(-reach, reach) }
+}
+
+// These bend, snag, run into land, overstretch the wire and use up the fuel.
+fn careless_sweep(edit rng: Rng) -> Order {
+  var course: List<Point> = [Point { x: rng.between(100, 2000), y: rng.between(300, 1200) }]
+  for at in 0..3 { course.push(stray(course[at], 400, edit rng)) }
+  courses: Courses = if rng.chance(0.5) {
+    :abreast(course, rng.between(2, 7))
+  } else {
+    :separate(course, course.map(point => stray(point, 420, edit rng)))
+  }
+
+  :sweep(courses, rng.between(3, 12))
+}
+
+const recorded_replays: [u8] = embed "golden/replays.txt"
+
+fn replay_line(number: HarborNumber) -> Text {
+  var rng = random.new(number)
+  voyage = Voyage(number, orders: List.filled_by(20, _ => careless_sweep(edit rng)))
+  "{number}: {voyage.orders.size} sweeps, {voyage.game.fuel} L left, {fingerprint(voyage.game)}"
+}
+
+test "saved sweeps prove the same squares and burn the same fuel as they did" {
+  set_time_limit(120s)
+  number = each(1..=30)
+  expect replay_line(number) == recorded_replays.utf8_lossy().lines()[number - 1]
+}
+
+const saved_win: [u8] = embed "golden/saved-win.json"
+
+test "a win that an earlier version saved is still a win in the browser" with test_tabs {
+  tab = open_game()
+  tab.store(:local, "sweep-the-harbor", saved_win.utf8_lossy())
+  tab.reload()
+  expect tab.is_visible("Safely in") and fuel(tab) == "290 L"
+  expect tab.texts(css(".log li > *")) == [
+    "11 m",
+    "Clean pass",
+    "+65 squares · 75 L",
+    "11 m",
+    "Snagged at O8, 8.2 m down",
+    "+2 squares · 15 L",
+  ]
+}
