@@ -1,5 +1,6 @@
 // The ground that a towed wire passes over.
 import ./grid { Bounds, Point, Square, last_spot, turn }
+import ./triangle { Rectangle, Triangle, overlap }
 
 // A wire is stretched straight between the red launch and the green one.
 pub data Wire { red: Point, green: Point }
@@ -21,6 +22,12 @@ fn Step.bounds(self) -> Bounds {
 
 // The red launch moves and then the green one, so the wire sweeps out two triangles.
 pub fn Step.passes_over(self, point: Point) -> Bool {
+  claim result
+    == (overlap(Triangle.between(@from.red, @from.green, @to.red), Rectangle.at(point))
+      or overlap(Triangle.between(@to.red, @from.green, @to.green), Rectangle.at(point)))
+
+  proof is_in_triangle_is_exact(point, @from.red, @from.green, @to.red)
+  proof is_in_triangle_is_exact(point, @to.red, @from.green, @to.green)
   @bounds().has(point)
     and (is_in_triangle(point, @from.red, @from.green, @to.red)
       or is_in_triangle(point, @to.red, @from.green, @to.green))
@@ -31,6 +38,13 @@ fn is_in_triangle(point: Point, a: Point, b: Point, c: Point) -> Bool {
   if not Bounds.around(a).including(b).including(c).has(point) { return false }
   (first, second, third) = (turn(a, b, point), turn(b, c, point), turn(c, a, point))
   (first >= 0 and second >= 0 and third >= 0) or (first <= 0 and second <= 0 and third <= 0)
+}
+
+proof fn is_in_triangle_is_exact(point: Point, a: Point, b: Point, c: Point) {
+  claim is_in_triangle(point, a, b, c) == overlap(Triangle.between(a, b, c), Rectangle.at(point))
+
+  prove turn(a, b, point) + turn(b, c, point) + turn(c, a, point) == turn(a, b, c)
+  prove is_in_triangle(point, a, b, c) == Triangle.between(a, b, c).meets(Rectangle.at(point))
 }
 
 pub spec fn reaches(steps: [Step], point: Point) -> Bool {
