@@ -1,4 +1,5 @@
-import ./rules/fixtures { points }
+import ./rules/hull
+import ./rules/fixtures { points, square }
 
 // Pilchard Cove's anchorage is already swept as far as column 6.
 fn outward(length: F64, depth: Meters) -> Order {
@@ -21,4 +22,12 @@ test "orders that break the rules are dropped" {
   berth = Voyage(1).game.harbor.ships[0].berth
   voyage = Voyage(1, orders: [:sail(0, [berth]), :sail(7, [berth]), :sweep(:abreast([], 3), 7)])
   expect voyage.orders.is_empty() and voyage.game.arrivals.is_empty()
+}
+
+test "Leviathan needs K16, which she clips between two of her positions" {
+  ship = copy Voyage(6).game.harbor.ships[0]
+  passage = ship.passage([Point { x: 813, y: 473 }, Point { x: 1109, y: 643 }, ship.berth])
+  expect passage.squares().has(square("K16"))
+  expect not hull.squares_under(passage.hulls.map(it => hull.Move { from: it, to: it }))
+    .has(square("K16"))
 }

@@ -29,8 +29,8 @@ pub type Game {
 // Whatever the player does, no ship that's brought in touches the bottom.
 pub proof fn no_ship_grounds(game: Game, square: Square) {
   claim every arrival in game.arrivals {
-    every hull in arrival.passage.hulls {
-      if is_under(square, hull) { game.harbor.seabed.depth(square) > arrival.ship.draft * 10 }
+    every move in arrival.passage.moves() {
+      if is_under(square, move) { game.harbor.seabed.depth(square) > arrival.ship.draft * 10 }
     }
   }
 }

@@ -1,63 +1,82 @@
-// The squares that lie under a ship's hull.
-import ./grid { Bounds, Point, Square, last_spot, turn }
+// The squares that lie under a ship's hull as she moves.
+import ./grid { Point, Square }
+import ./slide { Slide, Track }
 
-// The outline of a hull in one position. It's convex, and its corners go clockwise.
-pub data Hull { corners: List<Point> } where corners.size >= 3
-
-fn Hull.next_corner(self, at: Size) -> Point {
-  @corners[if at + 1 < @corners.size { at + 1 } else { 0 }]
-}
-
-fn Hull.bounds(self) -> Bounds {
-  claim every corner in @corners { result.has(corner) }
-
-  var bounds = Bounds.around(@corners[0])
-  for corner in @corners { bounds = bounds.including(corner) }
-  bounds
-}
-
-pub spec fn covers(hull: Hull, point: Point) -> Bool {
-  hull.bounds().has(point)
-    and every at, corner in hull.corners { turn(corner, hull.next_corner(at), point) >= 0 }
-}
-
-// A square is under a hull if they have any point in common.
-pub spec fn is_under(square: Square, hull: Hull) -> Bool {
-  any point: Point { square.bounds().has(point) and covers(hull, point) }
-}
+// The outline of a hull in one position. Its five corners go clockwise from her port quarter.
+pub data Hull { corners: List<Point> } where corners.size == 5
 
 pub fn Hull.is_on_chart(self) -> Bool { @corners.all(corner => corner.is_on_chart()) }
 
-pub fn Hull.squares(self) -> List<Square> {
-  claim every square: Square {
-    if is_under(square, self) { result.has(square) }
-  }
+// From one position to the next, each corner goes evenly along a straight track.
+pub data Move { from: Hull, to: Hull }
 
-  grid.squares_meeting(@bounds()).filter(square => not @has_edge_clear_of(square))
+// The hull is cut into three triangles, which fan out from its first corner.
+pub fn Move.slides(self) -> [Slide; 3] { [@slide(1, 2), @slide(2, 3), @slide(3, 4)] }
+
+fn Move.slide(self, second: Size, third: Size) -> Slide {
+  require second < 5, third < 5
+
+  Slide { a: @track(0), b: @track(second), c: @track(third) }
 }
 
-// Two convex shapes are apart if one is wholly outside an edge of the other.
-fn Hull.has_edge_clear_of(self, square: Square) -> Bool {
-  claim if result { not is_under(square, self) }
+fn Move.track(self, corner: Size) -> Track {
+  require corner < 5
 
-  for at, corner in @corners {
-    if is_left_of(square.bounds(), corner, @next_corner(at)) { return true }
-  }
-
-  false
+  Track { from: @from.corners[corner], to: @to.corners[corner] }
 }
 
-fn is_left_of(bounds: Bounds, from: Point, to: Point) -> Bool {
-  claim if result {
-    every point: Point {
-      if bounds.has(point) { turn(from, to, point) < 0 }
+// A square is under a hull if they have any place in common, at any instant of its move.
+pub spec fn is_under(square: Square, move: Move) -> Bool {
+  any slide in move.slides() { slide.comes_within(square, 0) }
+}
+
+// It's all but under if the hull misses it by no more than 1/1024 of the distance that a corner
+// goes.
+pub spec fn is_all_but_under(square: Square, move: Move) -> Bool {
+  any slide in move.slides() { slide.comes_within(square, slide.travel()) }
+}
+
+// Each square is listed once.
+pub fn squares_under(moves: [Move]) -> List<Square> {
+  claim every move in moves {
+    every square: Square {
+      if is_under(square, move) { result.has(square) }
     }
   }
 
-  rightmost_corner = Point {
-    x: if to.y > from.y { bounds.left } else { bounds.right },
-    y: if to.x > from.x { bounds.bottom } else { bounds.top },
+  claim every square in result {
+    any move in moves { is_all_but_under(square, move) }
   }
 
-  turn(from, to, rightmost_corner) < 0
+  var found = Set<Square>()
+  for move in moves { move.add_squares(edit found) }
+  found.keys()
+}
+
+// Most of the squares near a move were under the one before, and needn't be looked at again.
+fn Move.add_squares(self, edit found: Set<Square>) {
+  claim every square: Square {
+    if (old found).has(square) or is_under(square, self) { found.has(square) }
+  }
+
+  claim every square: Square {
+    if found.has(square) { (old found).has(square) or is_all_but_under(square, self) }
+  }
+
+  slides = @slides()
+  bounds = slides[0].bounds().joining(slides[1].bounds()).joining(slides[2].bounds())
+  nearby = grid.squares_meeting(bounds)
+  prove every square: Square {
+    if is_under(square, self) { nearby.has(square) }
+  }
+
+  for at, square in nearby {
+    invariant every earlier in nearby[..at] {
+      if is_under(earlier, self) { found.has(earlier) }
+    }
+
+    if not found.has(square) and slides.any(slide => slide.passes_over(square)) {
+      found.add(square)
+    }
+  }
 }

@@ -1,16 +1,29 @@
 // Whether a ship may take a route.
 import ./chart { Chart }
 import ./grid { Square }
-import ./hull { Hull, is_under }
+import ./hull { Hull, Move, is_under }
 import ./seabed { Meters }
 
-// Every position that a ship's hull takes along her route.
+// The positions that a ship's hull takes along her route, in order.
 pub data Passage { draft: Meters, hulls: List<Hull> }
 
+// She moves from each position to the next, and comes to rest in the last.
+pub fn Passage.moves(self) -> List<Move> {
+  claim result.size == @hulls.size
+  claim every at, move in result {
+    move.from == @hulls[at] and move.to == (@hulls.get(at + 1) else @hulls[at])
+  }
+
+  List.filled_by(@hulls.size, at => Move {
+    from: @hulls[at],
+    to: @hulls[min(at + 1, @hulls.size - 1)],
+  })
+}
+
 pub spec fn is_proved(passage: Passage, chart: Chart) -> Bool {
-  every hull in passage.hulls {
-    hull.is_on_chart() and every square: Square {
-      if is_under(square, hull) { chart.depth(square) >= passage.draft }
+  (every hull in passage.hulls { hull.is_on_chart() }) and every move in passage.moves() {
+    every square: Square {
+      if is_under(square, move) { chart.depth(square) >= passage.draft }
     }
   }
 }
@@ -31,13 +44,4 @@ pub fn Passage.judge(self, chart: Chart) -> Verdict {
   if unproved.is_empty() { :certified } else { :unproved(unproved) }
 }
 
-// Each square is listed once.
-pub fn Passage.squares(self) -> List<Square> {
-  claim every hull in @hulls {
-    every square: Square {
-      if is_under(square, hull) { result.has(square) }
-    }
-  }
-
-  Set.of(@hulls.flat_map(hull => hull.squares())).keys()
-}
+pub fn Passage.squares(self) -> List<Square> { hull.squares_under(@moves()) }
