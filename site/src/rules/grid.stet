@@ -119,14 +119,22 @@ pub fn squares_meeting(bounds: Bounds) -> List<Square> {
   }
 
   (first_row, end_row) = (max((bounds.top - 1) / side, 0), min(bounds.bottom / side + 1, rows))
+  (first_column, end_column) =
+    (max((bounds.left - 1) / side, 0), min(bounds.right / side + 1, columns))
   var found = List<Square>()
-  for index in first_row * columns..end_row * columns {
+  for row in first_row..end_row {
     invariant every earlier: Square {
-      if earlier.index < index and earlier.bounds().meets(bounds) { found.has(earlier) }
+      if earlier.row() < row and earlier.bounds().meets(bounds) { found.has(earlier) }
     }
 
-    square = Square { index }
-    if square.bounds().meets(bounds) { found.push(square) }
+    for index in row * columns + first_column..row * columns + end_column {
+      invariant every earlier: Square {
+        if earlier.index < index and earlier.bounds().meets(bounds) { found.has(earlier) }
+      }
+
+      square = Square { index }
+      if square.bounds().meets(bounds) { found.push(square) }
+    }
   }
 
   found
