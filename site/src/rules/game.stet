@@ -3,7 +3,7 @@ import ./courses { Courses }
 import ./grid { Point, Square }
 import ./harbor { Harbor }
 import ./hull { is_under }
-import ./passage { Passage, is_proved }
+import ./passage { Passage, is_clearly_proved, is_proved }
 import ./seabed { Meters }
 import ./ship { Ship }
 import ./survey { Survey }
@@ -24,6 +24,16 @@ pub type Game {
   // A ship comes in only over squares that are proved to her draft.
   claim every arrival in @arrivals {
     arrival.passage.draft == arrival.ship.draft and is_proved(arrival.passage, @survey.chart)
+  }
+  // What was certified is her own passage to her own berth.
+  claim every arrival in @arrivals {
+    @harbor.ships.has(arrival.ship)
+      and arrival.route.last() == arrival.ship.berth
+      and arrival.passage == arrival.ship.passage(arrival.route)
+  }
+  // She comes in only once.
+  claim every later in 0..@arrivals.size {
+    every earlier in 0..later { @arrivals[earlier].ship != @arrivals[later].ship }
   }
 
 // Whatever the player does, no ship that's brought in touches the bottom.
@@ -74,7 +84,15 @@ pub fn Game.arrival_of(self, ship: Ship) -> Arrival? {
   @arrivals.first_where(it => it.ship == ship)
 }
 
-pub fn Game.waiting(self) -> List<Ship> { @harbor.ships.filter(ship => @arrival_of(ship) is none) }
+pub spec fn Game.is_waiting(self, ship: Ship) -> Bool {
+  @harbor.ships.has(ship) and every arrival in @arrivals { arrival.ship != ship }
+}
+
+pub fn Game.waiting(self) -> List<Ship> {
+  claim every ship: Ship { result.has(ship) == @is_waiting(ship) }
+
+  @harbor.ships.filter(ship => @arrival_of(ship) is none)
+}
 
 // Brings a waiting ship in, if her route reaches her berth and is certified.
 pub fn Game.sail(edit self, ship: Ship, route: [Point]) -> Bool {
@@ -85,7 +103,14 @@ pub fn Game.sail(edit self, ship: Ship, route: [Point]) -> Bool {
     identical(self, old self)
   }
 
-  claim @fuel == old @fuel and identical(@survey, old @survey)
+  // A waiting ship isn't turned away from a route that's proved.
+  claim if (old self).is_waiting(ship)
+      and route.last() == ship.berth
+      and is_clearly_proved(ship.passage(route), @survey.chart) {
+    result
+  }
+
+  claim @fuel == old @fuel and identical(@survey, old @survey) and identical(@harbor, old @harbor)
 
   if not @waiting().has(ship) or route.last() != ship.berth { return false }
   passage = ship.passage(route)
@@ -94,7 +119,13 @@ pub fn Game.sail(edit self, ship: Ship, route: [Point]) -> Bool {
   true
 }
 
-pub fn Game.is_won(self) -> Bool { @waiting().is_empty() }
+pub fn Game.is_won(self) -> Bool {
+  claim result == every ship in @harbor.ships {
+    any arrival in @arrivals { arrival.ship == ship }
+  }
+
+  @waiting().is_empty()
+}
 
 // The least fuel that's left at the end for two stars, and for three.
 pub fn Game.star_marks(self) -> (Int, Int) { (Int(@harbor.fuel) / 5, Int(@harbor.fuel) * 2 / 5) }

@@ -36,8 +36,14 @@ pub spec fn is_all_but_under(square: Square, move: Move) -> Bool {
   any slide in move.slides() { slide.comes_within(square, slide.travel()) }
 }
 
-// Each square is listed once.
+pub spec fn lists_each_once(squares: [Square]) -> Bool {
+  every later in 0..squares.size {
+    every earlier in 0..later { squares[earlier] != squares[later] }
+  }
+}
+
 pub fn squares_under(moves: [Move]) -> List<Square> {
+  claim lists_each_once(result)
   claim every move in moves {
     every square: Square {
       if is_under(square, move) { result.has(square) }

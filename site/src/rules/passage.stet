@@ -1,7 +1,7 @@
 // Whether a ship may take a route.
 import ./chart { Chart }
 import ./grid { Square }
-import ./hull { Hull, Move, is_under }
+import ./hull { Hull, Move, is_all_but_under, is_under, lists_each_once }
 import ./seabed { Meters }
 
 // The positions that a ship's hull takes along her route, in order.
@@ -28,13 +28,36 @@ pub spec fn is_proved(passage: Passage, chart: Chart) -> Bool {
   }
 }
 
+// This also asks for the squares that her hull misses by a hair.
+pub spec fn is_clearly_proved(passage: Passage, chart: Chart) -> Bool {
+  (every hull in passage.hulls { hull.is_on_chart() }) and every move in passage.moves() {
+    every square: Square {
+      if is_all_but_under(square, move) { chart.depth(square) >= passage.draft }
+    }
+  }
+}
+
 // `unproved` lists the squares under the hull that haven't been proved deep enough.
 pub type Verdict = certified | unproved(List<Square>) | off_chart
 
 pub fn Passage.judge(self, chart: Chart) -> Verdict {
   claim if result is :certified { is_proved(self, chart) }
+  claim if is_clearly_proved(self, chart) { result is :certified }
+
+  // A red square is one that she needs and hasn't got, and the page can count them.
   claim if result is :unproved(squares) {
-    not squares.is_empty() and every square in squares { chart.depth(square) < @draft }
+    not squares.is_empty() and lists_each_once(squares) and every square in squares {
+      chart.depth(square) < @draft and any move in @moves() { is_all_but_under(square, move) }
+    }
+  }
+
+  // No such square is left unmarked.
+  claim if result is :unproved(squares) {
+    every move in @moves() {
+      every square: Square {
+        if is_under(square, move) and chart.depth(square) < @draft { squares.has(square) }
+      }
+    }
   }
 
   claim (result is :off_chart) == any hull in @hulls { not hull.is_on_chart() }
