@@ -21,6 +21,10 @@ pub type Game {
 }
   claim @survey.seabed == @harbor.seabed
   claim 0 <= @fuel <= @harbor.fuel
+  // Fuel goes only on the player's own sweeps, and each of them is paid for.
+  claim @harbor.old_sweeps.size <= @survey.sweeps.size
+    and @fuel
+      == @harbor.fuel - @survey.sweeps[@harbor.old_sweeps.size..].sum(made => tow.price(made.steps))
   // A ship comes in only over squares that are proved to her draft.
   claim every arrival in @arrivals {
     arrival.passage.draft == arrival.ship.draft and is_proved(arrival.passage, @survey.chart)
@@ -46,6 +50,12 @@ pub proof fn no_ship_grounds(game: Game, square: Square) {
 }
 
 pub fn Game.new(harbor: Harbor) -> Game {
+  claim result.harbor == harbor and result.fuel == harbor.fuel and result.arrivals.is_empty()
+  claim result.survey.sweeps.size == harbor.old_sweeps.size
+  claim every at, (courses, depth) in harbor.old_sweeps {
+    result.survey.sweeps[at] == sweep.run(harbor.seabed, wire.steps_between(courses.wires()), depth)
+  }
+
   var survey = Survey(harbor.seabed)
   for (courses, depth) in harbor.old_sweeps {
     _ = survey.sweep(wire.steps_between(courses.wires()), depth)
@@ -65,7 +75,15 @@ pub fn Game.sweep(edit self, courses: Courses, depth: Meters) -> Sweep? {
     none => identical(self, old self)
   }
 
-  claim @arrivals == old @arrivals
+  // It's the plan for these courses, run over this harbor's seabed.
+  spec planned = (old self).plan(courses).steps
+  claim (result is none) == planned.is_empty()
+  claim if result is some(made) { made == sweep.run(@harbor.seabed, planned, depth) }
+
+  // So the launches make the courses' own steps from the start, and skip none.
+  claim if result is some(made) { made.steps.is_prefix_of(wire.steps_between(courses.wires())) }
+
+  claim @arrivals == old @arrivals and identical(@harbor, old @harbor)
 
   steps = @plan(courses).steps
   if steps.is_empty() { return none }

@@ -15,8 +15,17 @@ pub type Limit = land | wire_length | fuel
 pub data Tow { steps: List<Step>, limit: Limit? }
 
 pub fn plan(wires: [Wire], seabed: Seabed, fuel: Int) -> Tow {
+  spec plotted = wire.steps_between(wires)
   claim result.steps.is_empty() or price(result.steps) <= fuel
   claim every step in result.steps { fits(step.from) and fits(step.to) }
+
+  // The launches follow what was plotted, and stop short only for the reason that's given.
+  claim result.steps.is_prefix_of(plotted)
+  claim match result.limit {
+    some(limit) => result.steps.size < plotted.size
+      and forbids(limit, plotted[..result.steps.size + 1], seabed, fuel)
+    none => result.steps == plotted
+  }
 
   var steps = List<Step>(), run = 0
   for step in wire.steps_between(wires) {
@@ -33,6 +42,16 @@ pub fn plan(wires: [Wire], seabed: Seabed, fuel: Int) -> Tow {
   }
 
   Tow { steps, limit: none }
+}
+
+// Whether a limit rules out the last of these steps.
+spec fn forbids(limit: Limit, steps: [Step], seabed: Seabed, fuel: Int) -> Bool {
+  last = steps.last() else return false
+  match limit {
+    :wire_length => not fits(last.from) or not fits(last.to)
+    :land => not is_afloat(last.from, seabed) or not is_afloat(last.to, seabed)
+    :fuel => price(steps) > fuel
+  }
 }
 
 pub spec fn price(steps: [Step]) -> Int { setting_cost + steps.sum(distance_run).ceil_div(side) }
@@ -56,6 +75,11 @@ fn distance_run(step: Step) -> u16 {
 }
 
 fn distance(from: Point, to: Point) -> u16 {
+  // It's the nearest whole number to the true distance.
+  claim Int(result) * (Int(result) - 1)
+    <= squared_distance(from, to)
+    <= Int(result) * (Int(result) + 1)
+
   u16(F64(squared_distance(from, to)).sqrt().round().to_int_clamped(0, 16_384))
 }
 

@@ -13,6 +13,9 @@ pub fn Wire.middle(self) -> Point {
 pub data Step { from: Wire, to: Wire }
 
 pub fn steps_between(wires: [Wire]) -> List<Step> {
+  claim result.size == max(wires.size - 1, 0)
+  claim every at, step in result { step.from == wires[at] and step.to == wires[at + 1] }
+
   List.filled_by(max(wires.size - 1, 0), at => Step { from: wires[at], to: wires[at + 1] })
 }
 
