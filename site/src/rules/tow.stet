@@ -1,10 +1,9 @@
 // How much of a plotted tow the launches can make, and what it costs. Nothing here depends on a
 // hidden rock, so all of it can be shown to the player beforehand.
-import ./grid { Point, Square, side }
+import ./grid { Point, side, squared_distance }
 import ./seabed { Seabed }
+import ./shore { is_afloat, is_by_land, keeps_off_land }
 import ./wire { Step, Wire }
-
-pub const longest_wire = 8 * side
 
 // Setting the wire burns this many liters, and then each launch burns one for every square it runs.
 pub const setting_cost = 10
@@ -17,7 +16,10 @@ pub data Tow { steps: List<Step>, limit: Limit? }
 pub fn plan(wires: [Wire], seabed: Seabed, fuel: Int) -> Tow {
   spec plotted = wire.steps_between(wires)
   claim result.steps.is_empty() or price(result.steps) <= fuel
-  claim every step in result.steps { fits(step.from) and fits(step.to) }
+  claim every step in result.steps { step.from.fits() and step.to.fits() }
+  claim every step in result.steps {
+    keeps_off_land(step.from, seabed) and keeps_off_land(step.to, seabed)
+  }
 
   // The launches follow what was plotted, and stop short only for the reason that's given.
   claim result.steps.is_prefix_of(plotted)
@@ -31,7 +33,7 @@ pub fn plan(wires: [Wire], seabed: Seabed, fuel: Int) -> Tow {
   for step in wire.steps_between(wires) {
     invariant run == steps.sum(distance_run)
 
-    if not fits(step.from) or not fits(step.to) { return Tow { steps, limit: :wire_length } }
+    if not step.from.fits() or not step.to.fits() { return Tow { steps, limit: :wire_length } }
     if not is_afloat(step.from, seabed) or not is_afloat(step.to, seabed) {
       return Tow { steps, limit: :land }
     }
@@ -48,8 +50,8 @@ pub fn plan(wires: [Wire], seabed: Seabed, fuel: Int) -> Tow {
 spec fn forbids(limit: Limit, steps: [Step], seabed: Seabed, fuel: Int) -> Bool {
   last = steps.last() else return false
   match limit {
-    :wire_length => not fits(last.from) or not fits(last.to)
-    :land => not is_afloat(last.from, seabed) or not is_afloat(last.to, seabed)
+    :wire_length => not last.from.fits() or not last.to.fits()
+    :land => is_by_land(last.from, seabed) or is_by_land(last.to, seabed)
     :fuel => price(steps) > fuel
   }
 }
@@ -81,22 +83,4 @@ fn distance(from: Point, to: Point) -> u16 {
     <= Int(result) * (Int(result) + 1)
 
   u16(F64(squared_distance(from, to)).sqrt().round().to_int_clamped(0, 16_384))
-}
-
-fn squared_distance(from: Point, to: Point) -> Int {
-  (to.x - from.x) * (to.x - from.x) + (to.y - from.y) * (to.y - from.y)
-}
-
-pub fn fits(wire: Wire) -> Bool {
-  squared_distance(wire.red, wire.green) <= longest_wire * longest_wire
-}
-
-// Neither launch, nor the wire between them, may be on land or off the chart.
-fn is_afloat(wire: Wire, seabed: Seabed) -> Bool {
-  parts = 32
-  every part in 0..=parts {
-    x = wire.red.x + (wire.green.x - wire.red.x) * part / parts
-    y = wire.red.y + (wire.green.y - wire.red.y) * part / parts
-    Square.under(Point { x, y }) is some(square) and not seabed.is_land(square)
-  }
 }

@@ -31,3 +31,10 @@ test "a plan gives no hidden rock away" {
   wires = eastward(1, 1, 8, 4)
   expect plan(wires, seabed_with([("C5", 1)]), 99) == plan(wires, seabed_with([]), 99)
 }
+
+// The islet is at a different place along the wire each time.
+test "a wire at its longest doesn't pass over an islet, wherever that is between the launches" {
+  row = each(1..=8)
+  tow = plan(eastward(1, 1, 8, 9), seabed_with([("{grid.row_letter(row)}5", 0)]), 99)
+  expect tow.limit == :land and tow.steps.size == 11
+}

@@ -1,9 +1,15 @@
 // The ground that a towed wire passes over.
-import ./grid { Bounds, Point, Square, last_spot, turn }
+import ./grid { Bounds, Point, Square, last_spot, side, squared_distance, turn }
 import ./triangle { Rectangle, Triangle, overlap }
 
 // A wire is stretched straight between the red launch and the green one.
 pub data Wire { red: Point, green: Point }
+
+const longest_wire = 8 * side
+
+pub fn Wire.fits(self) -> Bool {
+  squared_distance(@red, @green) <= longest_wire * longest_wire
+}
 
 pub fn Wire.middle(self) -> Point {
   Point { x: (@red.x + @green.x) / 2, y: (@red.y + @green.y) / 2 }

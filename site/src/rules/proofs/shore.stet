@@ -1,0 +1,97 @@
+// Why a few points on a wire tell whether it's clear of the land.
+part of shore
+
+proof fn point_is_by_land(wire: Wire, seabed: Seabed, part: Int) {
+  require 0 <= part <= parts, not is_on_water(point_on(wire, part), seabed)
+  claim is_by_land(wire, seabed)
+
+  if Square.under(point_on(wire, part)) is some(square) {
+    triangle.overlap_at(
+      Triangle.between(wire.red, wire.green, wire.green),
+      grown(square, 1),
+      Blend { a: parts - part, b: part, c: 0 },
+    )
+  }
+}
+
+spec fn are_points_on_water(wire: Wire, seabed: Seabed) -> Bool {
+  every part in 0..parts + 1 { is_on_water(point_on(wire, part), seabed) }
+}
+
+proof fn points_are_enough(wire: Wire, seabed: Seabed) {
+  require wire.fits(), are_points_on_water(wire, seabed)
+  claim keeps_off_land(wire, seabed)
+
+  prove point_on(wire, 0) == wire.red and point_on(wire, parts) == wire.green
+  prove every square: Square {
+    if seabed.is_land(square) { not meets(wire, square, -9) }
+  } by {
+    land_is_missed(wire, seabed, square)
+  }
+}
+
+proof fn land_is_missed(wire: Wire, seabed: Seabed, square: Square) {
+  require wire.fits(), are_points_on_water(wire, seabed)
+  claim if meets(wire, square, -9) { not seabed.is_land(square) }
+
+  prove every blend: Blend {
+    if is_deep_in(wire, square, blend) { not seabed.is_land(square) }
+  } by {
+    nearest_point_is_inside(wire, square, blend)
+    square_under_point_is_water(wire, seabed, nearest_part(blend), square)
+  }
+
+  unfold overlap(Triangle.between(wire.red, wire.green, wire.green), grown(square, -9))
+}
+
+proof fn square_under_point_is_water(wire: Wire, seabed: Seabed, part: Int, square: Square) {
+  require are_points_on_water(wire, seabed), 0 <= part <= parts
+  claim if Square.under(point_on(wire, part)) == square { not seabed.is_land(square) } by {
+    cases part
+  }
+}
+
+spec fn is_deep_in(wire: Wire, square: Square, blend: Blend) -> Bool {
+  grown(square, -9).holds(Triangle.between(wire.red, wire.green, wire.green).place(blend))
+}
+
+spec fn nearest_part(blend: Blend) -> Int {
+  claim 0 <= result <= parts and is_nearest(result, blend.b + blend.c, blend.a + blend.b + blend.c)
+
+  (along, whole) = (blend.b + blend.c, blend.a + blend.b + blend.c)
+  (2 * along * parts + whole) / (2 * whole)
+}
+
+// Whether a point is within half a part of the place that's along / whole of the way across.
+spec fn is_nearest(part: Int, along: Int, whole: Int) -> Bool {
+  2 * (part * whole - along * parts).abs() <= whole
+}
+
+proof fn nearest_point_is_inside(wire: Wire, square: Square, blend: Blend) {
+  require wire.fits(), is_deep_in(wire, square, blend)
+  claim Square.under(point_on(wire, nearest_part(blend))) == square
+
+  bounds = square.bounds()
+  (along, whole) = (blend.b + blend.c, blend.a + blend.b + blend.c)
+  lands_inside(
+    wire.red.x,
+    wire.green.x - wire.red.x,
+    bounds.left,
+    along,
+    whole,
+    nearest_part(blend),
+  )
+  lands_inside(wire.red.y, wire.green.y - wire.red.y, bounds.top, along, whole, nearest_part(blend))
+}
+
+// In one coordinate, the nearest point is at most 8 units away, and rounding moves it less than
+// one.
+proof fn lands_inside(start: Int, run: Int, low: Int, along: Int, whole: Int, part: Int) {
+  require whole > 0, run.abs() <= 512, is_nearest(part, along, whole)
+  require (low + 9) * whole <= start * whole + run * along <= (low + 55) * whole
+  claim low <= start + run * part / parts < low + 64
+
+  prove (run * (part * whole - along * parts)).abs() <= 256 * whole
+  prove (start * parts + run * part - (low + 1) * parts) * whole >= 0
+  prove ((low + 63) * parts - start * parts - run * part) * whole >= 0
+}
