@@ -88,12 +88,22 @@ pub const sharpest_turn = 0.05
 
 // Adds poses wherever the heading jumps, so that a swing can't skip the water that it passes over.
 pub fn with_swings(poses: [Pose]) -> List<Pose> {
+  claim if not poses.is_empty() { not result.is_empty() and identical(result[0], poses[0]) }
+
   var filled = List<Pose>()
-  for pose in poses {
+  for at, pose in poses {
+    invariant if at == 0 {
+      filled.is_empty()
+    } else {
+      not filled.is_empty() and identical(filled[0], poses[0])
+    }
+
     if copy filled.last() is some(before) {
       swing = (pose.heading - before.heading + pi).floor_mod(tau) - pi
       parts = (swing.abs() / sharpest_turn).ceil().to_int_clamped(1)
       for part in 1..parts {
+        invariant not filled.is_empty() and identical(filled[0], poses[0])
+
         share = F64(part) / F64(parts)
         filled.push(Pose {
           place: before.place.mix(pose.place, share),
