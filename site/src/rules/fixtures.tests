@@ -31,6 +31,13 @@ pub fn points(places: [(F64, F64)]) -> List<Point> {
   places.map(((x, y)) => line.nearest_point(line.vector(x, y) * F64(side)))
 }
 
+// A line for a test to generate. It can go anywhere on the chart, and double back or stand still.
+pub type Drawn = List<(u8, u8)> where it.size <= 6
+
+pub fn line_of(drawn: Drawn) -> List<Point> {
+  drawn.map(((x, y)) => Point { x: 9 * Int(x), y: 6 * Int(y) })
+}
+
 pub fn straight(from: F64, to: F64, y: F64, spread: Spread) -> Courses {
   :abreast(points([(from, y), (to, y)]), spread)
 }

@@ -1,4 +1,4 @@
-import ./fixtures { collier, points }
+import ./fixtures { Drawn, collier, line_of, points }
 
 fn names_under(route: [(F64, F64)]) -> List<Text> {
   collier().passage(points(route)).squares().sorted_by(it => it.index).map(it => it.name())
@@ -26,16 +26,9 @@ test "a hull is convex and clockwise at any heading" (degrees: u16) {
   }
 }
 
-// These are places on the chart, nine units apart across it and six down it.
-fn route_of(drawn: [(u8, u8)]) -> List<Point> {
-  drawn.map(((x, y)) => Point { x: 9 * Int(x), y: 6 * Int(y) })
-}
-
-type Drawn = List<(u8, u8)> where it.size <= 6
-
 // The tested claims on poses, hulls and passages are checked on these calls too.
 test "on any route, her hull has her length and beam all the way" (drawn: Drawn) {
-  for hull in collier().passage(route_of(drawn)).hulls {
+  for hull in collier().passage(line_of(drawn)).hulls {
     [port_quarter, port_bow, bow, starboard_bow, starboard_quarter] =
       hull.corners.map(vector_of) else panic("a hull has five corners")
     expect ((bow - port_quarter.mix(starboard_quarter, 0.5)).length() - 192.0).abs() < 1.5
@@ -48,17 +41,17 @@ test "on any route, her hull has her length and beam all the way" (drawn: Drawn)
 // So a square that's all but under her is within 1/64 of a unit of her hull.
 test "no corner of the largest ship goes more than 16 units in one move" (drawn: Drawn) {
   ship = Ship { ..collier(), length: 255, beam: 64 }
-  for move in ship.passage(route_of(drawn)).moves() {
+  for move in ship.passage(line_of(drawn)).moves() {
     expect move.slides().all(slide => slide.travel() <= 16)
   }
 }
 
 test "she ends a long leg bow first, whichever way it goes" (drawn: Drawn) {
-  drawn_line = ([collier().anchorage] + route_of(drawn)).map(vector_of)
+  drawn_line = ([collier().anchorage] + line_of(drawn)).map(vector_of)
   [.., from, to] = drawn_line else return
   if (to - from).length() < 64.0 { return }
 
-  hulls = collier().passage(route_of(drawn)).hulls
+  hulls = collier().passage(line_of(drawn)).hulls
   bow = to + (to - from) * (96.0 / (to - from).length())
   expect (vector_of(hulls[hulls.size - 1].corners[2]) - bow).length() < 0.71
 }
