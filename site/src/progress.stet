@@ -23,6 +23,16 @@ pub fn Progress.voyage(self, number: HarborNumber) -> Voyage {
 }
 
 pub fn Progress.keep(edit self, voyage: Voyage) {
+  claim @orders_in(voyage.number) == voyage.orders
+
+  // Stars are never lost, and no other harbor's game is touched.
+  claim @stars_in(voyage.number) == max(old @stars_in(voyage.number), voyage.game.stars())
+  claim every other: HarborNumber {
+    if other != voyage.number {
+      @orders_in(other) == old @orders_in(other) and @stars_in(other) == old @stars_in(other)
+    }
+  }
+
   @harbor = voyage.number
   @orders[voyage.number] = voyage.orders
   @best_stars[voyage.number] = max(@stars_in(voyage.number), voyage.game.stars())

@@ -69,6 +69,13 @@ test "saved sweeps prove the same squares and burn the same fuel as they did" {
   expect replay_line(number) == recorded_replays.utf8_lossy().lines()[number - 1]
 }
 
+test "any game is the same after it has been saved and loaded" (number: HarborNumber, seed: u16) {
+  var rng = random.new(seed), progress = Progress {}
+  played = Voyage(number, orders: List.filled_by(4, _ => careless_sweep(edit rng)))
+  progress.keep(played)
+  expect json.decode<Progress>(json.encode(progress)).voyage(number) == played
+}
+
 const saved_win: [u8] = embed "golden/saved-win.json"
 
 test "a win that an earlier version saved is still a win in the browser" with test_tabs {
