@@ -33,7 +33,11 @@ pub fn Voyage.new(number: HarborNumber, orders: [Order] = []) -> Voyage {
 
 pub fn Voyage.obey(edit self, order: Order) -> Bool {
   // What's saved is just the orders that were carried out, and a refused one changes nothing.
-  claim if result { @orders == old @orders + [order] and @number == old @number } else { identical(self, old self) }
+  claim if result {
+    @orders == old @orders + [order] and @number == old @number
+  } else {
+    identical(self, old self)
+  }
 
   is_obeyed = not @game.is_won() and match order {
     :sweep(courses, depth) => @sweep(courses, depth)

@@ -127,10 +127,6 @@ pub fn squares_meeting(bounds: Bounds) -> List<Square> {
     (max((bounds.left - 1) / side, 0), min(bounds.right / side + 1, columns))
   var found = List<Square>()
   for row in first_row..end_row {
-    invariant every earlier: Square {
-      if earlier.row() < row and earlier.bounds().meets(bounds) { found.has(earlier) }
-    }
-
     for index in row * columns + first_column..row * columns + end_column {
       invariant every earlier: Square {
         if earlier.index < index and earlier.bounds().meets(bounds) { found.has(earlier) }

@@ -72,9 +72,6 @@ fn Move.add_squares(self, edit found: Set<Square>) {
   slides = @slides()
   bounds = slides[0].bounds().joining(slides[1].bounds()).joining(slides[2].bounds())
   nearby = grid.squares_meeting(bounds)
-  prove every square: Square {
-    if is_under(square, self) { nearby.has(square) }
-  }
 
   for at, square in nearby {
     invariant every earlier in nearby[..at] {

@@ -102,8 +102,6 @@ pub fn with_swings(poses: [Pose]) -> List<Pose> {
       swing = (pose.heading - before.heading + pi).floor_mod(tau) - pi
       parts = (swing.abs() / sharpest_turn).ceil().to_int_clamped(1)
       for part in 1..parts {
-        invariant not filled.is_empty() and identical(filled[0], poses[0])
-
         share = F64(part) / F64(parts)
         filled.push(Pose {
           place: before.place.mix(pose.place, share),

@@ -92,7 +92,6 @@ fn Slide.may_touch(self, square: Square, first: Tick, last: Tick) -> Bool {
   }
 
   middle = (first + last) / 2
-  proof touching_in_a_half(self, square, first, middle, last)
   @may_touch(square, first, middle) or @may_touch(square, middle, last)
 }
 

@@ -35,6 +35,7 @@ pub fn Step.passes_over(self, point: Point) -> Bool {
     == (overlap(Triangle.between(@from.red, @from.green, @to.red), Rectangle.at(point))
       or overlap(Triangle.between(@to.red, @from.green, @to.green), Rectangle.at(point)))
 
+  // The same fact serves for each of the two triangles.
   proof is_in_triangle_is_exact(point, @from.red, @from.green, @to.red)
   proof is_in_triangle_is_exact(point, @to.red, @from.green, @to.green)
   @bounds().has(point)
@@ -52,7 +53,6 @@ fn is_in_triangle(point: Point, a: Point, b: Point, c: Point) -> Bool {
 proof fn is_in_triangle_is_exact(point: Point, a: Point, b: Point, c: Point) {
   claim is_in_triangle(point, a, b, c) == overlap(Triangle.between(a, b, c), Rectangle.at(point))
 
-  prove turn(a, b, point) + turn(b, c, point) + turn(c, a, point) == turn(a, b, c)
   prove is_in_triangle(point, a, b, c) == Triangle.between(a, b, c).meets(Rectangle.at(point))
 }
 

@@ -22,7 +22,6 @@ proof fn points_are_enough(wire: Wire, seabed: Seabed) {
   require wire.fits(), are_points_on_water(wire, seabed)
   claim keeps_off_land(wire, seabed)
 
-  prove point_on(wire, 0) == wire.red and point_on(wire, parts) == wire.green
   prove every square: Square {
     if seabed.is_land(square) { not meets(wire, square, -9) }
   } by {
@@ -40,15 +39,11 @@ proof fn land_is_missed(wire: Wire, seabed: Seabed, square: Square) {
     nearest_point_is_inside(wire, square, blend)
     square_under_point_is_water(wire, seabed, nearest_part(blend), square)
   }
-
-  unfold overlap(Triangle.between(wire.red, wire.green, wire.green), grown(square, -9))
 }
 
 proof fn square_under_point_is_water(wire: Wire, seabed: Seabed, part: Int, square: Square) {
   require are_points_on_water(wire, seabed), 0 <= part <= parts
-  claim if Square.under(point_on(wire, part)) == square { not seabed.is_land(square) } by {
-    cases part
-  }
+  claim if Square.under(point_on(wire, part)) == square { not seabed.is_land(square) }
 }
 
 spec fn is_deep_in(wire: Wire, square: Square, blend: Blend) -> Bool {
@@ -92,6 +87,4 @@ proof fn lands_inside(start: Int, run: Int, low: Int, along: Int, whole: Int, pa
   claim low <= start + run * part / parts < low + 64
 
   prove (run * (part * whole - along * parts)).abs() <= 256 * whole
-  prove (start * parts + run * part - (low + 1) * parts) * whole >= 0
-  prove ((low + 63) * parts - start * parts - run * part) * whole >= 0
 }

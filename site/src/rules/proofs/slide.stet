@@ -17,12 +17,6 @@ spec fn touches_between(slide: Slide, square: Square, first: Tick, last: Tick) -
   }
 }
 
-proof fn touching_in_a_half(slide: Slide, square: Square, first: Tick, middle: Tick, last: Tick) {
-  claim if touches_between(slide, square, first, last) {
-    touches_between(slide, square, first, middle) or touches_between(slide, square, middle, last)
-  }
-}
-
 proof fn touching_starts_near(slide: Slide, square: Square, first: Tick, last: Tick) {
   require first < last
   claim if touches_between(slide, square, first, last) {
@@ -91,7 +85,6 @@ proof fn part_starts_near(
     instant,
   )
   place_on_tick(slide, blend, first)
-  triangle.overlap_at(slide.at(first), magnified(square, (last - first) * travel), blend)
 }
 
 // No part of a triangle goes farther than its corners do.
@@ -120,15 +113,8 @@ proof fn was_near(
   claim start * ticks + run * first <= (high * ticks + (last - first) * travel) * scale
 
   since = instant.gone * ticks - first * instant.whole
-  mul_monotonic(run, travel * scale, since)
   mul_monotonic(-run, travel * scale, since)
   mul_monotonic(since, (last - first) * instant.whole, travel * scale)
-  prove (start * ticks + run * first - (low * ticks - (last - first) * travel) * scale)
-      * instant.whole
-    >= 0
-  prove ((high * ticks + (last - first) * travel) * scale - start * ticks - run * first)
-      * instant.whole
-    >= 0
 }
 
 proof fn place_on_tick(slide: Slide, blend: Blend, tick: Tick) {
@@ -149,11 +135,6 @@ proof fn near_at_tick(slide: Slide, square: Square, tick: Tick) {
     }
   } by {
     place_on_tick(slide, blend, tick)
-    prove is_within(
-      slide.place(blend, Instant { gone: tick, whole: ticks }),
-      square.bounds(),
-      slide.travel(),
-    )
   }
 }
 
@@ -177,7 +158,6 @@ proof fn stays_in_bounds(slide: Slide, bounds: Bounds) {
       }
     } by {
       part_stays_in_bounds(slide, bounds, blend, instant)
-      sharing_a_place(slide.place(blend, instant), square.bounds(), bounds)
     }
   }
 }
@@ -197,9 +177,4 @@ proof fn stays_between(start: Int, end: Int, low: Int, high: Int, instant: Insta
   claim low * instant.whole
     <= start * instant.whole + (end - start) * instant.gone
     <= high * instant.whole
-}
-
-proof fn sharing_a_place(place: Place, one: Bounds, other: Bounds) {
-  require place.scale > 0, is_within(place, one, 0), is_within(place, other, 0)
-  claim one.meets(other)
 }

@@ -19,6 +19,7 @@ proof fn edges_decide(area: Rectangle, a: Vertex, b: Vertex, c: Vertex) {
 proof fn order_is_ignored(area: Rectangle, a: Vertex, b: Vertex, c: Vertex) {
   claim overlap(Triangle { a, b, c }, area) == overlap(Triangle { a, b: c, c: b }, area)
 
+  // Swapping twice gives the triangle back, so the same lemma serves for both directions.
   swapping_keeps_overlap(area, a, b, c)
   swapping_keeps_overlap(area, a, c, b)
 }
@@ -110,17 +111,11 @@ proof fn enters_by_side(area: Rectangle, a: Vertex, b: Vertex, gap: Int, run: In
     gap > 0,
     run == (b.x - a.x).abs()
   require gap * (b.y - a.y).abs() >= max(0, max(area.top - a.y, a.y - area.bottom)) * run
-  claim area.left * run <= (run - gap) * a.x + gap * b.x <= area.right * run by {
-    cases a.x < area.left
-  }
+  claim area.left * run <= (run - gap) * a.x + gap * b.x <= area.right * run
 
-  claim area.top * run <= (run - gap) * a.y + gap * b.y by {
-    cases a.x < area.left, b.y > a.y, a.y < area.top
-  }
+  claim area.top * run <= (run - gap) * a.y + gap * b.y
 
-  claim (run - gap) * a.y + gap * b.y <= area.bottom * run by {
-    cases a.x < area.left, b.y > a.y, a.y > area.bottom
-  }
+  claim (run - gap) * a.y + gap * b.y <= area.bottom * run
 }
 
 spec fn is_corner(area: Rectangle, point: Vertex) -> Bool {
@@ -175,9 +170,7 @@ proof fn corner_is_inside(area: Rectangle, a: Vertex, b: Vertex, c: Vertex) {
 }
 
 proof fn corner_is_right(area: Rectangle, a: Vertex, b: Vertex) {
-  claim if is_left_of(area, b, a) { turn(a, b, Vertex { x: area.left, y: area.top }) > 0 } by {
-    cases a.y > b.y, a.x > b.x
-  }
+  claim if is_left_of(area, b, a) { turn(a, b, Vertex { x: area.left, y: area.top }) > 0 }
 }
 
 // These give the picture a quarter turn, so that what was south is west.
@@ -188,9 +181,7 @@ spec fn Rectangle.turned(self) -> Rectangle {
 }
 
 proof fn turning_keeps_left(area: Rectangle, a: Vertex, b: Vertex) {
-  claim is_left_of(area.turned(), a.turned(), b.turned()) == is_left_of(area, a, b) by {
-    cases b.y > a.y, b.x > a.x, b.x == a.x, b.y == a.y
-  }
+  claim is_left_of(area.turned(), a.turned(), b.turned()) == is_left_of(area, a, b)
 }
 
 // The picture is turned until the edge is in the west.
@@ -210,7 +201,6 @@ proof fn edge_aside_surrounds(area: Rectangle, a: Vertex, b: Vertex, c: Vertex) 
 
   if max(a.x, b.x) < area.left {
     west_edge_surrounds(area, a, b, c)
-    prove is_corner(area, Vertex { x: area.left, y: area.top })
   } else {
     turning_keeps_left(area, a, b)
     turning_keeps_left(area, b, c)
@@ -241,7 +231,7 @@ proof fn west_edge_surrounds(area: Rectangle, a: Vertex, b: Vertex, c: Vertex) {
   corner_is_right(area, c, a)
   prove cx >= 0
 
-  // The other two edges can only pass north and south of the rectangle, in that order.
+  // The edge that follows can't pass south of the rectangle, or the corners would go anticlockwise.
   if b.y > area.bottom and c.y > area.bottom {
     prove a.y <= area.bottom
     if b.x > a.x {
@@ -256,21 +246,8 @@ proof fn west_edge_surrounds(area: Rectangle, a: Vertex, b: Vertex, c: Vertex) {
     prove false
   }
 
-  if a.y < area.top and c.y < area.top {
-    prove b.y >= area.top
-    prove (b.y - a.y) * (area.left - a.x) > 0
-    if b.x > a.x {
-      prove (b.x - a.x) * (c.y - a.y) <= (b.x - a.x) * (b.y - a.y)
-      prove (b.y - a.y) * (c.x - b.x) > 0
-    } else {
-      prove (b.x - a.x) * (area.top - a.y) <= 0
-    }
-
-    prove false
-  }
-
   prove turn(b, c, corner) > 0
-  prove turn(c, a, corner) > 0
+
+  // The corner is to the right of those two edges, and this puts it to the right of the west one.
   prove turn(b, c, corner) * ax + turn(c, a, corner) * bx + turn(a, b, corner) * cx == 0
-  prove turn(b, c, corner) * ax < 0 and turn(c, a, corner) * bx < 0
 }
