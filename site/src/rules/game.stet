@@ -76,7 +76,7 @@ pub fn Game.sweep(edit self, courses: Courses, depth: Meters) -> Sweep? {
   }
 
   // It's the plan for these courses, run over this harbor's seabed.
-  spec planned = (old self).plan(courses).steps
+  spec planned = tow.plan(courses.wires(), old @harbor.seabed, old @fuel).steps
   claim (result is none) == planned.is_empty()
   claim if result is some(made) { made == sweep.run(@harbor.seabed, planned, depth) }
 

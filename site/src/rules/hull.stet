@@ -11,7 +11,15 @@ pub fn Hull.is_on_chart(self) -> Bool { @corners.all(corner => corner.is_on_char
 pub data Move { from: Hull, to: Hull }
 
 // The hull is cut into three triangles, which fan out from its first corner.
-pub fn Move.slides(self) -> [Slide; 3] { [@slide(1, 2), @slide(2, 3), @slide(3, 4)] }
+pub fn Move.slides(self) -> [Slide; 3] {
+  claim every at, slide in result {
+    slide.a == Track { from: @from.corners[0], to: @to.corners[0] }
+      and slide.b == Track { from: @from.corners[at + 1], to: @to.corners[at + 1] }
+      and slide.c == Track { from: @from.corners[at + 2], to: @to.corners[at + 2] }
+  }
+
+  [@slide(1, 2), @slide(2, 3), @slide(3, 4)]
+}
 
 fn Move.slide(self, second: Size, third: Size) -> Slide {
   require second < 5, third < 5

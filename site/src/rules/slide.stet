@@ -46,6 +46,13 @@ pub spec fn Slide.comes_within(self, square: Square, margin: Int) -> Bool {
 // The farthest that a corner goes, across or down.
 pub fn Slide.travel(self) -> Int {
   claim 0 <= result <= 8192
+  claim any track in [@a, @b, @c] {
+    result == (track.to.x - track.from.x).abs() or result == (track.to.y - track.from.y).abs()
+  }
+
+  claim every track in [@a, @b, @c] {
+    (track.to.x - track.from.x).abs() <= result and (track.to.y - track.from.y).abs() <= result
+  }
 
   max(@a.travel(), max(@b.travel(), @c.travel()))
 }
