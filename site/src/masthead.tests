@@ -72,6 +72,23 @@ test "two tabs in one harbor draw on the same tank" {
   expect fuel(first) == "160 L" and fuel(second) == "160 L"
 }
 
+// A tab that's frozen, or in the back/forward cache, isn't told of another tab's save.
+test "a tab that missed another's sweep doesn't save over it" {
+  set_time_limit(120s)
+  tab = open_game()
+  swept = `{"orders":[[1,[{"sweep":[{"abreast":[[{"x":480,"y":672},{"x":864,"y":672}],4]},7]}]]]}`
+  tab.store(:local, "sweep-the-harbor", swept, is_heard: false)
+  draw(tab, [(20.5, 10.5), (24.5, 10.5)])
+  tab.click("Sweep · 18 L")
+  wait(3s)
+  expect fuel(tab) == "178 L" and tint(tab, "J13") == :proved
+
+  // The player has now seen the true chart, and can give the order again.
+  player.go(tab)
+  tab.reload()
+  expect fuel(tab) == "160 L"
+}
+
 test "a saved passage that was never certified isn't believed" {
   tab = open_game()
   tab.store(
