@@ -25,7 +25,7 @@ fn Show.cue(self) -> (Cue, F64) {
   }
 }
 
-live saved = storage.slot("sweep-the-harbor", Progress {}, on.outside_change: follow_other_tab())
+live saved = storage.slot("sweep-the-harbor", Progress(), on.outside_change: follow_other_tab())
 pub live progress = @saved.value
 
 // While an order is being shown, this is the game as it was before, so that nothing gives away how
@@ -91,9 +91,9 @@ pub fn open(number: HarborNumber) {
 }
 
 pub fn start_over() {
-  fresh = Voyage(@voyage.number)
-  @saved.change(it => it.keep(fresh))
-  resume(fresh.number)
+  number = @voyage.number
+  @saved.change(it => it.start_over(number))
+  resume(number)
 }
 
 fn follow_other_tab() {

@@ -6,14 +6,16 @@ import ./voyage { Order, Voyage }
 
 type Stars = Int where 0 <= it <= 3
 
-// `harbor` is the one that was last opened.
-pub data Progress {
-  harbor: HarborNumber = 1,
-  orders: Map<Int, List<Order>> = Map(),
+// `harbor` is the one that was last opened. Only the functions here can change a saved game.
+pub type Progress {
+  pub harbor: HarborNumber = 1,
+  pub readonly orders: Map<Int, List<Order>> = Map(),
   best_stars: Map<Int, Stars> = Map(),
 }
 
 pub Progress is Json
+
+pub fn Progress.new() -> Progress { Progress {} }
 
 pub fn Progress.orders_in(self, number: HarborNumber) -> List<Order> { @orders.get(number) else [] }
 pub fn Progress.stars_in(self, number: HarborNumber) -> Int { @best_stars.get(number) else 0 }
@@ -24,6 +26,9 @@ pub fn Progress.voyage(self, number: HarborNumber) -> Voyage {
 
 pub fn Progress.keep(edit self, voyage: Voyage) {
   claim @orders_in(voyage.number) == voyage.orders
+
+  // An order that has been saved is never taken back, whichever tab gave it.
+  claim (old @orders_in(voyage.number)).is_prefix_of(@orders_in(voyage.number))
 
   // Stars are never lost, and no other harbor's game is touched.
   claim @stars_in(voyage.number) == max(old @stars_in(voyage.number), voyage.game.stars())
@@ -36,6 +41,16 @@ pub fn Progress.keep(edit self, voyage: Voyage) {
   @harbor = voyage.number
   @orders[voyage.number] = voyage.orders
   @best_stars[voyage.number] = max(@stars_in(voyage.number), voyage.game.stars())
+}
+
+pub fn Progress.start_over(edit self, number: HarborNumber) {
+  claim @orders_in(number).is_empty() and @best_stars == old @best_stars
+  claim every other: HarborNumber {
+    if other != number { @orders_in(other) == old @orders_in(other) }
+  }
+
+  @harbor = number
+  @orders[number] = []
 }
 
 // The first harbor from `start` on that hasn't been won, or `start` itself if they all have.
