@@ -89,6 +89,19 @@ test "a tab that missed another's sweep doesn't save over it" {
   expect fuel(tab) == "160 L"
 }
 
+test "a save in another harbor, heard or not, doesn't disturb a sweep that's being shown" {
+  set_time_limit(120s)
+  (first, second) = (open_game(), open_game())
+  first.store(:local, "sweep-the-harbor", `{"best_stars":[[5,1]]}`, is_heard: false)
+  draw(first, [(7.5, 9.5), (27.5, 9.5)])
+  first.click("Sweep · 50 L")
+  choose(second, "Gannet Sound")
+  expect first.is_visible("Skip") and fuel(first) == "200 L"
+  wait(5s)
+  sweep(first, short_tow)
+  expect fuel(first) == "128 L"
+}
+
 test "a saved passage that was never certified isn't believed" {
   tab = open_game()
   tab.store(
@@ -100,6 +113,12 @@ test "a saved passage that was never certified isn't believed" {
   expect tab.is_visible("draws 7 m")
   tab.click(css(".harbor"))
   expect tab.texts(css(".harbors .stars"))[0] == "★★☆"
+
+  // The game goes on from there.
+  tab.click("Close")
+  sweep(tab, short_tow)
+  tab.reload()
+  expect fuel(tab) == "178 L" and tab.is_visible("draws 7 m")
 }
 
 test "choosing another ship sets the wire to her draft, and drops the route" {

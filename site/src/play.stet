@@ -34,6 +34,10 @@ pub var voyage = @progress.voyage(@progress.harbor)
 pub var show: Show? = none
 pub var seconds = 0.0
 
+// This harbor's saved orders, as this tab last saw them. Unlike the voyage's, they include the one
+// that's being shown, and any that an earlier version saved and the rules now refuse.
+var seen = @progress.orders_in(@progress.harbor)
+
 // This goes up whenever a harbor is opened or started over.
 pub var visits = 0
 
@@ -41,13 +45,16 @@ pub live game = @voyage.game
 pub live is_busy = @show is not none
 pub live takes_orders = not @is_busy and not @game.is_won()
 
-// Gives false if the rules refuse the order, or another is still being shown.
+// Gives false if the rules refuse the order, another is still being shown, or the game has gone on
+// in another tab without this one hearing of it.
 pub fn give(order: Order) -> Bool {
   var next = copy @voyage
   if @is_busy or not next.obey(order) { return false }
 
   // It's saved at once, so that reloading the page can't take back a sweep that's going badly.
-  @saved.change(it => it.keep(next))
+  earlier = copy @seen
+  if not @saved.change(it => it.keep(order, next, earlier)) { return false }
+  @seen.push(order)
   @show = match order {
     :sweep(_, _) => :tow(Towing(next.reports[next.reports.size - 1]))
     :sail(_, _) => :passage(Sailing(next.game.arrivals[next.game.arrivals.size - 1]))
@@ -96,12 +103,17 @@ pub fn start_over() {
   resume(number)
 }
 
+// It's still the same visit, so the lines that are drawn in this tab stay.
 fn follow_other_tab() {
-  if @progress.orders_in(@voyage.number) != @voyage.orders { resume(@voyage.number) }
+  if @progress.orders_in(@voyage.number) != @seen { catch_up(@voyage.number) }
 }
 
 fn resume(number: HarborNumber) {
-  play_out.stop()
-  (@voyage, @show) = (@progress.voyage(number), none)
+  catch_up(number)
   @visits += 1
+}
+
+fn catch_up(number: HarborNumber) {
+  play_out.stop()
+  (@voyage, @seen, @show) = (@progress.voyage(number), @progress.orders_in(number), none)
 }

@@ -24,23 +24,33 @@ pub fn Progress.voyage(self, number: HarborNumber) -> Voyage {
   Voyage(number, orders: @orders_in(number))
 }
 
-pub fn Progress.keep(edit self, voyage: Voyage) {
-  claim @orders_in(voyage.number) == voyage.orders
+// Saves an order that `voyage` has just obeyed. `seen` is what was saved when this tab last looked.
+// If another tab has played on since, the order was given on a chart that's out of date, and this
+// gives false.
+pub fn Progress.keep(edit self, order: Order, voyage: Voyage, seen: [Order]) -> Bool {
+  claim result == (old @orders_in(voyage.number) == seen)
+  claim if result {
+    @orders_in(voyage.number) == seen + [order]
+      and @stars_in(voyage.number) == max(old @stars_in(voyage.number), voyage.game.stars())
+  } else {
+    identical(self, old self)
+  }
 
   // An order that has been saved is never taken back, whichever tab gave it.
   claim (old @orders_in(voyage.number)).is_prefix_of(@orders_in(voyage.number))
 
-  // Stars are never lost, and no other harbor's game is touched.
-  claim @stars_in(voyage.number) == max(old @stars_in(voyage.number), voyage.game.stars())
+  // No other harbor's game is touched.
   claim every other: HarborNumber {
     if other != voyage.number {
       @orders_in(other) == old @orders_in(other) and @stars_in(other) == old @stars_in(other)
     }
   }
 
+  if @orders_in(voyage.number) != seen { return false }
   @harbor = voyage.number
-  @orders[voyage.number] = voyage.orders
+  @orders[voyage.number] = seen + [order]
   @best_stars[voyage.number] = max(@stars_in(voyage.number), voyage.game.stars())
+  true
 }
 
 pub fn Progress.start_over(edit self, number: HarborNumber) {

@@ -70,9 +70,12 @@ test "saved sweeps prove the same squares and burn the same fuel as they did" {
 }
 
 test "any game is the same after it has been saved and loaded" (number: HarborNumber, seed: u16) {
-  var rng = random.new(seed), progress = Progress {}
-  played = Voyage(number, orders: List.filled_by(4, _ => careless_sweep(edit rng)))
-  progress.keep(played)
+  var rng = random.new(seed), progress = Progress(), played = Voyage(number)
+  for _ in 0..4 {
+    (order, seen) = (careless_sweep(edit rng), copy played.orders)
+    if played.obey(order) { expect progress.keep(order, played, seen) }
+  }
+
   expect json.decode<Progress>(json.encode(progress)).voyage(number) == played
 }
 

@@ -13,7 +13,7 @@ import ./sweeps
 
 // The scene has to be painted again whenever any of these changes.
 pub live inputs = (
-  (play.visits, play.voyage.orders.size, play.is_busy, play.seconds),
+  (play.visits, play.voyage.orders, play.is_busy, play.seconds),
   (plotter.sketch, plotter.spread, plotter.depth, plotter.job, plotter.ship),
 )
 
