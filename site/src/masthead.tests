@@ -1,15 +1,9 @@
 import test_tabs { BrowserTab, css, wait }
-import ./player { draw, fuel, open_game, sweep, tint, win_first_harbor }
+import ./player { choose, draw, fuel, open_game, sweep, tint, win_first_harbor }
 
 with test_tabs
 
 const short_tow = [(7.5, 10.5), (13.5, 10.5)]
-
-fn choose(tab: BrowserTab, harbor: Str) {
-  tab.click(css(".harbor"))
-  tab.click(css(".harbors b", text: harbor))
-  wait(200ms)
-}
 
 test "a win is totted up, and leads on to the next harbor with a clean sketch" {
   tab = open_game()

@@ -79,6 +79,12 @@ pub fn go(tab: BrowserTab) {
   wait(200ms)
 }
 
+pub fn choose(tab: BrowserTab, harbor: Str) {
+  tab.click(css(".harbor"))
+  tab.click(css(".harbors b", text: harbor))
+  wait(200ms)
+}
+
 pub fn fuel(tab: BrowserTab) -> Text { tab.texts(css(".fuel strong"))[0] }
 
 // This goes through the gap in Pilchard Cove's ledge, from the ship to her buoy.

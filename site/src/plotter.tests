@@ -1,5 +1,5 @@
 import test_tabs { css }
-import ./player { color, draw, open_game, pixel, point, tint, tints }
+import ./player { choose, color, draw, open_game, pixel, point, tint, tints }
 
 with test_tabs
 
@@ -83,5 +83,33 @@ test "Undo doesn't reach the launches' courses while the route is being drawn" {
   tab.click("Pilot the ship")
   expect tab.is_disabled("Undo")
   tab.click("Sweep a strip")
+  expect tint(tab, "H11") == :planned
+}
+
+test "a ship's route is still there after a look at another ship" {
+  tab = open_game()
+  choose(tab, "Saint Abb’s Pool")
+  tab.click("Pilot the ship")
+  draw(tab, [(12.0, 12.0)])
+  for ship in ["Wren", "Corinthia"] { tab.click(css(".fleet i", text: ship)) }
+  expect tab.is_enabled("Clear")
+}
+
+test "a tow that's plotted is still there after a reload" {
+  tab = open_game()
+  draw(tab, [(7.5, 10.5), (13.5, 10.5)])
+  tab.reload()
+  expect tab.is_visible("Sweep · 22 L") and tint(tab, "J13") == :planned
+}
+
+test "a palm that brushes the screen doesn't drop another pointer's stroke" {
+  tab = open_game()
+  point(tab, 8.5, 8.5)
+  tab.pointer_down()
+  point(tab, 14.5, 8.5)
+  (x, y) = pixel(tab, 8.5, 17.5)
+  tab.finger_down(css("#chart"), x, y)
+  tab.cancel_touch()
+  tab.pointer_up()
   expect tint(tab, "H11") == :planned
 }
