@@ -4,6 +4,7 @@ import widgets/dialog
 import ./harbors/catalog { HarborNumber }
 import ./help
 import ./play
+import ./plotter
 import ./sound
 import ./words
 
@@ -50,7 +51,7 @@ action ask_to_start_over() {
     accept: "Wipe the chart",
     is_destructive: true,
   ) {
-    play.start_over()
+    plotter.start_over()
   }
 }
 

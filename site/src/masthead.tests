@@ -52,6 +52,8 @@ test "starting over asks first, and keeps the stars" {
   tab.click("Start over")
   tab.click("Wipe the chart")
   expect fuel(tab) == "200 L" and tint(tab, "J13") == :blank
+  tab.click("Pilot the ship")
+  expect tab.is_disabled("Clear")
   tab.click(css(".harbor"))
   expect tab.texts(css(".harbors .stars"))[0] == "★★★"
 }
@@ -115,7 +117,7 @@ test "a saved passage that was never certified isn't believed" {
   expect fuel(tab) == "178 L" and tab.is_visible("draws 7 m")
 }
 
-test "choosing another ship sets the wire to her draft, and drops the route" {
+test "choosing another ship sets the wire to her draft, and doesn't give her the other's route" {
   tab = open_game()
   choose(tab, "Saint Abb’s Pool")
   expect tab.value("Depth") == "9"

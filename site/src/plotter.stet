@@ -1,4 +1,5 @@
 // The player's pencil: the sketch, the settings for the next order, and the gesture in progress.
+import storage
 import extra/undo
 import ./play
 import ./rules/courses { Spread }
@@ -7,6 +8,7 @@ import ./rules/line
 import ./rules/seabed { Meters }
 import ./rules/ship { Ship }
 import ./sketch { Dot, Pen, Sketch }
+import ./sketchbook { Sketchbook }
 
 pub const shallowest_wire = 3
 pub const deepest_wire = 12
@@ -21,6 +23,8 @@ type Grip = drawing(pen: Pen, from: Int) | moving(Dot)
 
 // `before` is the sketch as it was when the pointer went down.
 data Gesture { pointer: Int, grip: Grip, before: Sketch }
+
+live book = storage.slot("sweep-the-harbor-lines", Sketchbook())
 
 pub var job = Job.sweeping
 pub var sketch = Sketch {}
@@ -50,20 +54,41 @@ pub live is_drawing = @gesture is not none
 pub live can_undo = play.takes_orders and @history.can_undo()
 pub live can_clear = play.takes_orders and not @sketch.line(@pen).is_empty()
 
-task start_afresh {
+task open_sketch {
   restart on play.visits
 
   cancel()
-  (@sketch, @job, @launch, @chosen_ship) = (Sketch {}, :sweeping, :red, none)
+  (@job, @launch, @chosen_ship) = (:sweeping, :red, none)
+  @sketch = saved_sketch()
 }
 
 task turn_to_next_ship {
   restart on @ship, play.visits
 
   cancel()
-  @sketch.route.clear()
+  @sketch.route = saved_sketch().route
   @history.clear()
   @depth = @ship.draft
+}
+
+fn saved_sketch() -> Sketch { @book.value.sketch(play.voyage.number, @ship.name) }
+
+fn save_change_from(before: Sketch) {
+  (number, name, after) = (play.voyage.number, copy @ship.name, copy @sketch)
+  @book.change(it => it.keep(number, name, before, after))
+}
+
+// Ends a change that Undo can take back.
+fn record_change_from(before: Sketch) {
+  if @sketch == before { return }
+  @history.record(before)
+  save_change_from(before)
+}
+
+pub fn start_over() {
+  number = play.voyage.number
+  @book.change(it => it.erase(number))
+  play.start_over()
 }
 
 // A button that's let go in another window is never reported.
@@ -122,7 +147,7 @@ pub fn release(pointer: Int) {
   }
 
   @sketch.fit_route(@ship.anchorage, @ship.berth)
-  if @sketch != ended.before { @history.record(ended.before) }
+  record_change_from(ended.before)
 }
 
 // This is a click that's made with the keyboard, under an id that no real pointer has.
@@ -140,14 +165,20 @@ pub fn cancel() {
 // Makes a change that Undo can take back.
 fn change(make_change: fn(edit Sketch)) {
   cancel()
-  var changed = copy @sketch
+  before = copy @sketch
+  var changed = copy before
   make_change(edit changed)
-  if changed != @sketch { @history.record(@sketch) }
   @sketch = changed
+  record_change_from(before)
 }
 
 pub fn undo() {
-  if @is_drawing { cancel() } else if @can_undo { @history.undo(edit @sketch) }
+  before = copy @sketch
+  if @is_drawing {
+    cancel()
+  } else if @can_undo and @history.undo(edit @sketch) {
+    save_change_from(before)
+  }
 }
 
 pub fn clear() { change(it => it.line(@pen).clear()) }

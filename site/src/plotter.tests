@@ -102,6 +102,15 @@ test "a tow that's plotted is still there after a reload" {
   expect tab.is_visible("Sweep · 22 L") and tint(tab, "J13") == :planned
 }
 
+test "a line that was undone, cleared or swept doesn't come back after a reload" {
+  button = each("Undo", "Clear", "Sweep · 22 L")
+  tab = open_game()
+  draw(tab, [(7.5, 10.5), (13.5, 10.5)])
+  tab.click(button)
+  tab.reload()
+  expect tab.is_disabled("Clear")
+}
+
 test "a palm that brushes the screen doesn't drop another pointer's stroke" {
   tab = open_game()
   point(tab, 8.5, 8.5)
