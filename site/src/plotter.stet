@@ -150,6 +150,11 @@ pub fn release(pointer: Int) {
   record_change_from(ended.before)
 }
 
+// The browser has taken this pointer away, as it does when it decides that a touch was a palm.
+pub fn interrupt(pointer: Int) {
+  if @gesture?.pointer == pointer { cancel() }
+}
+
 // This is a click that's made with the keyboard, under an id that no real pointer has.
 pub fn add_point(point: Point) {
   keyboard = Int.min_value()

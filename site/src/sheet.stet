@@ -48,7 +48,7 @@ pub view Sheet() {
       on.pointerdown={press(event)}
       on.pointermove={plotter.drag(event.id, point_of(event))}
       on.pointerup={plotter.release(event.id)}
-      on.pointercancel={plotter.cancel()}
+      on.pointercancel={plotter.interrupt(event.id)}
     ></canvas>
     <p class="sr-only cursor" aria-live="polite">
       if @cursor is some(point) and Square.under(point) is some(square) {
