@@ -53,3 +53,29 @@ test "the help opens from a key, and keeps the other keys from the game" {
   tab.click("Back to the chart")
   expect tab.value("Depth") == "7" and tab.count(role(:dialog)) == 0
 }
+
+// A tow that's four squares wide proves four rows only if it's right on a line of the grid.
+fn plot_eastward(tab: BrowserTab) -> Text {
+  tab.press("space")
+  press_times(tab, "right", 3)
+  tab.press("space")
+  tab.texts(css(".advice strong"))[0]
+}
+
+test "the cursor is still on the grid's lines after it has been to the chart's edge" {
+  set_time_limit(120s)
+  tab = open_game()
+  tab.focus(css("#chart"))
+  press_times(tab, "down", 21)
+  press_times(tab, "up", 8)
+  expect plot_eastward(tab) == "A clean pass proves 4 more squares to 7 m."
+}
+
+test "Shift and an arrow put the cursor between the half squares" {
+  set_time_limit(120s)
+  tab = open_game()
+  tab.focus(css("#chart"))
+  press_times(tab, "up", 10)
+  press_times(tab, "shift+up", 8)
+  expect plot_eastward(tab) == "A clean pass proves 4 more squares to 7 m."
+}
