@@ -1,6 +1,7 @@
 // The chart on the screen. It's a stack of canvases, so that the printed ones are seldom painted
 // again.
 import browser
+import ./cursor { moved }
 import ./picture/brush { Brush }
 import ./picture/frame { Frame }
 import ./picture/paper
@@ -8,7 +9,7 @@ import ./picture/plans
 import ./picture/scene
 import ./play
 import ./plotter
-import ./rules/grid { Point, Square, side }
+import ./rules/grid { Point, Square }
 import ./rules/line
 import ./words
 
@@ -98,10 +99,10 @@ fn press(event: PointerEvent) {
 
 fn steer(event: KeyEvent) {
   match event.key {
-    "ArrowLeft" => move_cursor(-1.0, 0.0)
-    "ArrowRight" => move_cursor(1.0, 0.0)
-    "ArrowUp" => move_cursor(0.0, -1.0)
-    "ArrowDown" => move_cursor(0.0, 1.0)
+    "ArrowLeft" => move_cursor(-1.0, 0.0, event.shift)
+    "ArrowRight" => move_cursor(1.0, 0.0, event.shift)
+    "ArrowUp" => move_cursor(0.0, -1.0, event.shift)
+    "ArrowDown" => move_cursor(0.0, 1.0, event.shift)
     " " => if @cursor is some(point) { plotter.add_point(point) }
     else => return
   }
@@ -109,9 +110,8 @@ fn steer(event: KeyEvent) {
   event.prevent_default()
 }
 
-// The cursor starts on the ship, and moves by half a square.
-fn move_cursor(right: F64, down: F64) {
+// The cursor starts on the ship.
+fn move_cursor(right: F64, down: F64, is_fine: Bool) {
   way = (@frame else return).way(right, down)
-  from = line.vector_of(@cursor else plotter.ship.anchorage)
-  @cursor = line.nearest_on_chart(from + way * F64(side / 2))
+  @cursor = moved(@cursor else plotter.ship.anchorage, way, is_fine)
 }
