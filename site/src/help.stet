@@ -33,7 +33,9 @@ pub view Help() {
       <Legend/>
       <details>
         <summary>"Keyboard"</summary>
-        <p>"On the chart, the arrow keys move a cursor, and Space adds a point there."</p>
+        <p>
+          "On the chart, the arrow keys move a cursor, and Space adds a point there. Hold Shift for smaller steps."
+        </p>
         <shortcuts.Sheet commands={keys.commands}/>
       </details>
       <button class="primary" on.click={@is_open = false}>"Back to the chart"</button>
