@@ -79,3 +79,13 @@ test "Shift and an arrow put the cursor between the half squares" {
   press_times(tab, "shift+up", 8)
   expect plot_eastward(tab) == "A clean pass proves 4 more squares to 7 m."
 }
+
+test "the fuel that the stars take can be found out without a pointer" {
+  tab = open_game()
+  tab.focus(css("#chart"))
+  for tip in ["Finish with 40 L for 2 stars", "Finish with 80 L for 3 stars"] {
+    tab.press("tab")
+    wait(1s)
+    expect tab.texts(role(:tooltip)) == [tip]
+  }
+}
