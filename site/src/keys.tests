@@ -89,3 +89,10 @@ test "the fuel that the stars take can be found out without a pointer" {
     expect tab.texts(role(:tooltip)) == [tip]
   }
 }
+
+test "everything that has a tooltip can take the focus" {
+  tab = open_game()
+  tab.click(each("Sweep a strip", "Pilot the ship", "How to play", "Pilchard Cove"))
+  expect tab.count(css("[data-tip]")) > 0
+  expect tab.texts(css(`[data-tip]:not(button, [tabindex="0"])`)) == []
+}
