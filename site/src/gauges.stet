@@ -27,6 +27,9 @@ pub view Fuel() {
     <p class="marks">
       for (liters, stars) in [(@marks.0, 2), (@marks.1, 3)] key stars {
         <span
+          tabindex="0"
+          role="img"
+          aria-label="{stars} stars"
           style.left="{100.0 * F64(liters) / @tank}%"
           data-tip="Finish with {liters} L for {stars} stars"
           class.missed={play.game.fuel < liters}
