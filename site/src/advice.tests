@@ -65,3 +65,11 @@ test "the last of the fuel cuts a tow short, and then the game is lost" {
   draw(tab, [(2.5, 10.5), (27.5, 10.5)])
   expect tab.is_disabled("Sweep")
 }
+
+test "a route that leaves the chart isn't blamed on red squares" {
+  tab = open_game()
+  tab.click("Pilot the ship")
+  draw(tab, [(8.0, 13.5), (0.2, 8.0)])
+  expect headline(tab) == "Her hull leaves the chart."
+  expect detail(tab) == "Drag the route’s dots away from the edge."
+}
