@@ -73,3 +73,12 @@ test "a route that leaves the chart isn't blamed on red squares" {
   expect headline(tab) == "Her hull leaves the chart."
   expect detail(tab) == "Drag the route’s dots away from the edge."
 }
+
+// These stay in the anchorage, leave it, leave the chart, and go straight to the buoy.
+test "the advice speaks of red squares just when the certificate counts some" {
+  end = each((4.9, 13.5), (8.5, 13.5), (0.2, 8.0), (30.5, 11.5))
+  tab = open_game()
+  tab.click("Pilot the ship")
+  draw(tab, [end])
+  expect detail(tab).contains("red squares") == tab.has_text(css(".certificate"), "proved to 7 m")
+}
