@@ -64,7 +64,11 @@ fn on_route() -> Advice {
     return good("Her route is certified.", "Bring her in when you’re ready.")
   }
 
-  if forecast.verdict is not :certified {
+  if forecast.verdict is :off_chart {
+    return warning("Her hull leaves the chart.", "Drag the route’s dots away from the edge.")
+  }
+
+  if forecast.verdict is :unproved(_) {
     return warning(
       "Her hull leaves proved water.",
       "Drag the route’s dots to keep her clear, or go back and sweep the red squares.",
