@@ -15,3 +15,11 @@ test "a wire passes over a rock that's deeper than it, but not one that's just a
 test "a rock outside the strip doesn't catch the wire" {
   expect run(seabed_with([("A5", 20), ("E5", 20), ("C10", 20)]), steps, 7).steps == steps
 }
+
+// One step takes the wire from x = 272 to 288, and the rocks are at 280 and 288.
+test "of two rocks that are in the same step, the wire snags on the one that it meets first" {
+  (first, second) = each(("B5", "C5"), ("C5", "B5"))
+  var seabed = seabed_with([(first, 60), (second, 60)])
+  seabed.peaks[square(first).index].across = 3
+  expect run(seabed, steps, 7).snag == square(first)
+}
