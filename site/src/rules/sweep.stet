@@ -26,6 +26,15 @@ pub fn run(seabed: Seabed, steps: [Step], depth: Meters) -> Sweep {
     none => result.steps == steps
   }
 
+  // Of the rocks in that step, none is nearer to the wire than the one that's charted.
+  claim if result.snag is some(rock) and steps.get(result.steps.size) is some(step) {
+    every other: Square {
+      if catches(seabed, other, step, depth) {
+        step.from.gap_to(seabed.peak_point(rock)) <= step.from.gap_to(seabed.peak_point(other))
+      }
+    }
+  }
+
   shoals = grid.all_squares().filter(square => not seabed.is_deeper_than(square, depth))
   for at, step in steps {
     if shoals.first_where(square => step.passes_over(seabed.peak_point(square))) is some(rock) {

@@ -1,4 +1,5 @@
 import ./fixtures { eastward, seabed_with, square }
+import ./seabed { Peak }
 
 const steps = wire.steps_between(eastward(1, 1, 9, 4))
 
@@ -22,4 +23,20 @@ test "of two rocks that are in the same step, the wire snags on the one that it 
   var seabed = seabed_with([(first, 60), (second, 60)])
   seabed.peaks[square(first).index].across = 3
   expect run(seabed, steps, 7).snag == square(first)
+}
+
+// A ledge runs down column 5, with each of its rocks at any spot.
+test "a straight tow snags on the nearest rock of a ledge, from either side" (
+  spots: [grid.SpotIndex; 3],
+  is_westward: Bool,
+) {
+  var seabed = seabed_with([])
+  ledge = ["B5", "C5", "D5"].map(square)
+  for at, rock in ledge {
+    seabed.peaks[rock.index] = Peak { depth: 60, across: spots[at] }
+  }
+
+  wires = if is_westward { eastward(1, 1, 9, 4).reversed() } else { eastward(1, 1, 9, 4) }
+  snag = run(seabed, wire.steps_between(wires), 7).snag else panic("there's no snag")
+  expect seabed.peaks[snag.index].across == if is_westward { spots.max() } else { spots.min() }
 }

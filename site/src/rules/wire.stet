@@ -15,6 +15,9 @@ pub fn Wire.middle(self) -> Point {
   Point { x: (@red.x + @green.x) / 2, y: (@red.y + @green.y) / 2 }
 }
 
+// How far a point is from the wire's line, on either side, multiplied by the wire's length.
+pub fn Wire.gap_to(self, point: Point) -> Int { turn(@red, @green, point).abs() }
+
 // One short move of both launches. A tow is a list of these.
 pub data Step { from: Wire, to: Wire }
 
