@@ -37,7 +37,8 @@ pub fn run(seabed: Seabed, steps: [Step], depth: Meters) -> Sweep {
 
   shoals = grid.all_squares().filter(square => not seabed.is_deeper_than(square, depth))
   for at, step in steps {
-    if shoals.first_where(square => step.passes_over(seabed.peak_point(square))) is some(rock) {
+    caught = shoals.filter(square => step.passes_over(seabed.peak_point(square)))
+    if caught.min_by(square => step.from.gap_to(seabed.peak_point(square))) is some(rock) {
       return Sweep { depth, steps: steps[..at], snag: rock }
     }
   }
