@@ -3,7 +3,7 @@ import json { Json }
 import ./harbors/catalog { HarborNumber }
 import ./harbors/generator
 import ./rules/courses { Courses }
-import ./rules/game { Game }
+import ./rules/game { Arrival, Game }
 import ./rules/grid { Point }
 import ./rules/seabed { Meters }
 import ./rules/sweep { Sweep }
@@ -37,6 +37,24 @@ pub fn Voyage.obey(edit self, order: Order) -> Bool {
     @orders == old @orders + [order] and @number == old @number
   } else {
     identical(self, old self)
+  }
+
+  // The order that's saved is the very one that was carried out.
+  spec before = old @game
+  claim if result {
+    match order {
+      :sweep(courses, depth) => @game.survey.sweeps
+        == before.survey.sweeps
+          + [sweep.run(before.harbor.seabed, before.plan(courses).steps, depth)]
+      :sail(index, route) => before.harbor.ships.get(index) is some(ship)
+        and @game.arrivals
+          == before.arrivals + [Arrival { ship, route, passage: ship.passage(route) }]
+    }
+  }
+
+  // A tow that can set out is never refused before the harbor is won.
+  claim if order is :sweep(courses, _) {
+    result == (not before.is_won() and not before.plan(courses).steps.is_empty())
   }
 
   is_obeyed = not @game.is_won() and match order {

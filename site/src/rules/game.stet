@@ -49,6 +49,15 @@ pub proof fn no_ship_grounds(game: Game, square: Square) {
   }
 }
 
+// Nor does any corner of her hull leave the chart, where nothing is known of the bottom.
+pub proof fn no_ship_leaves_the_chart(game: Game) {
+  claim every arrival in game.arrivals {
+    every hull in arrival.passage.hulls {
+      every corner in hull.corners { Square.under(corner) is not none }
+    }
+  }
+}
+
 pub fn Game.new(harbor: Harbor) -> Game {
   claim result.harbor == harbor and result.fuel == harbor.fuel and result.arrivals.is_empty()
   claim result.survey.sweeps.size == harbor.old_sweeps.size
@@ -149,6 +158,12 @@ pub fn Game.is_won(self) -> Bool {
 pub fn Game.star_marks(self) -> (Int, Int) { (Int(@harbor.fuel) / 5, Int(@harbor.fuel) * 2 / 5) }
 
 pub fn Game.stars(self) -> Int {
+  claim 0 <= result <= 3 and (result > 0) == @is_won()
+
+  // A fifth of the tank earns two stars, and two fifths earn three, each rounded down to a liter.
+  claim if @is_won() { (result >= 2) == (5 * @fuel + 4 >= @harbor.fuel) }
+  claim if @is_won() { (result == 3) == (5 * @fuel + 4 >= 2 * @harbor.fuel) }
+
   (two, three) = @star_marks()
   if not @is_won() { 0 } else if @fuel >= three { 3 } else if @fuel >= two { 2 } else { 1 }
 }

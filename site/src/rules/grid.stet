@@ -103,6 +103,17 @@ pub fn Square.spot(self, across: SpotIndex, down: SpotIndex) -> Point {
   Point { x: @column() * side + across * gap, y: @row() * side + down * gap }
 }
 
+// So a wire can't pass over all of the spots and stay away from any part of the square.
+pub proof fn spots_fill(square: Square, point: Point) {
+  spec bounds = square.bounds()
+  claim square.spot(0, 0) == Point { x: bounds.left, y: bounds.top }
+    and square.spot(last_spot, last_spot) == Point { x: bounds.right, y: bounds.bottom }
+  claim if bounds.has(point) {
+    spot = square.spot((point.x - bounds.left + 4) / 8, (point.y - bounds.top + 4) / 8)
+    (spot.x - point.x).abs() <= 4 and (spot.y - point.y).abs() <= 4
+  }
+}
+
 pub fn Square.center(self) -> Point { @spot(last_spot / 2, last_spot / 2) }
 
 // The chart's margin gives each row a letter and each column a number, as in "C12".

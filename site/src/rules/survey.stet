@@ -53,7 +53,13 @@ pub fn Survey.sweep(edit self, steps: [Step], depth: Meters) -> Sweep {
 }
 
 // The squares that a wire has snagged on, each once.
-pub fn Survey.rocks(self) -> List<Square> { Set.of(@sweeps.filter_map(made => made.snag)).keys() }
+pub fn Survey.rocks(self) -> List<Square> {
+  claim every square: Square {
+    result.has(square) == any made in @sweeps { made.snag == square }
+  }
+
+  Set.of(@sweeps.filter_map(made => made.snag)).keys()
+}
 
 // A wire that crosses all of a square passes over its peak, so the peak must be below the wire.
 proof fn crossed_cleanly_is_deep(seabed: Seabed, steps: [Step], depth: Meters, square: Square) {

@@ -58,6 +58,13 @@ spec fn forbids(limit: Limit, steps: [Step], seabed: Seabed, fuel: Int) -> Bool 
 
 pub spec fn price(steps: [Step]) -> Int { setting_cost + steps.sum(distance_run).ceil_div(side) }
 
+// Setting the wire burns 10 L, and each launch burns 1 L a square.
+pub proof fn both_launches_pay(steps: [Step]) {
+  spec red_run = steps.sum(step => distance(step.from.red, step.to.red))
+  spec green_run = steps.sum(step => distance(step.from.green, step.to.green))
+  claim price(steps) == 10 + (red_run + green_run).ceil_div(side)
+}
+
 pub fn cost(steps: [Step]) -> Int {
   claim result == price(steps)
 

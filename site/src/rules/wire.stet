@@ -8,6 +8,11 @@ pub data Wire { red: Point, green: Point }
 const longest_wire = 8 * side
 
 pub fn Wire.fits(self) -> Bool {
+  // The launches may be any distance apart up to eight squares, as the page says.
+  spec across = @red.x - @green.x
+  spec down = @red.y - @green.y
+  claim result == (across * across + down * down <= 512 * 512)
+
   squared_distance(@red, @green) <= longest_wire * longest_wire
 }
 
