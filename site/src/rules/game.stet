@@ -73,7 +73,18 @@ pub fn Game.new(harbor: Harbor) -> Game {
   Game { harbor, survey, fuel: harbor.fuel, arrivals: [] }
 }
 
-pub fn Game.plan(self, courses: Courses) -> Tow { tow.plan(courses.wires(), @harbor.seabed, @fuel) }
+pub fn Game.plan(self, courses: Courses) -> Tow {
+  tow.plan(courses.wires(), @harbor.seabed.coast(), @fuel)
+}
+
+// What's shown before a sweep is the same whatever lies under the water.
+pub proof fn plan_gives_no_rock_away(one: Game, other: Game, courses: Courses) {
+  spec has_same_land = every square: Square {
+    (one.harbor.seabed.depth(square) == 0) == (other.harbor.seabed.depth(square) == 0)
+  }
+
+  claim if has_same_land and one.fuel == other.fuel { one.plan(courses) == other.plan(courses) }
+}
 
 // Gives none if the launches can't set out. They only burn fuel as far as a snag.
 pub fn Game.sweep(edit self, courses: Courses, depth: Meters) -> Sweep? {
@@ -85,7 +96,7 @@ pub fn Game.sweep(edit self, courses: Courses, depth: Meters) -> Sweep? {
   }
 
   // It's the plan for these courses, run over this harbor's seabed.
-  spec planned = tow.plan(courses.wires(), old @harbor.seabed, old @fuel).steps
+  spec planned = tow.plan(courses.wires(), old @harbor.seabed.coast(), old @fuel).steps
   claim (result is none) == planned.is_empty()
   claim if result is some(made) { made == sweep.run(@harbor.seabed, planned, depth) }
 

@@ -15,6 +15,17 @@ pub fn Seabed.depth(self, square: Square) -> Decimeters { @peaks[square.index].d
 
 pub fn Seabed.is_land(self, square: Square) -> Bool { @depth(square) == 0 }
 
+// Which squares are land. It's all that the player can see of a seabed.
+pub data Coast { land: List<Bool> } where land.size == square_count
+
+pub fn Coast.is_land(self, square: Square) -> Bool { @land[square.index] }
+
+pub fn Seabed.coast(self) -> Coast {
+  claim every square: Square { result.is_land(square) == (@depth(square) == 0) }
+
+  Coast { land: grid.all_squares().map(square => @is_land(square)) }
+}
+
 pub fn Seabed.peak_point(self, square: Square) -> Point {
   square.spot(@peaks[square.index].across, @peaks[square.index].down)
 }

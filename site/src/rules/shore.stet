@@ -1,7 +1,7 @@
 // Whether a wire is clear of the land. It's tried at evenly spaced points, and the claims say how
 // little can lie between those.
 import ./grid { Point, Square }
-import ./seabed { Seabed }
+import ./seabed { Coast }
 import ./triangle { Blend, Rectangle, Triangle, overlap }
 import ./wire { Wire }
 
@@ -32,36 +32,36 @@ spec fn grown(square: Square, margin: Int) -> Rectangle {
 
 // Both launches are on water, and no part of the wire is as much as 9 units into the land. So it
 // can shave a corner, but never pass over an islet.
-pub spec fn keeps_off_land(wire: Wire, seabed: Seabed) -> Bool {
-  is_on_water(wire.red, seabed) and is_on_water(wire.green, seabed) and every square: Square {
-    if seabed.is_land(square) { not meets(wire, square, -9) }
+pub spec fn keeps_off_land(wire: Wire, coast: Coast) -> Bool {
+  is_on_water(wire.red, coast) and is_on_water(wire.green, coast) and every square: Square {
+    if coast.is_land(square) { not meets(wire, square, -9) }
   }
 }
 
 // A launch is off the chart, or the wire is within a unit of land.
-pub spec fn is_by_land(wire: Wire, seabed: Seabed) -> Bool {
+pub spec fn is_by_land(wire: Wire, coast: Coast) -> Bool {
   not wire.red.is_on_chart()
     or not wire.green.is_on_chart()
-    or any square: Square { seabed.is_land(square) and meets(wire, square, 1) }
+    or any square: Square { coast.is_land(square) and meets(wire, square, 1) }
 }
 
-pub fn is_afloat(wire: Wire, seabed: Seabed) -> Bool {
-  claim if result and wire.fits() { keeps_off_land(wire, seabed) }
-  claim if not result { is_by_land(wire, seabed) }
+pub fn is_afloat(wire: Wire, coast: Coast) -> Bool {
+  claim if result and wire.fits() { keeps_off_land(wire, coast) }
+  claim if not result { is_by_land(wire, coast) }
 
   for part in 0..parts + 1 {
-    if not is_on_water(point_on(wire, part), seabed) {
-      proof point_is_by_land(wire, seabed, part)
+    if not is_on_water(point_on(wire, part), coast) {
+      proof point_is_by_land(wire, coast, part)
       return false
     }
   }
 
-  proof if wire.fits() { points_are_enough(wire, seabed) }
+  proof if wire.fits() { points_are_enough(wire, coast) }
   true
 }
 
-fn is_on_water(point: Point, seabed: Seabed) -> Bool {
-  Square.under(point) is some(square) and not seabed.is_land(square)
+fn is_on_water(point: Point, coast: Coast) -> Bool {
+  Square.under(point) is some(square) and not coast.is_land(square)
 }
 
 fn point_on(wire: Wire, part: Int) -> Point {

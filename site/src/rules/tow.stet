@@ -1,7 +1,7 @@
-// How much of a plotted tow the launches can make, and what it costs. Nothing here depends on a
-// hidden rock, so all of it can be shown to the player beforehand.
+// How much of a plotted tow the launches can make, and what it costs. It's given only the coast,
+// so it can't depend on a hidden rock, and all of it can be shown to the player beforehand.
 import ./grid { Point, side, squared_distance }
-import ./seabed { Seabed }
+import ./seabed { Coast }
 import ./shore { is_afloat, is_by_land, keeps_off_land }
 import ./wire { Step, Wire }
 
@@ -13,19 +13,19 @@ pub type Limit = land | wire_length | fuel
 // `limit` says why the tow is shorter than what was plotted, if it is.
 pub data Tow { steps: List<Step>, limit: Limit? }
 
-pub fn plan(wires: [Wire], seabed: Seabed, fuel: Int) -> Tow {
+pub fn plan(wires: [Wire], coast: Coast, fuel: Int) -> Tow {
   spec plotted = wire.steps_between(wires)
   claim result.steps.is_empty() or price(result.steps) <= fuel
   claim every step in result.steps { step.from.fits() and step.to.fits() }
   claim every step in result.steps {
-    keeps_off_land(step.from, seabed) and keeps_off_land(step.to, seabed)
+    keeps_off_land(step.from, coast) and keeps_off_land(step.to, coast)
   }
 
   // The launches follow what was plotted, and stop short only for the reason that's given.
   claim result.steps.is_prefix_of(plotted)
   claim match result.limit {
     some(limit) => result.steps.size < plotted.size
-      and forbids(limit, plotted[..result.steps.size + 1], seabed, fuel)
+      and forbids(limit, plotted[..result.steps.size + 1], coast, fuel)
     none => result.steps == plotted
   }
 
@@ -34,7 +34,7 @@ pub fn plan(wires: [Wire], seabed: Seabed, fuel: Int) -> Tow {
     invariant run == steps.sum(distance_run)
 
     if not step.from.fits() or not step.to.fits() { return Tow { steps, limit: :wire_length } }
-    if not is_afloat(step.from, seabed) or not is_afloat(step.to, seabed) {
+    if not is_afloat(step.from, coast) or not is_afloat(step.to, coast) {
       return Tow { steps, limit: :land }
     }
 
@@ -47,11 +47,11 @@ pub fn plan(wires: [Wire], seabed: Seabed, fuel: Int) -> Tow {
 }
 
 // Whether a limit rules out the last of these steps.
-spec fn forbids(limit: Limit, steps: [Step], seabed: Seabed, fuel: Int) -> Bool {
+spec fn forbids(limit: Limit, steps: [Step], coast: Coast, fuel: Int) -> Bool {
   last = steps.last() else return false
   match limit {
     :wire_length => not last.from.fits() or not last.to.fits()
-    :land => is_by_land(last.from, seabed) or is_by_land(last.to, seabed)
+    :land => is_by_land(last.from, coast) or is_by_land(last.to, coast)
     :fuel => price(steps) > fuel
   }
 }

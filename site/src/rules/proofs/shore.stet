@@ -1,9 +1,9 @@
 // Why a few points on a wire tell whether it's clear of the land.
 part of shore
 
-proof fn point_is_by_land(wire: Wire, seabed: Seabed, part: Int) {
-  require 0 <= part <= parts, not is_on_water(point_on(wire, part), seabed)
-  claim is_by_land(wire, seabed)
+proof fn point_is_by_land(wire: Wire, coast: Coast, part: Int) {
+  require 0 <= part <= parts, not is_on_water(point_on(wire, part), coast)
+  claim is_by_land(wire, coast)
 
   if Square.under(point_on(wire, part)) is some(square) {
     triangle.overlap_at(
@@ -14,36 +14,36 @@ proof fn point_is_by_land(wire: Wire, seabed: Seabed, part: Int) {
   }
 }
 
-spec fn are_points_on_water(wire: Wire, seabed: Seabed) -> Bool {
-  every part in 0..parts + 1 { is_on_water(point_on(wire, part), seabed) }
+spec fn are_points_on_water(wire: Wire, coast: Coast) -> Bool {
+  every part in 0..parts + 1 { is_on_water(point_on(wire, part), coast) }
 }
 
-proof fn points_are_enough(wire: Wire, seabed: Seabed) {
-  require wire.fits(), are_points_on_water(wire, seabed)
-  claim keeps_off_land(wire, seabed)
+proof fn points_are_enough(wire: Wire, coast: Coast) {
+  require wire.fits(), are_points_on_water(wire, coast)
+  claim keeps_off_land(wire, coast)
 
   prove every square: Square {
-    if seabed.is_land(square) { not meets(wire, square, -9) }
+    if coast.is_land(square) { not meets(wire, square, -9) }
   } by {
-    land_is_missed(wire, seabed, square)
+    land_is_missed(wire, coast, square)
   }
 }
 
-proof fn land_is_missed(wire: Wire, seabed: Seabed, square: Square) {
-  require wire.fits(), are_points_on_water(wire, seabed)
-  claim if meets(wire, square, -9) { not seabed.is_land(square) }
+proof fn land_is_missed(wire: Wire, coast: Coast, square: Square) {
+  require wire.fits(), are_points_on_water(wire, coast)
+  claim if meets(wire, square, -9) { not coast.is_land(square) }
 
   prove every blend: Blend {
-    if is_deep_in(wire, square, blend) { not seabed.is_land(square) }
+    if is_deep_in(wire, square, blend) { not coast.is_land(square) }
   } by {
     nearest_point_is_inside(wire, square, blend)
-    square_under_point_is_water(wire, seabed, nearest_part(blend), square)
+    square_under_point_is_water(wire, coast, nearest_part(blend), square)
   }
 }
 
-proof fn square_under_point_is_water(wire: Wire, seabed: Seabed, part: Int, square: Square) {
-  require are_points_on_water(wire, seabed), 0 <= part <= parts
-  claim if Square.under(point_on(wire, part)) == square { not seabed.is_land(square) }
+proof fn square_under_point_is_water(wire: Wire, coast: Coast, part: Int, square: Square) {
+  require are_points_on_water(wire, coast), 0 <= part <= parts
+  claim if Square.under(point_on(wire, part)) == square { not coast.is_land(square) }
 }
 
 spec fn is_deep_in(wire: Wire, square: Square, blend: Blend) -> Bool {
