@@ -9,6 +9,7 @@ import ./player { fuel, open_game }
 import ./rules/courses { Courses }
 import ./rules/game { Game }
 import ./rules/grid { Point }
+import ./words
 
 // It takes in all that an order's outcome depends on, and leaves out names and old soundings.
 fn fingerprint(game: Game) -> Text {
@@ -69,14 +70,32 @@ test "saved sweeps prove the same squares and burn the same fuel as they did" {
   expect replay_line(number) == recorded_replays.utf8_lossy().lines()[number - 1]
 }
 
+fn give(order: Order, edit played: Voyage, edit progress: Progress) {
+  seen = copy played.orders
+  if played.obey(order) { expect progress.keep(order, played, seen) }
+}
+
 test "any game is the same after it has been saved and loaded" (number: HarborNumber, seed: u16) {
   var rng = random.new(seed), progress = Progress(), played = Voyage(number)
-  for _ in 0..4 {
-    (order, seen) = (careless_sweep(edit rng), copy played.orders)
-    if played.obey(order) { expect progress.keep(order, played, seen) }
-  }
-
+  for _ in 0..4 { give(careless_sweep(edit rng), edit played, edit progress) }
   expect json.decode<Progress>(json.encode(progress)).voyage(number) == played
+}
+
+// The tests above run as native code, and players' games are replayed by the browser.
+test "the browser replays careless sweeps just as native code does" with test_tabs {
+  set_time_limit(120s)
+  number = each(1..=6)
+  var rng = random.new(number), progress = Progress(), played = Voyage(number)
+  for _ in 0..20 { give(careless_sweep(edit rng), edit played, edit progress) }
+
+  tab = open_game()
+  tab.store(:local, "sweep-the-harbor", json.encode(progress))
+  tab.reload()
+  expect fuel(tab) == "{played.game.fuel} L"
+  expect tab.texts(css(".log li > :not(b)")) == played.reports.reversed().flat_map(report => [
+    words.outcome(report, played.game.harbor.seabed),
+    "+{report.gained.with_noun("square", "squares")} · {report.liters} L",
+  ])
 }
 
 const saved_win: [u8] = embed "golden/saved-win.json"
