@@ -98,6 +98,17 @@ test "a save in another harbor, heard or not, doesn't disturb a sweep that's bei
   expect fuel(first) == "128 L"
 }
 
+test "the game goes on while the storage is full, and is all saved once there's room" {
+  set_time_limit(120s)
+  tab = open_game()
+  tab.set_storage_full(true)
+  for _ in 0..2 { sweep(tab, short_tow) }
+  tab.set_storage_full(false)
+  sweep(tab, short_tow)
+  tab.reload()
+  expect fuel(tab) == "134 L"
+}
+
 test "a saved passage that was never certified isn't believed" {
   tab = open_game()
   tab.store(

@@ -53,7 +53,11 @@ pub fn give(order: Order) -> Bool {
 
   // It's saved at once, so that reloading the page can't take back a sweep that's going badly.
   earlier = copy @seen
-  if not @saved.change(it => it.keep(order, next, earlier)) { return false }
+  if not @saved.change(it => it.keep(order, next, earlier)) {
+    catch_up(next.number)
+    return false
+  }
+
   @seen.push(order)
   @show = match order {
     :sweep(_, _) => :tow(Towing(next.reports[next.reports.size - 1]))
