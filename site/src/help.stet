@@ -20,7 +20,7 @@ pub view Help() {
         </li>
         <li>
           <b>"Read the snags. "</b>
-          "A rock bends the wire into a V, and the sweep proves nothing beyond it. Some rocks stand alone. Others belong to a ledge between two headlands, which gets half a meter deeper with each square toward its one gap."
+          "A rock bends the wire into a V, and the sweep proves nothing beyond it. Some rocks stand alone. Others belong to a ledge between two headlands, which gets half a meter deeper with each square toward its one gap. That’s only a rough guide near land or a bank."
         </li>
         <li>
           <b>"Pilot. "</b>

@@ -6,7 +6,8 @@ import ./rules/line
 // `middle` is the line that the launches run on either side of, and `route` is the ship's.
 pub type Pen = middle | red | green | route
 
-// No line can be longer than this, which is four times across the chart.
+// A stroke or a dragged dot can't make a line longer than this, which is four times across the
+// chart.
 const longest_line = F64(4 * grid.width)
 
 // A line that's drawn freehand is kept to within this much of where the pointer went.
