@@ -1,0 +1,1 @@
+// Says so when something that was saved couldn't be read.

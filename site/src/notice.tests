@@ -1,0 +1,66 @@
+// These open the page on saves that are damaged.
+import test_tabs { BrowserTab, css }
+import ./player { choose, fuel, open_game, sweep }
+
+with test_tabs
+
+const cove_sweep = `{"sweep":[{"abreast":[[{"x":480,"y":672},{"x":864,"y":672}],4]},7]}`
+const sound_sweep = `{"sweep":[{"abreast":[[{"x":480,"y":672},{"x":672,"y":672}],4]},8]}`
+const bad_order = `{"sweep":[{"abreast":[[{"x":480,"y":672},{"x":1500,"y":672}],4]},99]}`
+
+// Pilchard Cove has one sweep, and Gannet Sound has these orders.
+fn save_with(orders: [Str]) -> Text {
+  games = "[[1,[{cove_sweep}]],[2,[{orders.join(",")}]]]"
+  "\{\"harbor\":1,\"orders\":{games},\"best_stars\":[[1,3],[3,2]]\}"
+}
+
+fn open_save(text: Str, width: Int = 1280) -> BrowserTab {
+  tab = open_game(width: width)
+  tab.store(:local, "sweep-the-harbor", text)
+  tab.reload()
+  tab
+}
+
+fn saved_text(tab: BrowserTab) -> Text { tab.stored(:local, "sweep-the-harbor") else "" }
+fn notices(tab: BrowserTab) -> List<Text> { tab.texts(css(".notice")) }
+
+fn stars(tab: BrowserTab) -> List<Text> {
+  tab.click(css(".harbor"))
+  listed = tab.texts(css(".harbors .stars"))
+  tab.click("Close")
+  listed[..3]
+}
+
+const one_unread = "1 saved order couldn’t be read, and is left out."
+const all_unread = "The saved games couldn’t be read, so every harbor is new."
+
+test "an order that can't be read is left out, and kept until its harbor is started over" {
+  set_time_limit(120s)
+  tab = open_save(save_with([bad_order, sound_sweep]))
+  expect fuel(tab) == "178 L" and notices(tab).is_empty()
+  expect stars(tab) == ["★★★", "☆☆☆", "★★☆"]
+  choose(tab, "Gannet Sound")
+  expect fuel(tab) == "266 L" and notices(tab) == [one_unread]
+  expect tab.has_text(css(".log"), "Snagged at J10")
+
+  sweep(tab, [(7.5, 10.5), (10.5, 10.5)])
+  tab.reload()
+  expect fuel(tab) == "252 L" and notices(tab) == [one_unread]
+  expect saved_text(tab).contains("[2,[{bad_order},{sound_sweep},{sound_sweep}]]")
+
+  tab.click("Start over")
+  tab.click("Wipe the chart")
+  expect fuel(tab) == "280 L" and notices(tab).is_empty()
+  expect not saved_text(tab).contains(bad_order)
+  choose(tab, "Pilchard Cove")
+  expect fuel(tab) == "178 L" and stars(tab) == ["★★★", "☆☆☆", "★★☆"]
+}
+
+test "a save that's cut short opens as new, says so, and is kept aside" {
+  tab = open_save(`{"orders":[[1,`)
+  expect fuel(tab) == "200 L" and notices(tab) == [all_unread]
+  sweep(tab, [(7.5, 10.5), (13.5, 10.5)])
+  expect tab.stored(:local, "sweep-the-harbor.unread") == `{"orders":[[1,`
+  tab.reload()
+  expect fuel(tab) == "178 L" and notices(tab).is_empty()
+}
