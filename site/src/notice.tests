@@ -64,3 +64,30 @@ test "a save that's cut short opens as new, says so, and is kept aside" {
   tab.reload()
   expect fuel(tab) == "178 L" and notices(tab).is_empty()
 }
+
+// These garble each part of the save in turn, and one order in ways that JSON itself permits.
+test "whatever part of a save is damaged, the page says what it couldn't read and keeps the text" {
+  (part, damage, is_in_order) = each(
+    (`"harbor":1`, `"harbor":301`, false),
+    ("[3,2]", "[3,4]", false),
+    ("[2,[", `["two",[`, false),
+    ("[2,[", "[2,7,[", false),
+    ("8]}", "8]", false),
+    ("8]}", "8.5]}", true),
+    ("8]}", `8],"sweep":[1e400,12345678901234567890123,"\ud800"]}`, true),
+    (sound_sweep, "null", true),
+    (sound_sweep, "[".repeat(5000) + "]".repeat(5000), true),
+  )
+
+  text = save_with([sound_sweep]).replace(part, damage)
+  tab = open_save(text)
+  expect fuel(tab) == if is_in_order { "178 L" } else { "200 L" }
+  expect notices(tab) == if is_in_order { [] } else { [all_unread] }
+  choose(tab, "Gannet Sound")
+  if is_in_order {
+    expect fuel(tab) == "280 L" and notices(tab) == [one_unread]
+    expect saved_text(tab) == text.replace(`"harbor":1`, `"harbor":2`)
+  } else {
+    expect tab.stored(:local, "sweep-the-harbor.unread") == text
+  }
+}

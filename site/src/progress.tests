@@ -81,6 +81,62 @@ test "any game is the same after it has been saved and loaded" (number: HarborNu
   expect json.decode<Progress>(json.encode(progress)).voyage(number) == played
 }
 
+// An order that has been edited by hand, or saved by another version.
+type Garble = too_deep | off_the_grid | renamed | nested | any_value(json.Sample)
+
+fn garbled(order: Order, garble: Garble) -> Text {
+  text = json.encode(order)
+  match garble {
+    :too_deep => "{text.cut_last(',').0},99]\}"
+    :off_the_grid => text.replace(`"y":`, `"y":9999`).replace("9999-", "-9999")
+    :renamed => text.replace("sweep", "dredge")
+    :nested => "[".repeat(200) + text + "]".repeat(200)
+    :any_value(sample) => sample.tree().json()
+  }
+}
+
+// Harbors 1 and 2 have these orders, and harbors 1 and 3 have stars.
+fn save_of(last_opened: HarborNumber, games: [List<Text>], stars: Str) -> Text {
+  orders = "[[1,[{games[0].join(",")}]],[2,[{games[1].join(",")}]]]"
+  "\{\"harbor\":{last_opened},\"orders\":{orders},\"best_stars\":{stars}\}"
+}
+
+type Entries = List<(Bool, Garble?)> where it.size <= 6
+
+test "unreadable orders change no game or stars, and are saved again just where they were" (
+  entries: Entries,
+  seed: u16,
+) {
+  set_time_limit(120s)
+  var rng = random.new(seed)
+  var texts: List<List<Text>> = [[], []], orders: List<List<Order>> = [[], []]
+  for (is_first, garble) in entries {
+    (at, order) = (if is_first { 0 } else { 1 }, careless_sweep(edit rng))
+    if garble is some(how) {
+      texts[at].push(garbled(order, how))
+    } else {
+      texts[at].push(json.encode(order))
+      orders[at].push(order)
+    }
+  }
+
+  stars = "[[1,3],[3,2]]"
+  var progress = json.decode<Progress>(save_of(2, texts, stars))
+  for number in 1..=2 {
+    expect progress.voyage(number) == Voyage(number, orders: orders[number - 1])
+  }
+
+  expect [1, 2, 3].map(number => progress.stars_in(number)) == [3, 0, 2]
+
+  order = careless_sweep(edit rng)
+  expect progress.keep(order, progress.voyage(1), copy progress.orders_in(1))
+  texts[0].push(json.encode(order))
+  expect json.encode(progress) == save_of(1, texts, stars)
+
+  progress.start_over(2)
+  expect json.encode(progress) == save_of(2, [texts[0], []], stars)
+}
+
 // The tests above run as native code, and players' games are replayed by the browser.
 test "the browser replays careless sweeps just as native code does" with test_tabs {
   set_time_limit(120s)
