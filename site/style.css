@@ -57,6 +57,7 @@ dialog h2 { font-size: 1.4rem; font-weight: normal }
 @media (orientation: portrait) {
   .desk { display: flex; flex-direction: column; gap: 0.4rem; height: auto; padding: 0.4rem }
   .table { height: clamp(24rem, 100svh - 20.5rem, 145vw) }
+  .desk:has(.notice) .table { height: clamp(24rem, 100svh - 22.25rem, 145vw) }
   .sheet { aspect-ratio: 1632 / 2400; width: min(100cqw, 100cqh * 1632 / 2400) }
 }
 

@@ -32,7 +32,9 @@ pub view Masthead() {
       class="ghost icon"
       aria-label="Start over"
       data-tip="Start over"
-      disabled={play.progress.orders_in(play.voyage.number).is_empty()}
+      disabled={
+        play.progress.orders_in(play.voyage.number).is_empty() and play.unreadable_orders == 0
+      }
       on.click={ask_to_start_over()}
     >
       <Icon name={icons.rotate_ccw}/>

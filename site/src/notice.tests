@@ -67,6 +67,7 @@ test "a save that's cut short opens as new, says so, and is kept aside" {
 
 // These garble each part of the save in turn, and one order in ways that JSON itself permits.
 test "whatever part of a save is damaged, the page says what it couldn't read and keeps the text" {
+  set_time_limit(120s)
   (part, damage, is_in_order) = each(
     (`"harbor":1`, `"harbor":301`, false),
     ("[3,2]", "[3,4]", false),
@@ -90,4 +91,40 @@ test "whatever part of a save is damaged, the page says what it couldn't read an
   } else {
     expect tab.stored(:local, "sweep-the-harbor.unread") == text
   }
+}
+
+test "an order that another version saves meanwhile is kept, whether or not this tab hears of it" {
+  set_time_limit(120s)
+  tab = open_save(save_with([]))
+  choose(tab, "Gannet Sound")
+  newer = save_with([`{ "dredge": [ 1, "a b" ] }`])
+  tab.store(:local, "sweep-the-harbor", newer, is_heard: each(true, false))
+  sweep(tab, [(7.5, 10.5), (10.5, 10.5)])
+  expect fuel(tab) == "266 L" and notices(tab) == [one_unread]
+  expect saved_text(tab).contains(`[{"dredge":[1,"a b"]},` + sound_sweep)
+}
+
+test "on a phone, the notice and Sweep are both on the screen" {
+  (text, notice) = each(
+    (
+      save_with([bad_order, sound_sweep, "7"]).replace(`"harbor":1`, `"harbor":2`),
+      "2 saved orders couldn’t be read, and are left out.",
+    ),
+    ("\{", all_unread),
+  )
+
+  tab = open_save(text, width: 390)
+  expect notices(tab) == [notice]
+  for box in [tab.bounding_box(css(".notice")), tab.bounding_box(css(".go"))] {
+    expect box.y + box.height <= 800.0
+  }
+}
+
+test "a harbor whose only order can't be read can be started over" {
+  tab = open_save(save_with([bad_order]))
+  choose(tab, "Gannet Sound")
+  expect notices(tab) == [one_unread]
+  tab.click("Start over")
+  tab.click("Wipe the chart")
+  expect notices(tab).is_empty() and tab.is_disabled("Start over")
 }

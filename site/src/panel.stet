@@ -4,6 +4,7 @@ import widgets/tabs
 import ./forecast
 import ./gauges { Fuel, Logbook }
 import ./help { Legend }
+import ./notice { Notice }
 import ./play
 import ./plotter { Job }
 import ./sketch { Pen }
@@ -12,6 +13,7 @@ import ./words
 
 pub view Panel() {
   <aside class="panel">
+    <Notice/>
     <Fuel/>
     <Fleet/>
     if play.game.is_won() { <Victory/> } else { <Orders/> }

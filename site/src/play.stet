@@ -1,7 +1,7 @@
 // The game that's being played, and the order that's being carried out on the screen.
 import storage
 import ./harbors/catalog { HarborNumber }
-import ./progress { Progress }
+import ./progress { Progress, from_text, to_text }
 import ./sailing { Sailing }
 import ./sound { Cue }
 import ./towing { Towing }
@@ -25,8 +25,14 @@ fn Show.cue(self) -> (Cue, F64) {
   }
 }
 
-live saved = storage.slot("sweep-the-harbor", Progress(), on.outside_change: follow_other_tab())
+live saved = storage.slot("sweep-the-harbor", Progress(), from_text: from_text, to_text: to_text, on.outside_change: follow_other_tab())
 pub live progress = @saved.value
+
+// The whole save is damaged. The next change sets its text aside, and starts a new one.
+pub live is_save_unreadable = @saved.is_unreadable
+
+// How many of this harbor's saved orders can't be read.
+pub live unreadable_orders = @progress.unreadable_in(@voyage.number)
 
 // While an order is being shown, this is the game as it was before, so that nothing gives away how
 // the order ends.

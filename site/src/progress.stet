@@ -1,24 +1,77 @@
 // What's kept in the browser. A game is saved as its orders and played again when it's loaded, so a
 // chart only ever comes from the rules.
-import json { Json }
+import json { Json, RawJson }
 import ./harbors/catalog { HarborNumber }
 import ./voyage { Order, Voyage }
 
 type Stars = Int where 0 <= it <= 3
+
+// A saved order that this version can't read, though another may. `at` is its place among all of
+// its harbor's saved orders, which stays true because new ones only go on the end.
+data Unreadable { at: Int, raw: RawJson }
 
 // `harbor` is the one that was last opened. Only the functions here can change a saved game.
 pub type Progress {
   pub harbor: HarborNumber = 1,
   pub readonly orders: Map<Int, List<Order>> = Map(),
   best_stars: Map<Int, Stars> = Map(),
+  unreadable: Map<Int, List<Unreadable>> = Map(),
 }
 
-pub Progress is Json
+// This is the layout that saved/ records. Load and save by `from_text` and `to_text`, which keep
+// the unreadable orders too.
+pub Progress is Json {
+  is_saved = true
+  skip unreadable
+}
+
+// The same layout, with each order left as text so that it can be read by itself.
+data Save is Json {
+  harbor: HarborNumber = 1,
+  orders: Map<Int, List<RawJson>> = Map(),
+  best_stars: Map<Int, Stars> = Map(),
+}
 
 pub fn Progress.new() -> Progress { Progress {} }
 
+pub fn from_text(text: Str) -> Progress? {
+  if json.try_decode<Progress>(text) is some(whole) { whole } else { salvage(text) }
+}
+
+// Gives none if the damage isn't just in some of the orders.
+fn salvage(text: Str) -> Progress? {
+  save = try json.try_decode<Save>(text)
+  var progress = Progress { harbor: save.harbor, best_stars: save.best_stars }
+  for number, saved in save.orders {
+    progress.orders[number] = []
+    for at, raw in saved {
+      match json.try_decode<Order>(raw.text()) {
+        some(order) => progress.orders.get_or_insert(number, []).push(order)
+        none => progress.unreadable.get_or_insert(number, []).push(Unreadable { at, raw })
+      }
+    }
+  }
+
+  progress
+}
+
+pub fn to_text(progress: Progress) -> Text {
+  var save = Save { harbor: progress.harbor, best_stars: progress.best_stars }
+  for number, orders in progress.orders {
+    var saved = orders.map(order => json.encode_raw(order))
+    for unread in progress.unreadable.get(number) else [] { saved.insert(unread.at, unread.raw) }
+    save.orders[number] = saved
+  }
+
+  json.encode(save)
+}
+
 pub fn Progress.orders_in(self, number: HarborNumber) -> List<Order> { @orders.get(number) else [] }
 pub fn Progress.stars_in(self, number: HarborNumber) -> Int { @best_stars.get(number) else 0 }
+
+pub fn Progress.unreadable_in(self, number: HarborNumber) -> Int {
+  @unreadable.get(number)?.size else 0
+}
 
 pub fn Progress.voyage(self, number: HarborNumber) -> Voyage {
   Voyage(number, orders: @orders_in(number))
@@ -36,8 +89,9 @@ pub fn Progress.keep(edit self, order: Order, voyage: Voyage, seen: [Order]) -> 
     identical(self, old self)
   }
 
-  // An order that has been saved is never taken back, whichever tab gave it.
+  // An order that has been saved is never taken back, whichever tab or version gave it.
   claim (old @orders_in(voyage.number)).is_prefix_of(@orders_in(voyage.number))
+  claim identical(@unreadable, old @unreadable)
 
   // No other harbor's game is touched.
   claim every other: HarborNumber {
@@ -54,13 +108,18 @@ pub fn Progress.keep(edit self, order: Order, voyage: Voyage, seen: [Order]) -> 
 }
 
 pub fn Progress.start_over(edit self, number: HarborNumber) {
-  claim @orders_in(number).is_empty() and @best_stars == old @best_stars
+  claim @orders_in(number).is_empty() and @unreadable_in(number) == 0
+  claim @best_stars == old @best_stars
   claim every other: HarborNumber {
-    if other != number { @orders_in(other) == old @orders_in(other) }
+    if other != number {
+      @orders_in(other) == old @orders_in(other)
+        and @unreadable.get(other) == old @unreadable.get(other)
+    }
   }
 
   @harbor = number
   @orders[number] = []
+  _ = @unreadable.swap_remove(number)
 }
 
 // The first harbor from `start` on that hasn't been won, or `start` itself if they all have.

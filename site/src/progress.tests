@@ -78,7 +78,15 @@ fn give(order: Order, edit played: Voyage, edit progress: Progress) {
 test "any game is the same after it has been saved and loaded" (number: HarborNumber, seed: u16) {
   var rng = random.new(seed), progress = Progress(), played = Voyage(number)
   for _ in 0..4 { give(careless_sweep(edit rng), edit played, edit progress) }
-  expect json.decode<Progress>(json.encode(progress)).voyage(number) == played
+  expect from_text(to_text(progress))?.voyage(number) == played
+}
+
+test "a save with no damage is written and read in the layout that saved/ records" (
+  progress: Progress,
+) {
+  text = json.encode(progress)
+  recorded = json.decode<Progress>(text)
+  expect from_text(text) == recorded and salvage(text) == recorded and to_text(recorded) == text
 }
 
 // An order that has been edited by hand, or saved by another version.
@@ -121,20 +129,24 @@ test "unreadable orders change no game or stars, and are saved again just where 
   }
 
   stars = "[[1,3],[3,2]]"
-  var progress = json.decode<Progress>(save_of(2, texts, stars))
+  var progress = from_text(save_of(2, texts, stars)) else panic("the whole save was refused")
   for number in 1..=2 {
     expect progress.voyage(number) == Voyage(number, orders: orders[number - 1])
   }
 
   expect [1, 2, 3].map(number => progress.stars_in(number)) == [3, 0, 2]
 
+  for at in 0..2 {
+    expect progress.unreadable_in(at + 1) == texts[at].size - orders[at].size
+  }
+
   order = careless_sweep(edit rng)
   expect progress.keep(order, progress.voyage(1), copy progress.orders_in(1))
   texts[0].push(json.encode(order))
-  expect json.encode(progress) == save_of(1, texts, stars)
+  expect to_text(progress) == save_of(1, texts, stars)
 
   progress.start_over(2)
-  expect json.encode(progress) == save_of(2, [texts[0], []], stars)
+  expect to_text(progress) == save_of(2, [texts[0], []], stars)
 }
 
 // The tests above run as native code, and players' games are replayed by the browser.
@@ -145,7 +157,7 @@ test "the browser replays careless sweeps just as native code does" with test_ta
   for _ in 0..20 { give(careless_sweep(edit rng), edit played, edit progress) }
 
   tab = open_game()
-  tab.store(:local, "sweep-the-harbor", json.encode(progress))
+  tab.store(:local, "sweep-the-harbor", to_text(progress))
   tab.reload()
   expect fuel(tab) == "{played.game.fuel} L"
   expect tab.texts(css(".log li > :not(b)")) == played.reports.reversed().flat_map(report => [
