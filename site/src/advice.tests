@@ -1,5 +1,5 @@
 import test_tabs { BrowserTab, css }
-import ./player { draw, fuel, open_game, sweep, way_in }
+import ./player { choose, draw, fuel, open_game, sweep, way_in }
 
 with test_tabs
 
@@ -36,6 +36,19 @@ test "a rock is warned of once it has been charted, and not before" {
   expect headline(tab) == "Snagged at N18, 5.9 m down."
   tab.click("Undo")
   expect headline(tab) == "The wire would catch the rock at N18."
+}
+
+test "a charted rock that's exactly as deep as the wire is warned of" {
+  set_time_limit(120s)
+  tab = open_game()
+  choose(tab, "Gannet Sound")
+  sweep(tab, [(7.5, 10.5), (10.5, 10.5)])
+  expect headline(tab) == "Snagged at J10, 7.0 m down."
+  draw(tab, [(7.5, 10.5), (10.5, 10.5)])
+  tab.type("Depth", "7")
+  expect headline(tab) == "The wire would catch the rock at J10."
+  tab.type("Depth", "6")
+  expect headline(tab) == "A clean pass proves 3 more squares to 6 m."
 }
 
 test "courses that can't be towed say why" {

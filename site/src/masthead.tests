@@ -1,3 +1,4 @@
+import json
 import test_tabs { BrowserTab, css, wait }
 import ./player { choose, draw, fuel, open_game, sweep, tint, win_first_harbor }
 
@@ -66,6 +67,38 @@ test "two tabs in one harbor draw on the same tank" {
   sweep(second, [(20.5, 10.5), (24.5, 10.5)])
   wait(3s)
   expect fuel(first) == "160 L" and fuel(second) == "160 L"
+}
+
+test "starting over in one tab wipes the chart in another" {
+  set_time_limit(120s)
+  (first, second) = (open_game(), open_game())
+  sweep(first, short_tow)
+  expect fuel(second) == "178 L" and tint(second, "J13") == :proved
+  first.click("Start over")
+  first.click("Wipe the chart")
+  expect fuel(second) == "200 L" and tint(second, "J13") == :blank
+}
+
+// A tow of this many squares from (7.5, 10.5) burns 10 L, and 2 L a square.
+fn save_of_tows(lengths: [Int]) -> Text {
+  orders = lengths.map(
+    length => json.fill(
+      `{"sweep":[{"abreast":[[{"x":480,"y":672},{"x":?,"y":672}],4]},7]}`,
+      480 + 64 * length,
+    )
+  )
+
+  "\{\"orders\":[[1,[{orders.join(",")}]]]\}"
+}
+
+test "a tab follows the saved orders whether they grow, shrink or only change" {
+  set_time_limit(120s)
+  tab = open_game()
+  games: List<(List<Int>, Text)> = [([6, 2], "164 L"), ([6, 3], "162 L"), ([6], "178 L")]
+  for (lengths, left) in games {
+    tab.store(:local, "sweep-the-harbor", save_of_tows(lengths))
+    expect fuel(tab) == left
+  }
 }
 
 // A tab that's frozen, or in the back/forward cache, isn't told of another tab's save.

@@ -4,6 +4,7 @@ import ./rules/game { Game }
 import ./rules/grid { Square }
 import ./rules/seabed { Meters }
 import ./rules/ship { Ship }
+import ./rules/sweep { catches }
 import ./rules/tow
 import ./rules/wire { Step }
 
@@ -32,6 +33,15 @@ pub fn is_lost(game: Game) -> Bool {
 
 // The first rock that's already charted and would catch a wire on these steps.
 pub fn charted_rock_ahead(game: Game, steps: [Step], depth: Meters) -> Square? {
+  // It goes by the very rule that snags a sweep.
+  claim match result {
+    some(rock) => game.survey.rocks().has(rock)
+      and any step in steps { catches(game.harbor.seabed, rock, step, depth) }
+    none => every step in steps {
+      every rock in game.survey.rocks() { not catches(game.harbor.seabed, rock, step, depth) }
+    }
+  }
+
   seabed = game.harbor.seabed
   rocks = game.survey.rocks().filter(rock => not seabed.is_deeper_than(rock, depth))
   for step in steps {
