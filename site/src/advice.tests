@@ -51,6 +51,53 @@ test "a charted rock that's exactly as deep as the wire is warned of" {
   expect headline(tab) == "A clean pass proves 3 more squares to 6 m."
 }
 
+test "a tow that would fully cross a shallow sounding is warned of the shallowest, and can be made" {
+  set_time_limit(120s)
+  tab = open_game()
+  draw(tab, [(20.0, 14.5), (7.0, 14.5)])
+  expect headline(tab) == "The wire would catch the 4.8 m sounding at O13."
+  expect detail(tab) == "Steer round it, or set the wire shallower."
+  tab.type("Depth", "4")
+  expect headline(tab) == "A clean pass proves 39 more squares to 4 m."
+  tab.type("Depth", "7")
+  player.go(tab)
+  expect headline(tab) == "Snagged at O18, 5.4 m down."
+
+  // The charted rock comes first, though the sounding is shallower.
+  tab.click("Undo")
+  expect headline(tab) == "The wire would catch the rock at O18."
+}
+
+test "a sounding that's only partly crossed isn't warned of, even if the wire will snag there" {
+  tab = open_game()
+  tab.type("Spread", "2")
+  draw(tab, [(7.0, 13.5), (15.0, 13.5)])
+  expect headline(tab) == "A clean pass proves 8 more squares to 7 m."
+  player.go(tab)
+  expect headline(tab) == "Snagged at O13, 4.8 m down."
+}
+
+test "a sounding as deep as the wire is named, and not the hidden rock that comes before it" {
+  tab = open_game()
+  tab.type("Spread", "2")
+  draw(tab, [(21.0, 14.5), (24.0, 14.5)])
+  tab.type("Depth", "10")
+  expect headline(tab) == "A clean pass proves 3 more squares to 10 m."
+  tab.type("Depth", "11")
+  expect headline(tab) == "The wire would catch the 11.0 m sounding at O23."
+  player.go(tab)
+  expect headline(tab).starts_with("Snagged at O22")
+}
+
+test "a sounding's warning comes before a limit's, but not if the tow stops short of it" {
+  tab = open_game()
+  draw(tab, [(12.5, 11.0), (12.5, 23.5)])
+  expect headline(tab) == "The wire would catch the 4.8 m sounding at O13."
+  tab.click("Clear")
+  draw(tab, [(12.5, 23.5), (12.5, 11.0)])
+  expect headline(tab) == "Land is in the way."
+}
+
 test "courses that can't be towed say why" {
   tab = open_game()
   draw(tab, [(16.0, 1.0), (16.0, 9.0)])
