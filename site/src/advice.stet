@@ -96,9 +96,9 @@ table limit_headline(limit: Limit) -> Str {
 
 fn on_courses() -> Advice {
   (steps, depth) = (forecast.plan.steps, plotter.depth)
-  if outlook.charted_rock_ahead(play.game, steps, depth) is some(rock) {
+  if outlook.hazard_ahead(play.game, steps, depth) is some(hazard) {
     return warning(
-      "The wire would catch the rock at {rock.name()}.",
+      "The wire would catch the {words.hazard(hazard, play.game.harbor.seabed)}.",
       "Steer round it, or set the wire shallower.",
     )
   }

@@ -6,7 +6,7 @@ import ./rules/seabed { Meters }
 import ./rules/ship { Ship }
 import ./rules/sweep { catches }
 import ./rules/tow
-import ./rules/wire { Step }
+import ./rules/wire { Step, fully_crosses }
 
 // Whether squares that are proved to a ship's draft join her anchorage to her berth, side by side.
 // She can't get in unless they do, though they may still be too narrow for her.
@@ -31,8 +31,28 @@ pub fn is_lost(game: Game) -> Bool {
   is_out_of_fuel(game) and game.waiting().any(ship => not is_linked(game.survey.chart, ship))
 }
 
+// Something on the chart that would catch a wire.
+pub type Hazard = rock(Square) | sounding(Square)
+
+pub fn hazard_ahead(game: Game, steps: [Step], depth: Meters) -> Hazard? {
+  spec seabed = game.harbor.seabed
+
+  // Nobody is invited to tow right over a depth on the chart that's no deeper than the wire.
+  claim if result is none {
+    every square: Square {
+      is_on_chart = game.harbor.soundings.has(square) or game.survey.rocks().has(square)
+      if is_on_chart and fully_crosses(steps, square) { seabed.depth(square) > depth * 10 }
+    }
+  }
+
+  // Nor is anyone warned off a tow that would have been clean.
+  claim if result is not none { sweep.run(seabed, steps, depth).snag is not none }
+
+  :rock(try charted_rock_ahead(game, steps, depth))
+}
+
 // The first rock that's already charted and would catch a wire on these steps.
-pub fn charted_rock_ahead(game: Game, steps: [Step], depth: Meters) -> Square? {
+fn charted_rock_ahead(game: Game, steps: [Step], depth: Meters) -> Square? {
   // It goes by the very rule that snags a sweep.
   claim match result {
     some(rock) => game.survey.rocks().has(rock)

@@ -25,7 +25,14 @@ fn Show.cue(self) -> (Cue, F64) {
   }
 }
 
-live saved = storage.slot("sweep-the-harbor", Progress(), from_text: from_text, to_text: to_text, on.outside_change: follow_other_tab())
+live saved = storage.slot(
+  "sweep-the-harbor",
+  Progress(),
+  from_text: from_text,
+  to_text: to_text,
+  on.outside_change: follow_other_tab(),
+)
+
 pub live progress = @saved.value
 
 // The whole save is damaged. The next change sets its text aside, and starts a new one.

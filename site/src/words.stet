@@ -1,4 +1,5 @@
 // How figures are written, on the chart and beside it.
+import ./outlook { Hazard }
 import ./rules/game { Game }
 import ./rules/grid { Square }
 import ./rules/passage { Verdict }
@@ -11,6 +12,13 @@ pub fn depth(decimeters: Decimeters) -> Text { "{decimeters / 10}.{decimeters % 
 pub fn outcome(report: Report, seabed: Seabed) -> Text {
   rock = report.sweep.snag else return "Clean pass"
   "Snagged at {rock.name()}, {depth(seabed.depth(rock))} m down"
+}
+
+pub fn hazard(hazard: Hazard, seabed: Seabed) -> Text {
+  match hazard {
+    :rock(at) => "rock at {at.name()}"
+    :sounding(at) => "{depth(seabed.depth(at))} m sounding at {at.name()}"
+  }
 }
 
 pub fn verdict(verdict: Verdict, reaches_berth: Bool, draft: Meters) -> Text {
