@@ -61,11 +61,11 @@ test "a tow that would fully cross a shallow sounding is warned of the shallowes
   expect headline(tab) == "A clean pass proves 39 more squares to 4 m."
   tab.type("Depth", "7")
   player.go(tab)
-  expect headline(tab) == "Snagged at O18, 5.4 m down."
+  expect headline(tab) == "Snagged at M19, 6.4 m down."
 
   // The charted rock comes first, though the sounding is shallower.
   tab.click("Undo")
-  expect headline(tab) == "The wire would catch the rock at O18."
+  expect headline(tab) == "The wire would catch the rock at M19."
 }
 
 test "a sounding that's only partly crossed isn't warned of, even if the wire will snag there" {

@@ -2,6 +2,7 @@
 import ./rules/chart { Chart }
 import ./rules/game { Game }
 import ./rules/grid { Square }
+import ./rules/harbor { Harbor }
 import ./rules/seabed { Meters }
 import ./rules/ship { Ship }
 import ./rules/sweep { catches }
@@ -48,7 +49,45 @@ pub fn hazard_ahead(game: Game, steps: [Step], depth: Meters) -> Hazard? {
   // Nor is anyone warned off a tow that would have been clean.
   claim if result is not none { sweep.run(seabed, steps, depth).snag is not none }
 
-  :rock(try charted_rock_ahead(game, steps, depth))
+  // A charted rock comes before a sounding.
+  claim if charted_rock_ahead(game, steps, depth) is some(rock) { result == some(:rock(rock)) }
+
+  if charted_rock_ahead(game, steps, depth) is some(rock) { return :rock(rock) }
+  square = try sounding_ahead(game.harbor, steps, depth)
+
+  // A wire that crosses all of a square passes over its peak.
+  prove wire.reaches(steps, seabed.peak_point(square))
+  prove not sweep.is_clean(seabed, steps, depth)
+  :sounding(square)
+}
+
+// Two games that look the same on the chart get the same warning, whatever else is under the water.
+// A sounding shows a depth, and a charted rock shows its place in its square too.
+pub proof fn hazard_gives_nothing_away(one: Game, other: Game, steps: [Step], depth: Meters) {
+  spec (ours, theirs) = (one.harbor.seabed, other.harbor.seabed)
+  spec has_same_soundings = one.harbor.soundings == other.harbor.soundings
+    and every square in one.harbor.soundings { ours.depth(square) == theirs.depth(square) }
+  spec has_same_rocks = one.survey.rocks() == other.survey.rocks()
+    and every rock in one.survey.rocks() {
+      ours.depth(rock) == theirs.depth(rock) and ours.peak_point(rock) == theirs.peak_point(rock)
+    }
+
+  claim if has_same_soundings and has_same_rocks {
+    hazard_ahead(one, steps, depth) == hazard_ahead(other, steps, depth)
+  }
+
+  prove if has_same_soundings {
+    sounding_ahead(one.harbor, steps, depth) == sounding_ahead(other.harbor, steps, depth)
+  }
+
+  prove if has_same_rocks {
+    one.survey.rocks().filter(rock => not ours.is_deeper_than(rock, depth))
+      == other.survey.rocks().filter(rock => not theirs.is_deeper_than(rock, depth))
+  }
+
+  prove if has_same_rocks {
+    charted_rock_ahead(one, steps, depth) == charted_rock_ahead(other, steps, depth)
+  }
 }
 
 // The first rock that's already charted and would catch a wire on these steps.
@@ -64,11 +103,34 @@ fn charted_rock_ahead(game: Game, steps: [Step], depth: Meters) -> Square? {
 
   seabed = game.harbor.seabed
   rocks = game.survey.rocks().filter(rock => not seabed.is_deeper_than(rock, depth))
-  for step in steps {
-    if rocks.first_where(rock => step.passes_over(seabed.peak_point(rock))) is some(found) {
-      return found
+  first =
+    try steps.first_where(step => rocks.any(rock => step.passes_over(seabed.peak_point(rock))))
+  rocks.first_where(rock => first.passes_over(seabed.peak_point(rock)))
+}
+
+// A sounding doesn't say where in its square the peak is, so only a full crossing is sure to snag.
+fn sounding_ahead(harbor: Harbor, steps: [Step], depth: Meters) -> Square? {
+  claim (result is none) == every square in harbor.soundings {
+    if fully_crosses(steps, square) { harbor.seabed.depth(square) > depth * 10 }
+  }
+
+  claim if result is some(named) {
+    harbor.soundings.has(named)
+      and fully_crosses(steps, named)
+      and harbor.seabed.depth(named) <= depth * 10
+  }
+
+  // It's the shallowest, then the northernmost, and then the westernmost.
+  claim if result is some(named) {
+    every other in harbor.soundings {
+      if fully_crosses(steps, other) {
+        (harbor.seabed.depth(named), named.index) <= (harbor.seabed.depth(other), other.index)
+      }
     }
   }
 
-  none
+  seabed = harbor.seabed
+  harbor.soundings
+    .filter(square => not seabed.is_deeper_than(square, depth) and wire.is_crossed(steps, square))
+    .min_by(square => (seabed.depth(square), square.row(), square.column()))
 }

@@ -1,4 +1,5 @@
 import ./rules/fixtures { collier, harbor_with, square, straight }
+import ./rules/seabed { Decimeters }
 
 fn chart_of(names: Str, depth: Meters) -> Chart {
   var chart = Chart()
@@ -21,6 +22,25 @@ test "only a rock that has been charted is warned of, and only at a depth that i
   _ = game.sweep(straight(1.0, 17.0, 5.5, 3), 7)
   expect charted_rock_ahead(game, steps, 6) == square("F7")
   expect charted_rock_ahead(game, steps, 5) is none
+}
+
+test "of several soundings, the shallowest is named, then the northernmost, then the westernmost" {
+  (rocks, named) = each(
+    ([("E7", 56), ("G12", 55)], "G12"),
+    ([("G7", 55), ("E12", 55)], "E12"),
+    ([("F12", 55), ("F7", 55)], "F7"),
+    ([("D7", 20), ("F7", 60)], "F7"),
+  )
+
+  soundings = rocks.map(((name, _)) => square(name))
+  game = Game(Harbor {
+    ..harbor_with(rocks.map(((name, depth)) => (name, Decimeters(depth)))),
+    soundings,
+  })
+
+  steps = game.plan(straight(17.0, 1.0, 5.5, 4)).steps
+  expect hazard_ahead(game, steps, 6) == some(:sounding(square(named)))
+  expect hazard_ahead(game, steps, 5) is none
 }
 
 test "an empty tank loses the game only if the channel isn't finished" {

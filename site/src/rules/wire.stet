@@ -82,7 +82,7 @@ pub fn crossed_squares(steps: [Step]) -> List<Square> {
   grid.all_squares().filter(square => is_crossed(steps, square))
 }
 
-fn is_crossed(steps: [Step], square: Square) -> Bool {
+pub fn is_crossed(steps: [Step], square: Square) -> Bool {
   claim result == fully_crosses(steps, square)
 
   near = steps_near(steps, square.bounds())
