@@ -25,6 +25,30 @@ test "a square is numbered with its own depth, and an old sounding is in its own
   expect ink_width(tab, "L18", "#paper") > 6 and ink_width(tab, "L19", "#paper") == 0
 }
 
+// Whether there's a sounding's gray ink in the lower part of a proved square.
+fn shows_sounding(tab: BrowserTab, name: Str) -> Bool {
+  (left, top) = (F64(square(name).column()), F64(square(name).row()))
+  ground = color(tab, left + 0.17, top + 0.15)
+  List
+    .filled_by(15, at => at + 3)
+    .any(at => color(tab, left + F64(at) / 20.0, top + 0.78).g < ground.g - 25)
+}
+
+// N32 is beside the berth, so its sounding of 8.5 m starts out under a proved square.
+test "a sounding that the advice could name is on the chart, even in a proved square" {
+  set_time_limit(120s)
+  tab = open_game()
+  tab.type("Depth", "8")
+  expect not shows_sounding(tab, "N32")
+  tab.type("Depth", "9")
+  expect shows_sounding(tab, "N32") and not shows_sounding(tab, "N30")
+  expect tint(tab, "N32") == :proved
+
+  tab.type("Spread", "2")
+  draw(tab, [(28.0, 13.5), (32.2, 13.5)])
+  expect tab.is_visible("The wire would catch the 8.5 m sounding at N32.")
+}
+
 test "squares are colored in behind the wire as it goes" {
   tab = open_game()
   draw(tab, [(7.5, 9.5), (27.5, 9.5)])

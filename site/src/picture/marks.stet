@@ -1,17 +1,22 @@
 // What the survey has added to the chart.
 import ../rules/chart { Chart }
 import ../rules/game { Game }
-import ../rules/grid
+import ../rules/grid { Square }
 import ../rules/line { vector_of }
-import ../rules/seabed { Meters }
+import ../rules/seabed { Meters, Seabed }
 import ../rules/ship { Ship }
+import ../words
 import ./brush { Brush, cream, ink, sans, serif }
 import ./vessels
 
 pub const magenta = "#b0258a"
 
-// Deeper water is bluer, and water that's too shallow for `draft` is gray.
-pub fn paint_proved(brush: Brush, chart: Chart, draft: Meters) {
+// How far a square's number and its sounding move apart, when it shows both.
+const parting = 16.0
+
+// Deeper water is bluer, and water that's too shallow for `draft` is gray. The squares in `sounded`
+// leave room for a sounding under their numbers.
+pub fn paint_proved(brush: Brush, chart: Chart, draft: Meters, sounded: [Square]) {
   squares = grid.all_squares().filter(square => chart.depth(square) > 0)
   for depth in Set.of(squares.map(square => chart.depth(square))) {
     alike = squares.filter(square => chart.depth(square) == depth)
@@ -23,8 +28,16 @@ pub fn paint_proved(brush: Brush, chart: Chart, draft: Meters) {
 
     brush.squares(alike, fill, inset: 1.0)
     for square in alike {
-      brush.text("{depth}", vector_of(square.center()), "600 26px {sans}", "rgb(12 45 75 / 0.62)")
+      lift = brush.frame.way(0.0, if sounded.has(square) { -parting } else { 0.0 })
+      brush.text("{depth}", vector_of(square.center()) + lift, "600 26px {sans}", "rgb(12 45 75 / 0.62)")
     }
+  }
+}
+
+pub fn paint_uncovered_soundings(brush: Brush, seabed: Seabed, squares: [Square]) {
+  for square in squares {
+    place = vector_of(square.center()) + brush.frame.way(0.0, parting)
+    brush.text(words.depth(seabed.depth(square)), place, "italic 29px {serif}", ink)
   }
 }
 

@@ -3,6 +3,7 @@ import ../forecast
 import ../play
 import ../plotter
 import ../rules/chart { Chart }
+import ../rules/grid { Square }
 import ../rules/ship { Ship }
 import ../sketch { Sketch }
 import ./brush { Brush }
@@ -19,16 +20,19 @@ pub live inputs = (
 
 pub fn paint(brush: Brush) {
   seabed = play.game.harbor.seabed
+  chart = chart_so_far()
+  uncovered = uncovered_soundings(chart)
   if play.game.is_won() {
     marks.paint_swept_water(brush, play.game.survey.chart)
   } else {
-    marks.paint_proved(brush, chart_so_far(), plotter.ship.draft)
+    marks.paint_proved(brush, chart, plotter.ship.draft, uncovered)
   }
 
   marks.paint_berths(brush, play.game, plotter.ship)
   if play.takes_orders and not plotter.sketch.route.is_empty() { paint_hull_check(brush) }
   sweeps.paint_snags(brush, play.voyage.reports, seabed)
   marks.paint_ships(brush, play.game, plotter.ship, under_way())
+  marks.paint_uncovered_soundings(brush, seabed, uncovered)
   match play.show {
     some(:tow(tow)) => sweeps.paint_towing(brush, tow, seabed, play.seconds)
     some(:passage(sailing)) => routes.paint_sailing(brush, sailing, play.seconds)
@@ -39,6 +43,12 @@ pub fn paint(brush: Brush) {
 fn chart_so_far() -> Chart {
   chart = play.game.survey.chart
   if play.show is some(:tow(tow)) { tow.chart_at(chart, play.seconds) } else { chart }
+}
+
+// A proved square covers its sounding, unless the wire is set deep enough for the advice to name it.
+fn uncovered_soundings(chart: Chart) -> List<Square> {
+  if play.game.is_won() { return [] }
+  play.game.harbor.soundings.filter(square => chart.depth(square) > 0 and not play.game.harbor.seabed.is_deeper_than(square, plotter.depth))
 }
 
 fn under_way() -> Ship? {
