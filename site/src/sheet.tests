@@ -1,7 +1,8 @@
 // These read the chart's drawings back from its pixels.
-import test_tabs { BrowserTab, wait }
-import ./player { color, draw, open_game, sweep, tint, way_in }
+import test_tabs { BrowserTab, css, wait }
+import ./player { color, draw, fuel, open_game, pixel, sweep, tint, way_in }
 import ./rules/fixtures { square }
+import ./voyage { Voyage }
 
 with test_tabs
 
@@ -10,7 +11,8 @@ fn ink_width(tab: BrowserTab, name: Str, canvas: Str) -> Int {
   (left, top) = (F64(square(name).column()), F64(square(name).row()))
   ground = color(tab, left + 0.17, top + 0.15, canvas: canvas)
   inked = List.filled_by(15, at => at + 3).filter(at => {
-    color(tab, left + F64(at) / 20.0, top + 0.5, canvas: canvas).g < ground.g - 25
+    (x, y) = pixel(tab, left + F64(at) / 20.0, top + 0.5)
+    tab.color_at(css(canvas), x, y).g < ground.g - 25
   })
 
   if inked.is_empty() { 0 } else { inked[inked.size - 1] - inked[0] + 1 }
@@ -47,6 +49,41 @@ test "a sounding that the advice could name is on the chart, even in a proved sq
   tab.type("Spread", "2")
   draw(tab, [(28.0, 13.5), (32.2, 13.5)])
   expect tab.is_visible("The wire would catch the 8.5 m sounding at N32.")
+}
+
+test "a charted rock's square loses its old sounding, until the harbor is started over" {
+  set_time_limit(120s)
+  tab = open_game()
+  tab.type("Spread", "2")
+  draw(tab, [(7.0, 13.5), (15.0, 13.5)])
+  tab.click(css(".go"))
+  expect ink_width(tab, "O13", "#paper") > 6
+  wait(4s)
+  expect ink_width(tab, "O13", "#paper") == 0 and ink_width(tab, "P18", "#paper") > 6
+  tab.click("Start over")
+  tab.click("Wipe the chart")
+  expect ink_width(tab, "O13", "#paper") > 6
+}
+
+fn chart_the_ledge(width: Int) -> BrowserTab {
+  tab = open_game(width: width)
+  tab.type("Spread", "2")
+  for y in [11.5, 13.0, 13.5, 14.5] { sweep(tab, [(14.5, y), (20.5, y)]) }
+  expect fuel(tab) == "133 L"
+  tab
+}
+
+const ledge: List<Text> = ["L18", "M18", "N18", "O18"]
+
+test "nothing is written over the cross of any rock on a ledge" {
+  set_time_limit(120s)
+  tab = chart_the_ledge(each(1280, 390))
+  seabed = Voyage(1).game.harbor.seabed
+  for name in ledge {
+    peak = seabed.peak_point(square(name))
+    cross = color(tab, F64(peak.x) / 64.0, F64(peak.y) / 64.0)
+    expect cross.r > 200 and cross.r > cross.g + 90
+  }
 }
 
 test "squares are colored in behind the wire as it goes" {
