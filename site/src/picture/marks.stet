@@ -29,7 +29,12 @@ pub fn paint_proved(brush: Brush, chart: Chart, draft: Meters, sounded: [Square]
     brush.squares(alike, fill, inset: 1.0)
     for square in alike {
       lift = brush.frame.way(0.0, if sounded.has(square) { -parting } else { 0.0 })
-      brush.text("{depth}", vector_of(square.center()) + lift, "600 26px {sans}", "rgb(12 45 75 / 0.62)")
+      brush.text(
+        "{depth}",
+        vector_of(square.center()) + lift,
+        "600 26px {sans}",
+        "rgb(12 45 75 / 0.62)",
+      )
     }
   }
 }

@@ -45,10 +45,14 @@ fn chart_so_far() -> Chart {
   if play.show is some(:tow(tow)) { tow.chart_at(chart, play.seconds) } else { chart }
 }
 
-// A proved square covers its sounding, unless the wire is set deep enough for the advice to name it.
+// A proved square covers its sounding, unless the wire is set deep enough for the advice to name
+// it.
 fn uncovered_soundings(chart: Chart) -> List<Square> {
   if play.game.is_won() { return [] }
-  play.game.harbor.soundings.filter(square => chart.depth(square) > 0 and not play.game.harbor.seabed.is_deeper_than(square, plotter.depth))
+  play.game.harbor.soundings.filter(
+    square => chart.depth(square) > 0
+      and not play.game.harbor.seabed.is_deeper_than(square, plotter.depth)
+  )
 }
 
 fn under_way() -> Ship? {

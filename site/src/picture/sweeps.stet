@@ -5,6 +5,7 @@ import ../towing { Launches, Towing, Vee }
 import ../voyage { Report }
 import ../words
 import ./brush { Brush, cream, ink, sans }
+import ./figures
 import ./vessels { green, red }
 
 pub fn paint_towing(brush: Brush, tow: Towing, seabed: Seabed, seconds: F64) {
@@ -83,12 +84,8 @@ fn paint_rock(brush: Brush, vee: Vee, seabed: Seabed) {
     brush.line([vee.point - arm, vee.point + arm], red, 6.0)
   }
 
-  depth = words.depth(seabed.depth(vee.rock))
-  brush.text(
-    depth,
-    vee.point + brush.frame.way(0.0, -44.0),
-    "bold 34px {sans}",
-    "#a8281c",
-    halo: cream,
-  )
+  for figure in figures.place([vee.rock], seabed, brush.frame) {
+    depth = words.depth(seabed.depth(figure.rock))
+    brush.text(depth, figure.center(), "bold {figures.font_size}px {sans}", "#a8281c", halo: cream)
+  }
 }
