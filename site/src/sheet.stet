@@ -3,6 +3,7 @@
 import browser
 import ./cursor { moved }
 import ./picture/brush { Brush }
+import ./picture/figures
 import ./picture/frame { Frame }
 import ./picture/paper
 import ./picture/plans
@@ -18,13 +19,21 @@ var frame: Frame? = none
 // Where the keyboard is pointing, once an arrow key has been pressed on the chart.
 var cursor: Point? = none
 
+live soundings = play.game.harbor.soundings_without(scene.rocks)
+
+live rock_figures = if @frame is some(size) {
+  figures.place(scene.rocks, play.game.harbor, size)
+} else {
+  []
+}
+
 pub view Sheet() {
   task print {
-    restart on @frame, play.voyage.number
+    restart on @frame, play.voyage.number, @soundings
 
     await next_draw()
     brush = brush_for(document.element("canvas#paper")) else return
-    paper.paint(brush, play.game.harbor)
+    paper.paint(brush, play.game.harbor, soundings: @soundings)
   }
 
   task draw {
@@ -32,7 +41,7 @@ pub view Sheet() {
 
     await next_draw()
     brush = brush_for(document.element("canvas#chart")) else return
-    scene.paint(brush)
+    scene.paint(brush, @rock_figures)
     if @cursor is some(point) { plans.paint_cursor(brush, point) }
   }
 

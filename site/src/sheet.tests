@@ -1,7 +1,9 @@
 // These read the chart's drawings back from its pixels.
 import test_tabs { BrowserTab, css, wait }
 import ./player { color, draw, fuel, open_game, pixel, sweep, tint, way_in }
+import ./picture/figures
 import ./rules/fixtures { square }
+import ./rules/line { Vector, vector, vector_of }
 import ./voyage { Voyage }
 
 with test_tabs
@@ -27,7 +29,7 @@ test "a square is numbered with its own depth, and an old sounding is in its own
   expect ink_width(tab, "L18", "#paper") > 6 and ink_width(tab, "L19", "#paper") == 0
 }
 
-// Whether there's a sounding's gray ink in the lower part of a proved square.
+// Whether there's a sounding's ink in the lower part of a proved square.
 fn shows_sounding(tab: BrowserTab, name: Str) -> Bool {
   (left, top) = (F64(square(name).column()), F64(square(name).row()))
   ground = color(tab, left + 0.17, top + 0.15)
@@ -65,6 +67,18 @@ test "a charted rock's square loses its old sounding, until the harbor is starte
   expect ink_width(tab, "O13", "#paper") > 6
 }
 
+test "a proved square loses its old sounding to a charted rock too" {
+  set_time_limit(120s)
+  tab = open_game()
+  tab.type("Depth", "4")
+  sweep(tab, [(10.0, 14.5), (15.0, 14.5)])
+  tab.type("Depth", "7")
+  tab.type("Spread", "2")
+  expect shows_sounding(tab, "O13")
+  sweep(tab, [(7.0, 13.5), (15.0, 13.5)])
+  expect not shows_sounding(tab, "O13")
+}
+
 fn chart_the_ledge(width: Int) -> BrowserTab {
   tab = open_game(width: width)
   tab.type("Spread", "2")
@@ -75,12 +89,36 @@ fn chart_the_ledge(width: Int) -> BrowserTab {
 
 const ledge: List<Text> = ["L18", "M18", "N18", "O18"]
 
-test "nothing is written over the cross of any rock on a ledge" {
+// Whether there's a figure's dark red at a place, which is in the grid's units.
+fn is_inked(tab: BrowserTab, place: Vector) -> Bool {
+  (x, y) = pixel(tab, place.x / 64.0, place.y / 64.0)
+  found = tab.color_at(css("#chart"), x, y)
+  found.a > 150 and found.r > found.g + 45 and found.g < 170
+}
+
+test "each rock on a ledge has a bare cross, and a leader to a figure that fits its place" {
   set_time_limit(120s)
   tab = chart_the_ledge(each(1280, 390))
-  seabed = Voyage(1).game.harbor.seabed
-  for name in ledge {
-    peak = seabed.peak_point(square(name))
+  (harbor, sheet) = (Voyage(1).game.harbor, tab.bounding_box(css("#chart")))
+  size = Frame { width: sheet.width, height: sheet.height }
+  placed = figures.place(ledge.map(square), harbor, size)
+  expect placed.size == 4
+  for figure in placed {
+    expect is_inked(tab, vector_of(figure.rim).mix(vector_of(figure.tip), 0.4))
+
+    // There's a digit on either side of the middle, and the writing stays inside the box.
+    center = vector_of(figure.center)
+    end = size.way(1.0, 0.0).times(center - vector(F64(figure.box.left), F64(figure.box.top)))
+    for side in [end, end * -1.0] {
+      expect List
+        .filled_by(12, at => 0.2 + F64(at) / 20.0)
+        .any(share => is_inked(tab, center + side * share))
+
+      // A leader may come in at the middle of an end, so this looks just above that.
+      expect not is_inked(tab, center + side * 0.97 + size.way(0.0, -10.0))
+    }
+
+    peak = harbor.seabed.peak_point(figure.rock)
     cross = color(tab, F64(peak.x) / 64.0, F64(peak.y) / 64.0)
     expect cross.r > 200 and cross.r > cross.g + 90
   }

@@ -12,7 +12,7 @@ import ./vessels
 pub const magenta = "#b0258a"
 
 // How far a square's number and its sounding move apart, when it shows both.
-const parting = 16.0
+fn parting(brush: Brush) -> F64 { 15.0 * brush.frame.text_scale() }
 
 // Deeper water is bluer, and water that's too shallow for `draft` is gray. The squares in `sounded`
 // leave room for a sounding under their numbers.
@@ -28,7 +28,7 @@ pub fn paint_proved(brush: Brush, chart: Chart, draft: Meters, sounded: [Square]
 
     brush.squares(alike, fill, inset: 1.0)
     for square in alike {
-      lift = brush.frame.way(0.0, if sounded.has(square) { -parting } else { 0.0 })
+      lift = brush.frame.way(0.0, if sounded.has(square) { -parting(brush) } else { 0.0 })
       brush.text(
         "{depth}",
         vector_of(square.center()) + lift,
@@ -41,8 +41,8 @@ pub fn paint_proved(brush: Brush, chart: Chart, draft: Meters, sounded: [Square]
 
 pub fn paint_uncovered_soundings(brush: Brush, seabed: Seabed, squares: [Square]) {
   for square in squares {
-    place = vector_of(square.center()) + brush.frame.way(0.0, parting)
-    brush.text(words.depth(seabed.depth(square)), place, "italic 29px {serif}", ink)
+    place = vector_of(square.center()) + brush.frame.way(0.0, parting(brush))
+    brush.text(words.depth(seabed.depth(square)), place, "italic 29px {serif}", ink, halo: cream)
   }
 }
 

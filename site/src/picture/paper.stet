@@ -1,4 +1,5 @@
-// The printed chart: the water, the land, the grid and its border. It doesn't change during a game.
+// The printed chart: the water, the land, the grid and its border. During a game it only loses
+// a sounding now and then.
 import browser
 import ../rules/grid { Square, side }
 import ../rules/harbor { Harbor }
@@ -14,7 +15,7 @@ import ./scenery
 const width = F64(grid.width)
 const height = F64(grid.height)
 
-pub fn paint(brush: Brush, harbor: Harbor, shows_seabed: Bool = false) {
+pub fn paint(brush: Brush, harbor: Harbor, soundings: [Square] = [], shows_seabed: Bool = false) {
   inland = grid.all_squares().map(square => distance_inland(harbor.seabed, square))
   shore = Field(inland, 0.35)
 
@@ -25,7 +26,7 @@ pub fn paint(brush: Brush, harbor: Harbor, shows_seabed: Bool = false) {
   } else {
     paint_water(brush, shore)
     paint_grid(brush)
-    paint_soundings(brush, harbor)
+    paint_soundings(brush, harbor.seabed, soundings)
   }
 
   paint_land(brush, shore)
@@ -65,9 +66,9 @@ fn paint_grid(brush: Brush) {
   brush.stroke("rgb(29 50 69 / 0.13)", 1.6)
 }
 
-fn paint_soundings(brush: Brush, harbor: Harbor) {
-  for square in harbor.soundings {
-    depth = words.depth(harbor.seabed.depth(square))
+fn paint_soundings(brush: Brush, seabed: Seabed, soundings: [Square]) {
+  for square in soundings {
+    depth = words.depth(seabed.depth(square))
     brush.text(depth, vector_of(square.center()), "italic 29px {serif}", "#627c8a")
   }
 }

@@ -7,6 +7,7 @@ import ../rules/grid { Square }
 import ../rules/ship { Ship }
 import ../sketch { Sketch }
 import ./brush { Brush }
+import ./figures { Figure }
 import ./marks
 import ./plans
 import ./routes
@@ -18,7 +19,21 @@ pub live inputs = (
   (plotter.sketch, plotter.spread, plotter.depth, plotter.job, plotter.ship),
 )
 
-pub fn paint(brush: Brush) {
+live charted = play.game.survey.rocks()
+
+// The rocks in the order that they were found. One that's being shown joins them as the wire
+// catches.
+pub live rocks = if play.show is some(:tow(tow))
+    and tow.ending(play.seconds) > 0.0
+    and tow.report.sweep.snag is some(rock)
+    and not @charted.has(rock) {
+  @charted + [rock]
+} else {
+  @charted
+}
+
+// `figures` are the ones for `rocks`.
+pub fn paint(brush: Brush, figures: [Figure]) {
   seabed = play.game.harbor.seabed
   chart = chart_so_far()
   uncovered = uncovered_soundings(chart)
@@ -33,8 +48,9 @@ pub fn paint(brush: Brush) {
   sweeps.paint_snags(brush, play.voyage.reports, seabed)
   marks.paint_ships(brush, play.game, plotter.ship, under_way())
   marks.paint_uncovered_soundings(brush, seabed, uncovered)
+  sweeps.paint_rocks(brush, @charted, figures.filter(it => @charted.has(it.rock)), seabed)
   match play.show {
-    some(:tow(tow)) => sweeps.paint_towing(brush, tow, seabed, play.seconds)
+    some(:tow(tow)) => sweeps.paint_towing(brush, tow, figures, seabed, play.seconds)
     some(:passage(sailing)) => routes.paint_sailing(brush, sailing, play.seconds)
     none => if play.takes_orders { paint_sketch(brush) }
   }
@@ -49,7 +65,7 @@ fn chart_so_far() -> Chart {
 // it.
 fn uncovered_soundings(chart: Chart) -> List<Square> {
   if play.game.is_won() { return [] }
-  play.game.harbor.soundings.filter(
+  play.game.harbor.soundings_without(@rocks).filter(
     square => chart.depth(square) > 0
       and not play.game.harbor.seabed.is_deeper_than(square, plotter.depth)
   )

@@ -1,21 +1,26 @@
 // A sweep that's under way, and the marks that a snag leaves on the chart.
+import ../rules/grid { Square }
 import ../rules/line { Vector, vector, vector_of }
 import ../rules/seabed { Seabed }
-import ../towing { Launches, Towing, Vee }
+import ../towing { Launches, Towing }
 import ../voyage { Report }
-import ../words
 import ./brush { Brush, cream, ink, sans }
-import ./figures
+import ./figures { Figure, font_size }
 import ./vessels { green, red }
 
-pub fn paint_towing(brush: Brush, tow: Towing, seabed: Seabed, seconds: F64) {
+const dark_red = "#a8281c"
+
+pub fn paint_towing(brush: Brush, tow: Towing, figures: [Figure], seabed: Seabed, seconds: F64) {
   paint_wakes(brush, tow, seconds)
   ending = tow.ending(seconds)
   if ending > 0.0 and towing.vee(tow.report, seabed, strain_at(ending)) is some(vee) {
     paint_splash(brush, vee.point, ending)
     vessels.paint_wire(brush, vee.bends())
     paint_launches(brush, vee.launches)
-    brush.faded(3.0 * ending - 1.2, () => paint_rock(brush, vee, seabed))
+    brush.faded(
+      3.0 * ending - 1.2,
+      () => paint_rocks(brush, [vee.rock], figures.filter(it => it.rock == vee.rock), seabed),
+    )
     return
   }
 
@@ -70,22 +75,35 @@ pub fn paint_snags(brush: Brush, reports: [Report], seabed: Seabed) {
       brush.disc(vee.launches.green.place, 8.0, green)
     })
   }
-
-  for vee in reports.filter_map(report => towing.vee(report, seabed, 1.0)) {
-    paint_rock(brush, vee, seabed)
-  }
 }
 
-// This is the chart symbol for a sunken rock: a cross in a dotted ring, with its depth.
-fn paint_rock(brush: Brush, vee: Vee, seabed: Seabed) {
-  brush.disc(vee.point, 23.0, "#ffd9cf")
-  brush.stroke(ink, 4.0, dashes: [0.1, 7.9])
-  for arm in [vector(13.0, 0.0), vector(0.0, 13.0)] {
-    brush.line([vee.point - arm, vee.point + arm], red, 6.0)
+// The chart symbol for a sunken rock is a cross in a dotted ring, with its depth. Neighbors' rings
+// can overlap, so the crosses go on after all of them.
+pub fn paint_rocks(brush: Brush, rocks: [Square], figures: [Figure], seabed: Seabed) {
+  peaks = rocks.map(rock => vector_of(seabed.peak_point(rock)))
+  for peak in peaks {
+    brush.disc(peak, 23.0, "#ffd9cf")
+    brush.stroke(ink, 4.0, dashes: [0.1, 7.9])
   }
 
-  for figure in figures.place([vee.rock], seabed, brush.frame) {
-    depth = words.depth(seabed.depth(figure.rock))
-    brush.text(depth, figure.center(), "bold {figures.font_size}px {sans}", "#a8281c", halo: cream)
+  for peak in peaks {
+    for arm in [vector(13.0, 0.0), vector(0.0, 13.0)] {
+      brush.line([peak - arm, peak + arm], red, 6.0)
+    }
+  }
+
+  for figure in figures {
+    brush.line(
+      [vector_of(figure.rim), vector_of(figure.tip)],
+      dark_red,
+      4.0 * brush.frame.text_scale(),
+    )
+    brush.text(
+      figure.text,
+      vector_of(figure.center),
+      "bold {font_size}px {sans}",
+      dark_red,
+      halo: cream,
+    )
   }
 }

@@ -13,3 +13,8 @@ pub data Harbor {
   old_sweeps: List<(Courses, Meters)> = [],
   soundings: List<Square> = [],
 }
+
+// A square with a charted rock shows the rock's depth, and not its old sounding.
+pub fn Harbor.soundings_without(self, rocks: [Square]) -> List<Square> {
+  @soundings.filter(square => not rocks.has(square))
+}
