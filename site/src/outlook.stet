@@ -50,14 +50,16 @@ pub fn hazard_ahead(game: Game, steps: [Step], depth: Meters) -> Hazard? {
   claim if result is not none { sweep.run(seabed, steps, depth).snag is not none }
 
   // A charted rock comes before a sounding.
-  claim if charted_rock_ahead(game, steps, depth) is some(rock) { result == some(:rock(rock)) }
+  claim match charted_rock_ahead(game, steps, depth) {
+    some(rock) => result == some(:rock(rock))
+    none => result == sounding_ahead(game.harbor, steps, depth).map(it => Hazard.sounding(it))
+  }
 
   if charted_rock_ahead(game, steps, depth) is some(rock) { return :rock(rock) }
   square = try sounding_ahead(game.harbor, steps, depth)
 
   // A wire that crosses all of a square passes over its peak.
   prove wire.reaches(steps, seabed.peak_point(square))
-  prove not sweep.is_clean(seabed, steps, depth)
   :sounding(square)
 }
 

@@ -82,10 +82,12 @@ test "any game is the same after it has been saved and loaded" (number: HarborNu
 }
 
 test "a save with no damage is written and read in the layout that saved/ records" (
-  progress: Progress,
+  harbor: HarborNumber,
+  orders: Map<Int, List<Order>>,
+  best_stars: Map<Int, Stars>,
 ) {
-  text = json.encode(progress)
-  recorded = json.decode<Progress>(text)
+  recorded = Progress { harbor, orders, best_stars }
+  text = json.encode(recorded)
   expect from_text(text) == recorded and salvage(text) == recorded and to_text(recorded) == text
 }
 

@@ -31,12 +31,12 @@ pub data Figure {
 pub fn place(rocks: [Square], harbor: Harbor, frame: Frame) -> List<Figure> {
   // No figure touches another, or any rock's mark.
   claim every later in 0..result.size {
-    every earlier in 0..later { not result[earlier].box.meets(result[later].box) }
+    every earlier in 0..later { are_apart(result[earlier].box, result[later].box) }
   }
 
   claim every figure in result {
     every rock in rocks {
-      not figure.box.meets(mark_round(harbor.seabed.peak_point(rock)))
+      are_apart(figure.box, mark_round(harbor.seabed.peak_point(rock)))
     }
   }
 
@@ -60,6 +60,13 @@ pub fn place(rocks: [Square], harbor: Harbor, frame: Frame) -> List<Figure> {
   }
 
   placed
+}
+
+spec fn are_apart(one: Bounds, other: Bounds) -> Bool {
+  one.right < other.left
+    or other.right < one.left
+    or one.bottom < other.top
+    or other.bottom < one.top
 }
 
 // The places round a rock, from the nearest out.
@@ -96,6 +103,11 @@ fn half_size(text: Str, frame: Frame) -> Vector {
 }
 
 fn mark_round(peak: Point) -> Bounds {
+  // A box that misses this has no point in the ring that's drawn, whose outer radius is 25.
+  claim every point: Point {
+    if (point.x - peak.x).abs() <= 25 and (point.y - peak.y).abs() <= 25 { result.has(point) }
+  }
+
   Bounds {
     left: peak.x - mark_radius,
     top: peak.y - mark_radius,
