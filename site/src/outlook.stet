@@ -7,22 +7,12 @@ import ./rules/seabed { Meters }
 import ./rules/ship { Ship }
 import ./rules/sweep { catches }
 import ./rules/tow
+import ./rules/ways { Waters }
 import ./rules/wire { Step, fully_crosses }
 
 // Whether squares that are proved to a ship's draft join her anchorage to her berth, side by side.
-// She can't get in unless they do, though they may still be too narrow for her.
 pub fn is_linked(chart: Chart, ship: Ship) -> Bool {
-  var seen = Set<Square>(), frontier = [Square.under(ship.anchorage)].filter_map(it => it)
-  while frontier.pop() is some(square) {
-    if seen.has(square) or chart.depth(square) < ship.draft { continue }
-    if square == Square.under(ship.berth) { return true }
-    seen.add(square)
-    for (right, down) in [(1, 0), (-1, 0), (0, 1), (0, -1)] {
-      frontier.push(Square.at(square.column() + right, square.row() + down) else continue)
-    }
-  }
-
-  false
+  Waters.proved(chart).has_way(ship, ship.draft)
 }
 
 // The shortest useful tow takes each launch one square.
