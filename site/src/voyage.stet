@@ -48,7 +48,7 @@ pub fn Voyage.obey(edit self, order: Order) -> Bool {
           + [sweep.run(before.harbor.seabed, before.plan(courses).steps, depth)]
       :sail(index, route) => before.harbor.ships.get(index) is some(ship)
         and @game.arrivals
-          == before.arrivals + [Arrival { ship, route, passage: ship.passage(route) }]
+          == before.arrivals + [Arrival { ship, load: none, route, passage: ship.passage(route) }]
     }
   }
 

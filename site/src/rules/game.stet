@@ -5,13 +5,19 @@ import ./harbor { Harbor }
 import ./hull { is_under }
 import ./passage { Passage, is_clearly_proved, is_proved }
 import ./seabed { Meters }
-import ./ship { Ship }
+import ./ship { Load, Ship }
 import ./survey { Survey }
 import ./sweep { Sweep }
 import ./tow { Tow }
+import ./ways { Waters }
 import ./wire
 
-pub data Arrival { ship: Ship, route: List<Point>, passage: Passage }
+// `ship` is as the harbor lists her, and `load` is the draft that a charter's ship came in at.
+pub data Arrival { ship: Ship, load: Load?, route: List<Point>, passage: Passage }
+
+pub spec fn Arrival.draft(self) -> Int {
+  if @load is some(load) { load } else { @ship.draft }
+}
 
 pub type Game {
   pub readonly harbor: Harbor,
@@ -27,13 +33,15 @@ pub type Game {
       == @harbor.fuel - @survey.sweeps[@harbor.old_sweeps.size..].sum(made => tow.price(made.steps))
   // A ship comes in only over squares that are proved to her draft.
   claim every arrival in @arrivals {
-    arrival.passage.draft == arrival.ship.draft and is_proved(arrival.passage, @survey.chart)
+    arrival.passage.draft == arrival.draft() and is_proved(arrival.passage, @survey.chart)
   }
+  // A charter's ship always has a load. Any other comes in at the draft that her harbor gave her.
+  claim every arrival in @arrivals { (arrival.load is not none) == @harbor.is_charter() }
   // What was certified is her own passage to her own berth.
   claim every arrival in @arrivals {
     @harbor.ships.has(arrival.ship)
       and arrival.route.last() == arrival.ship.berth
-      and arrival.passage == arrival.ship.passage(arrival.route)
+      and arrival.passage == arrival.ship.laden(arrival.load).passage(arrival.route)
   }
   // She comes in only once.
   claim every later in 0..@arrivals.size {
@@ -44,7 +52,7 @@ pub type Game {
 pub proof fn no_ship_grounds(game: Game, square: Square) {
   claim every arrival in game.arrivals {
     every move in arrival.passage.moves() {
-      if is_under(square, move) { game.harbor.seabed.depth(square) > arrival.ship.draft * 10 }
+      if is_under(square, move) { game.harbor.seabed.depth(square) > arrival.draft() * 10 }
     }
   }
 }
@@ -132,11 +140,13 @@ pub fn Game.waiting(self) -> List<Ship> {
   @harbor.ships.filter(ship => @arrival_of(ship) is none)
 }
 
-// Brings a waiting ship in, if her route reaches her berth and is certified.
-pub fn Game.sail(edit self, ship: Ship, route: [Point]) -> Bool {
+// Brings a waiting ship in, if her route reaches her berth and is certified. A load must be given
+// in a charter, and nowhere else.
+pub fn Game.sail(edit self, ship: Ship, route: [Point], load: Load? = none) -> Bool {
+  spec hers = ship.laden(load).passage(route)
   claim if result {
     route.last() == ship.berth
-      and @arrivals == old @arrivals + [Arrival { ship, route, passage: ship.passage(route) }]
+      and @arrivals == old @arrivals + [Arrival { ship, load, route, passage: hers }]
   } else {
     identical(self, old self)
   }
@@ -144,16 +154,18 @@ pub fn Game.sail(edit self, ship: Ship, route: [Point]) -> Bool {
   // A waiting ship isn't turned away from a route that's proved.
   claim if (old self).is_waiting(ship)
       and route.last() == ship.berth
-      and is_clearly_proved(ship.passage(route), @survey.chart) {
+      and (load is not none) == @harbor.is_charter()
+      and is_clearly_proved(hers, @survey.chart) {
     result
   }
 
   claim @fuel == old @fuel and identical(@survey, old @survey) and identical(@harbor, old @harbor)
 
   if not @waiting().has(ship) or route.last() != ship.berth { return false }
-  passage = ship.passage(route)
+  if (load is not none) != @harbor.is_charter() { return false }
+  passage = ship.laden(load).passage(route)
   if passage.judge(@survey.chart) is not :certified { return false }
-  @arrivals.push(Arrival { ship, route, passage })
+  @arrivals.push(Arrival { ship, load, route, passage })
   true
 }
 
@@ -165,16 +177,47 @@ pub fn Game.is_won(self) -> Bool {
   @waiting().is_empty()
 }
 
-// The least fuel that's left at the end for two stars, and for three.
+// How a charter ended. `limit` is the greatest load that its seabed has a way for.
+pub data Delivery { load: Load, limit: Int }
+
+// This is the only place that the limit is worked out, so the page can't have it until she's in.
+pub fn Game.delivery(self) -> Delivery? {
+  claim (result is not none) == (@harbor.is_charter() and not @arrivals.is_empty())
+  claim if result is some(delivered) {
+    @arrivals[0].load == delivered.load
+      and delivered.limit == Waters.true_to(@harbor.seabed).deepest_way(@arrivals[0].ship)
+  }
+
+  arrival = try @arrivals.first()
+  load = try arrival.load
+  Delivery { load, limit: Waters.true_to(@harbor.seabed).deepest_way(arrival.ship) }
+}
+
+// The least fuel that's left at the end for two stars, and for three. A charter has no such marks.
 pub fn Game.star_marks(self) -> (Int, Int) { (Int(@harbor.fuel) / 5, Int(@harbor.fuel) * 2 / 5) }
 
 pub fn Game.stars(self) -> Int {
   claim 0 <= result <= 3 and (result > 0) == @is_won()
 
   // A fifth of the tank earns two stars, and two fifths earn three, each rounded down to a liter.
-  claim if @is_won() { (result >= 2) == (5 * @fuel + 4 >= @harbor.fuel) }
-  claim if @is_won() { (result == 3) == (5 * @fuel + 4 >= 2 * @harbor.fuel) }
+  spec goes_by_fuel = @is_won() and not @harbor.is_charter()
+  claim if goes_by_fuel { (result >= 2) == (5 * @fuel + 4 >= @harbor.fuel) }
+  claim if goes_by_fuel { (result == 3) == (5 * @fuel + 4 >= 2 * @harbor.fuel) }
 
+  // In a charter, the limit earns three stars and a meter less earns two, whatever fuel is left.
+  claim if @is_won() and @delivery() is some(delivered) {
+    (result == 3) == (delivered.load == delivered.limit)
+      and (result == 2) == (delivered.load + 1 == delivered.limit)
+  }
+
+  if not @is_won() { return 0 }
+  if @delivery() is some(delivered) { return stars_when_short_by(delivered.limit - delivered.load) }
   (two, three) = @star_marks()
-  if not @is_won() { 0 } else if @fuel >= three { 3 } else if @fuel >= two { 2 } else { 1 }
+  if @fuel >= three { 3 } else if @fuel >= two { 2 } else { 1 }
+}
+
+table stars_when_short_by(meters: Int) -> Int {
+  0    => 3
+  1    => 2
+  else => 1
 }

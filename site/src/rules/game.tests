@@ -1,4 +1,5 @@
 import ./fixtures { collier, harbor_with, points, square, straight }
+import ./harbor { Charter }
 
 fn direct() -> List<Point> { [collier().berth] }
 
@@ -48,4 +49,34 @@ test "two stars take a fifth of the fuel, and three take two fifths" {
     _ = game.sweep(straight(1.0, 17.0, 5.5, 3), 7)
     expect game.sail(collier(), direct()) and game.stars() == stars
   }
+}
+
+// Her berth is 10.4 m deep, so the limit is 10 m. Her way in is swept to `depth`.
+fn swept_charter(depth: Meters, fuel: u16 = 100) -> Game {
+  charter = Charter { best_route: direct() }
+  var game = Game(Harbor { ..harbor_with([("F16", 104)]), fuel, charter })
+  _ = game.sweep(straight(1.0, 17.0, 5.5, 3), depth)
+  game
+}
+
+test "a charter's stars go by her load, whatever fuel is left" {
+  (load, stars) = each((10, 3), (9, 2), (8, 1), (6, 1))
+  var game = swept_charter(10, fuel: each(u16(42), u16(1000)))
+  expect game.delivery() is none and game.stars() == 0
+  expect game.sail(collier(), direct(), load: Load(load)) and game.stars() == stars
+  expect game.delivery() == Delivery { load: Load(load), limit: 10 }
+  expect not game.sail(collier(), direct(), load: 10)
+}
+
+test "a charter's ship needs a load, and a route that's proved to it" {
+  var game = swept_charter(9)
+  expect not game.sail(collier(), direct()) and not game.sail(collier(), direct(), load: 10)
+  expect game.sail(collier(), direct(), load: 9)
+}
+
+test "no other ship can be given a load, even if it's her own draft" {
+  depth = each(Load(6), Load(7))
+  var game = Game(harbor_with([]))
+  _ = game.sweep(straight(1.0, 17.0, 5.5, 3), depth)
+  expect not game.sail(collier(), direct(), load: depth)
 }

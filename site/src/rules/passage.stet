@@ -3,6 +3,7 @@ import ./chart { Chart }
 import ./grid { Square }
 import ./hull { Hull, Move, is_all_but_under, is_under, lists_each_once }
 import ./seabed { Meters }
+import ./ship { Load, heaviest_load, lightest_load }
 
 // The positions that a ship's hull takes along her route, in order.
 pub data Passage { draft: Meters, hulls: List<Hull> }
@@ -65,6 +66,22 @@ pub fn Passage.judge(self, chart: Chart) -> Verdict {
   if not @hulls.all(hull => hull.is_on_chart()) { return :off_chart }
   unproved = @squares().filter(square => chart.depth(square) < @draft)
   if unproved.is_empty() { :certified } else { :unproved(unproved) }
+}
+
+// The greatest load at which this passage would be certified, whatever its own draft is.
+pub fn Passage.greatest_load(self, chart: Chart) -> Load? {
+  claim every load: Load {
+    is_certified = Passage { ..self, draft: load }.judge(chart) is :certified
+    is_certified == (result is some(greatest) and load <= greatest)
+  }
+
+  if not @hulls.all(hull => hull.is_on_chart()) { return none }
+  squares = @squares()
+  for load in reverse lightest_load..heaviest_load + 1 {
+    if squares.all(square => chart.depth(square) >= load) { return load }
+  }
+
+  none
 }
 
 pub fn Passage.squares(self) -> List<Square> { hull.squares_under(@moves()) }

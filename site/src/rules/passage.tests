@@ -33,3 +33,15 @@ test "the water between two positions has to be proved too" {
   expect leap.judge(chart_of([("B1", 7), ("B2", 7), ("B4", 7), ("B5", 7)]))
     == :unproved([square("B3")])
 }
+
+test "a passage's greatest load is its shallowest square's, from 6 m to 12 m" {
+  for (least, load) in [(5, none), (6, some(6)), (10, some(10)), (14, some(12))] {
+    chart = chart_of([("B1", 15), ("B2", Meters(least)), ("B3", 15)])
+    expect trip.greatest_load(chart).map(it => Int(it)) == load
+  }
+}
+
+test "a passage that leaves the chart isn't proved for any load" {
+  edging = Passage { draft: 7, hulls: [barge(-1)] }
+  expect edging.greatest_load(chart_of([("B1", 7), ("B2", 7)])) is none
+}

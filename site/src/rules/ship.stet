@@ -8,6 +8,19 @@ import ./seabed { Meters }
 // `length` and `beam` are in the grid's units. She lies at `anchorage`, heading east.
 pub data Ship { name: Text, draft: Meters, length: u8, beam: u8, anchorage: Point, berth: Point }
 
+// The draft that's chosen for a charter's ship, in meters.
+pub const lightest_load = 6
+pub const heaviest_load = 12
+pub type Load = Int where lightest_load <= it <= heaviest_load
+
+// A load is her draft, and changes nothing else about her.
+pub fn Ship.laden(self, load: Load?) -> Ship {
+  match load {
+    some(draft) => Ship { ..self, draft }
+    none => self
+  }
+}
+
 pub fn Ship.at_anchor(self) -> Pose { Pose { place: vector_of(@anchorage), heading: 0.0 } }
 
 // A route is the points that she steers for after she leaves her anchorage.
