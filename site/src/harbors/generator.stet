@@ -36,7 +36,7 @@ fn old_sweeps(plan: Layout) -> List<(Courses, Meters)> {
 }
 
 // A sweep that's five squares long.
-fn block_round(center: Vector, spread: Spread) -> Courses {
+pub fn block_round(center: Vector, spread: Spread) -> Courses {
   :abreast([point_at(center - vector(2.5, 0.0)), point_at(center + vector(2.5, 0.0))], spread)
 }
 

@@ -72,7 +72,7 @@ fn place_ledges(count: Int, start_y: F64, edit rng: Rng) -> List<Ledge> {
   ledges
 }
 
-fn ship_for(vessel: Vessel, anchorage: Vector, berth: Vector) -> Ship {
+pub fn ship_for(vessel: Vessel, anchorage: Vector, berth: Vector) -> Ship {
   Ship {
     name: vessel.name,
     draft: vessel.draft,
