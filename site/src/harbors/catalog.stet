@@ -7,6 +7,11 @@ import ./layout { Recipe, Vessel }
 pub const harbor_count = 300
 pub type HarborNumber = Int where 1 <= it <= harbor_count
 
+// The charters are numbered after the harbors.
+pub const first_charter = harbor_count + 1
+pub const last_charter = harbor_count + 100
+pub type CharterNumber = Int where first_charter <= it <= last_charter
+
 pub data Entry { name: Text, blurb: Text, recipe: Recipe }
 
 pub const chosen: List<Entry> = [

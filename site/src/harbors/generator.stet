@@ -42,7 +42,7 @@ pub fn block_round(center: Vector, spread: Spread) -> Courses {
 
 // East of the anchorage, most blocks of three squares by three have a sounding, unless it would be
 // beside the shore.
-fn old_soundings(seabed: Seabed, edit rng: Rng) -> List<Square> {
+pub fn old_soundings(seabed: Seabed, edit rng: Rng) -> List<Square> {
   var soundings = List<Square>()
   for row in 0..grid.rows by 3 {
     for column in 6..grid.columns by 3 {

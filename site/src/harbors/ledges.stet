@@ -1,7 +1,12 @@
 // A charter's ledges. Each runs down one column from shore to shore, and has two gaps.
+import random { Rng }
 import ../rules/seabed { Decimeters }
 
 pub const gap_rows = 4
+
+// The gaps keep within rows D to U, so that the launches have room beside the headlands.
+const first_top = 3
+const last_top = 17
 
 // A ledge rises by this many decimeters for each square from a gap.
 const slope = 5
@@ -17,4 +22,17 @@ pub data Ledge { column: Int, deep: Gap, shallow: Gap }
 
 pub fn Ledge.depth_at(self, row: Int) -> Decimeters {
   Decimeters(max(@deep.depth_at(row), @shallow.depth_at(row)))
+}
+
+// A ledge whose deeper gap lets this load through, and not a meter more. The gaps are far enough
+// apart for the ledge to rise between them.
+pub fn Ledge.random(column: Int, load: Int, edit rng: Rng) -> Ledge {
+  depth = 10 * load + rng.between(1, 9)
+  shallower_by = slope * rng.between(2, 4)
+  loop {
+    deep = Gap { top: rng.between(first_top, last_top), depth }
+    shallow = Gap { top: rng.between(first_top, last_top), depth: depth - shallower_by }
+    rows_between = (deep.top - shallow.top).abs() - gap_rows
+    if slope * rows_between > shallower_by { return Ledge { column, deep, shallow } }
+  }
 }
