@@ -1,7 +1,7 @@
 // The bar above the chart, and the list of harbors that it opens.
 import icons { Icon }
 import widgets/dialog
-import ./harbors/catalog { HarborNumber }
+import ./harbors/catalog { GameNumber }
 import ./help
 import ./play
 import ./plotter
@@ -14,7 +14,7 @@ pub view Masthead() {
   <header>
     <h1>"Sweep the Harbor"</h1>
     <button class="ghost harbor" data-tip="Choose a harbor" on.click={@is_choosing = true}>
-      <span>{catalog.find(play.voyage.number).name}</span>
+      <span>{catalog.name(play.voyage.number)}</span>
       <Icon name={icons.chevron_down}/>
     </button>
     <button class="ghost" aria-label="How to play" on.click={help.open()}>
@@ -58,7 +58,7 @@ action ask_to_start_over() {
 }
 
 view Harbors(on.close) {
-  fn choose(number: HarborNumber) {
+  fn choose(number: GameNumber) {
     if number != play.voyage.number { play.open(number) }
     on.close()
   }

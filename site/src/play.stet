@@ -1,6 +1,6 @@
 // The game that's being played, and the order that's being carried out on the screen.
 import storage
-import ./harbors/catalog { HarborNumber }
+import ./harbors/catalog { GameNumber }
 import ./progress { Progress, from_text, to_text }
 import ./sailing { Sailing }
 import ./sound { Cue }
@@ -43,13 +43,13 @@ pub live unreadable_orders = @progress.unreadable_in(@voyage.number)
 
 // While an order is being shown, this is the game as it was before, so that nothing gives away how
 // the order ends.
-pub var voyage = @progress.voyage(@progress.harbor)
+pub var voyage = @progress.voyage(@progress.last_opened())
 pub var show: Show? = none
 pub var seconds = 0.0
 
 // This harbor's saved orders, as this tab last saw them. Unlike the voyage's, they include the one
 // that's being shown, and any that an earlier version saved and the rules now refuse.
-var seen = @progress.orders_in(@progress.harbor)
+var seen = @progress.orders_in(@progress.last_opened())
 
 // This goes up whenever a harbor is opened or started over.
 pub var visits = 0
@@ -74,7 +74,8 @@ pub fn give(order: Order) -> Bool {
   @seen.push(order)
   @show = match order {
     :sweep(_, _) => :tow(Towing(next.reports[next.reports.size - 1]))
-    :sail(_, _) => :passage(Sailing(next.game.arrivals[next.game.arrivals.size - 1]))
+    :sail(_, _) | :sail_laden(_, _) =>
+      :passage(Sailing(next.game.arrivals[next.game.arrivals.size - 1]))
   }
 
   @seconds = 0.0
@@ -109,8 +110,8 @@ fn run_until(end: F64) {
 
 pub fn skip_show() { @seconds = @show?.total_seconds() else 0.0 }
 
-pub fn open(number: HarborNumber) {
-  @saved.change(it => it.harbor = number)
+pub fn open(number: GameNumber) {
+  @saved.change(it => it.open(number))
   resume(number)
 }
 
@@ -125,12 +126,12 @@ fn follow_other_tab() {
   if @progress.orders_in(@voyage.number) != @seen { catch_up(@voyage.number) }
 }
 
-fn resume(number: HarborNumber) {
+fn resume(number: GameNumber) {
   catch_up(number)
   @visits += 1
 }
 
-fn catch_up(number: HarborNumber) {
+fn catch_up(number: GameNumber) {
   play_out.stop()
   (@voyage, @seen, @show) = (@progress.voyage(number), @progress.orders_in(number), none)
 }

@@ -1,7 +1,7 @@
 // What's kept in the browser. A game is saved as its orders and played again when it's loaded, so a
 // chart only ever comes from the rules.
 import json { Json, RawJson }
-import ./harbors/catalog { HarborNumber }
+import ./harbors/catalog { CharterNumber, GameNumber, HarborNumber }
 import ./voyage { Order, Voyage }
 
 type Stars = Int where 0 <= it <= 3
@@ -10,9 +10,13 @@ type Stars = Int where 0 <= it <= 3
 // its harbor's saved orders, which stays true because new ones only go on the end.
 data Unreadable { at: Int, raw: RawJson }
 
-// `harbor` is the one that was last opened. Only the functions here can change a saved game.
+// `harbor` is the one that was last opened, and `charter` is any that has been opened since.
+// They're kept apart because a version without charters, still open in a tab, would take a
+// charter's number in `harbor` for damage to the whole save. Only the functions here can change a
+// saved game.
 pub type Progress {
-  pub harbor: HarborNumber = 1,
+  harbor: HarborNumber = 1,
+  charter: CharterNumber? = none,
   pub readonly orders: Map<Int, List<Order>> = Map(),
   best_stars: Map<Int, Stars> = Map(),
   unreadable: Map<Int, List<Unreadable>> = Map(),
@@ -28,6 +32,7 @@ pub Progress is Json {
 // The same layout, with each order left as text so that it can be read by itself.
 data Save is Json {
   harbor: HarborNumber = 1,
+  charter: CharterNumber? = none,
   orders: Map<Int, List<RawJson>> = Map(),
   best_stars: Map<Int, Stars> = Map(),
 }
@@ -41,7 +46,12 @@ pub fn from_text(text: Str) -> Progress? {
 // Gives none if the damage isn't just in some of the orders.
 fn salvage(text: Str) -> Progress? {
   save = try json.try_decode<Save>(text)
-  var progress = Progress { harbor: save.harbor, best_stars: save.best_stars }
+  var progress = Progress {
+    harbor: save.harbor,
+    charter: save.charter,
+    best_stars: save.best_stars,
+  }
+
   for number, saved in save.orders {
     progress.orders[number] = []
     for at, raw in saved {
@@ -56,7 +66,12 @@ fn salvage(text: Str) -> Progress? {
 }
 
 pub fn to_text(progress: Progress) -> Text {
-  var save = Save { harbor: progress.harbor, best_stars: progress.best_stars }
+  var save = Save {
+    harbor: progress.harbor,
+    charter: progress.charter,
+    best_stars: progress.best_stars,
+  }
+
   for number, orders in progress.orders {
     var saved = orders.map(order => json.encode_raw(order))
     for unread in progress.unreadable.get(number) else [] { saved.insert(unread.at, unread.raw) }
@@ -66,14 +81,26 @@ pub fn to_text(progress: Progress) -> Text {
   json.encode(save)
 }
 
-pub fn Progress.orders_in(self, number: HarborNumber) -> List<Order> { @orders.get(number) else [] }
-pub fn Progress.stars_in(self, number: HarborNumber) -> Int { @best_stars.get(number) else 0 }
+pub fn Progress.last_opened(self) -> GameNumber {
+  if @charter is some(number) { number } else { @harbor }
+}
 
-pub fn Progress.unreadable_in(self, number: HarborNumber) -> Int {
+pub fn Progress.open(edit self, number: GameNumber) {
+  claim @last_opened() == number
+  claim identical(self, Progress { ..old self, harbor: @harbor, charter: @charter })
+
+  @charter = CharterNumber.of(number)
+  if HarborNumber.of(number) is some(harbor) { @harbor = harbor }
+}
+
+pub fn Progress.orders_in(self, number: GameNumber) -> List<Order> { @orders.get(number) else [] }
+pub fn Progress.stars_in(self, number: GameNumber) -> Int { @best_stars.get(number) else 0 }
+
+pub fn Progress.unreadable_in(self, number: GameNumber) -> Int {
   @unreadable.get(number)?.size else 0
 }
 
-pub fn Progress.voyage(self, number: HarborNumber) -> Voyage {
+pub fn Progress.voyage(self, number: GameNumber) -> Voyage {
   Voyage(number, orders: @orders_in(number))
 }
 
@@ -94,30 +121,30 @@ pub fn Progress.keep(edit self, order: Order, voyage: Voyage, seen: [Order]) -> 
   claim identical(@unreadable, old @unreadable)
 
   // No other harbor's game is touched.
-  claim every other: HarborNumber {
+  claim every other: GameNumber {
     if other != voyage.number {
       @orders_in(other) == old @orders_in(other) and @stars_in(other) == old @stars_in(other)
     }
   }
 
   if @orders_in(voyage.number) != seen { return false }
-  @harbor = voyage.number
+  @open(voyage.number)
   @orders[voyage.number] = seen + [order]
   @best_stars[voyage.number] = max(@stars_in(voyage.number), voyage.game.stars())
   true
 }
 
-pub fn Progress.start_over(edit self, number: HarborNumber) {
+pub fn Progress.start_over(edit self, number: GameNumber) {
   claim @orders_in(number).is_empty() and @unreadable_in(number) == 0
   claim @best_stars == old @best_stars
-  claim every other: HarborNumber {
+  claim every other: GameNumber {
     if other != number {
       @orders_in(other) == old @orders_in(other)
         and @unreadable.get(other) == old @unreadable.get(other)
     }
   }
 
-  @harbor = number
+  @open(number)
   @orders[number] = []
   _ = @unreadable.swap_remove(number)
 }

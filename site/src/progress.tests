@@ -31,12 +31,20 @@ fn fingerprint(game: Game) -> Text {
 
 const recorded_harbors: [u8] = embed "golden/harbors.txt"
 
-fn harbor_line(number: HarborNumber) -> Text { "{number} {fingerprint(Voyage(number).game)}" }
+fn harbor_line(number: GameNumber) -> Text { "{number} {fingerprint(Voyage(number).game)}" }
 
 test "every harbor is just as it was when players first saved games in it" {
   set_time_limit(120s)
   number = each(1..=catalog.harbor_count)
   expect harbor_line(number) == recorded_harbors.utf8_lossy().lines()[number - 1]
+}
+
+const recorded_charters: [u8] = embed "golden/charters.txt"
+
+test "every charter is just as it was when players first saved games in it" {
+  set_time_limit(120s)
+  at = each(0..100)
+  expect harbor_line(catalog.first_charter + at) == recorded_charters.utf8_lossy().lines()[at]
 }
 
 fn stray(from: Point, reach: Int, edit rng: Rng) -> Point {
@@ -75,7 +83,7 @@ fn give(order: Order, edit played: Voyage, edit progress: Progress) {
   if played.obey(order) { expect progress.keep(order, played, seen) }
 }
 
-test "any game is the same after it has been saved and loaded" (number: HarborNumber, seed: u16) {
+test "any game is the same after it has been saved and loaded" (number: GameNumber, seed: u16) {
   var rng = random.new(seed), progress = Progress(), played = Voyage(number)
   for _ in 0..4 { give(careless_sweep(edit rng), edit played, edit progress) }
   expect from_text(to_text(progress))?.voyage(number) == played
@@ -83,12 +91,23 @@ test "any game is the same after it has been saved and loaded" (number: HarborNu
 
 test "a save with no damage is written and read in the layout that saved/ records" (
   harbor: HarborNumber,
+  charter: CharterNumber?,
   orders: Map<Int, List<Order>>,
   best_stars: Map<Int, Stars>,
 ) {
-  recorded = Progress { harbor, orders, best_stars }
+  recorded = Progress { harbor, charter, orders, best_stars }
   text = json.encode(recorded)
   expect from_text(text) == recorded and salvage(text) == recorded and to_text(recorded) == text
+}
+
+test "a charter's number isn't saved where an earlier version looks for a harbor's" {
+  var progress = Progress()
+  progress.open(2)
+  progress.open(400)
+  expect to_text(progress) == `{"harbor":2,"charter":400,"orders":[],"best_stars":[]}`
+  expect from_text(to_text(progress))?.last_opened() == 400
+  progress.open(300)
+  expect to_text(progress) == `{"harbor":300,"orders":[],"best_stars":[]}`
 }
 
 // An order that has been edited by hand, or saved by another version.

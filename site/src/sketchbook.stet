@@ -1,6 +1,6 @@
 // The lines that have been drawn in each harbor, which are kept in the browser between visits.
 import json { Json }
-import ./harbors/catalog { HarborNumber }
+import ./harbors/catalog { GameNumber }
 import ./rules/grid { Point }
 import ./sketch { Sketch }
 
@@ -13,13 +13,13 @@ pub Sketchbook is Json
 
 pub fn Sketchbook.new() -> Sketchbook { Sketchbook {} }
 
-pub fn Sketchbook.sketch(self, number: HarborNumber, ship: Str) -> Sketch {
+pub fn Sketchbook.sketch(self, number: GameNumber, ship: Str) -> Sketch {
   leaf = @leaves.get(number) else return Sketch {}
   Sketch { ..leaf.tow, route: leaf.routes.get(ship) else [] }
 }
 
 // Only the part that has changed is saved, since another tab may have drawn the rest.
-pub fn Sketchbook.keep(edit self, number: HarborNumber, ship: Str, before: Sketch, after: Sketch) {
+pub fn Sketchbook.keep(edit self, number: GameNumber, ship: Str, before: Sketch, after: Sketch) {
   claim if old @sketch(number, ship) == before { @sketch(number, ship) == after }
 
   // No other ship's route is touched, nor any other harbor's lines.
@@ -29,7 +29,7 @@ pub fn Sketchbook.keep(edit self, number: HarborNumber, ship: Str, before: Sketc
     }
   }
 
-  claim every other: HarborNumber {
+  claim every other: GameNumber {
     if other != number { @leaves.get(other) == old @leaves.get(other) }
   }
 
@@ -38,6 +38,6 @@ pub fn Sketchbook.keep(edit self, number: HarborNumber, ship: Str, before: Sketc
   if after.route != before.route { leaf.routes[ship] = after.route }
 }
 
-pub fn Sketchbook.erase(edit self, number: HarborNumber) { _ = @leaves.swap_remove(number) }
+pub fn Sketchbook.erase(edit self, number: GameNumber) { _ = @leaves.swap_remove(number) }
 
 fn tow_of(sketch: Sketch) -> Sketch { Sketch { ..sketch, route: [] } }

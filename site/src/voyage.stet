@@ -1,16 +1,23 @@
 // A game, along with the orders that led to it and a report on each sweep.
 import json { Json }
-import ./harbors/catalog { HarborNumber }
+import ./harbors/catalog { GameNumber }
+import ./harbors/charters
 import ./harbors/generator
 import ./rules/courses { Courses }
 import ./rules/game { Arrival, Game }
 import ./rules/grid { Point }
 import ./rules/seabed { Meters }
+import ./rules/ship { Load }
 import ./rules/sweep { Sweep }
 import ./rules/wire { Step }
 
-// `ship` is a position in the harbor's list of ships.
-pub type Order = sweep(courses: Courses, depth: Meters) | sail(ship: Int, route: List<Point>)
+// `ship` is a position in the harbor's list of ships. A charter's one ship comes in by
+// `sail_laden`.
+pub type Order =
+  | sweep(courses: Courses, depth: Meters)
+  | sail(ship: Int, route: List<Point>)
+  | sail_laden(load: Load, route: List<Point>)
+
 pub Order is Json
 
 // `last_step` is the one that snagged, if any did. `gained` counts the squares that are now proved
@@ -18,15 +25,21 @@ pub Order is Json
 pub data Report { sweep: Sweep, last_step: Step, liters: Int, gained: Int }
 
 pub type Voyage {
-  pub readonly number: HarborNumber,
+  pub readonly number: GameNumber,
   pub readonly game: Game,
   pub readonly orders: List<Order> = [],
   pub readonly reports: List<Report> = [],
 }
 
 // Any order that the rules refuse is left out.
-pub fn Voyage.new(number: HarborNumber, orders: [Order] = []) -> Voyage {
-  var voyage = Voyage { number, game: Game(generator.build(catalog.find(number).recipe)) }
+pub fn Voyage.new(number: GameNumber, orders: [Order] = []) -> Voyage {
+  harbor = if number <= catalog.harbor_count {
+    generator.build(catalog.find(number).recipe)
+  } else {
+    charters.build(number)
+  }
+
+  var voyage = Voyage { number, game: Game(harbor) }
   for order in orders { _ = voyage.obey(order) }
   voyage
 }
@@ -49,6 +62,10 @@ pub fn Voyage.obey(edit self, order: Order) -> Bool {
       :sail(index, route) => before.harbor.ships.get(index) is some(ship)
         and @game.arrivals
           == before.arrivals + [Arrival { ship, load: none, route, passage: ship.passage(route) }]
+      :sail_laden(load, route) => before.harbor.ships.first() is some(ship)
+        and @game.arrivals
+          == before.arrivals
+            + [Arrival { ship, load, route, passage: ship.laden(load).passage(route) }]
     }
   }
 
@@ -61,13 +78,17 @@ pub fn Voyage.obey(edit self, order: Order) -> Bool {
     :sweep(courses, depth) => @sweep(courses, depth)
     :sail(ship, route) =>
       copy @game.harbor.ships.get(ship) is some(found) and @game.sail(found, route)
+    :sail_laden(load, route) =>
+      copy @game.harbor.ships.first() is some(found) and @game.sail(found, route, load: load)
   }
 
   if is_obeyed { @orders.push(order) }
   is_obeyed
 }
 
-pub fn Voyage.has_just_sailed(self) -> Bool { @orders.last() is some(:sail(_, _)) }
+pub fn Voyage.has_just_sailed(self) -> Bool {
+  @orders.last() is some(:sail(_, _) | :sail_laden(_, _))
+}
 
 fn Voyage.sweep(edit self, courses: Courses, depth: Meters) -> Bool {
   (chart, fuel) = (copy @game.survey.chart, @game.fuel)

@@ -31,3 +31,12 @@ test "Leviathan needs K16, which she clips between two of her positions" {
   expect not hull.squares_under(passage.hulls.map(it => hull.Move { from: it, to: it }))
     .has(square("K16"))
 }
+
+test "a charter's ship comes in only by an order that gives a load she's proved for" {
+  tow = points([(3.5, 14.5), (14.0, 6.0), (21.0, 6.0), (30.5, 14.5)])
+  route = points([(14.0, 6.5), (21.0, 6.5), (30.5, 14.5)])
+  var voyage = Voyage(301, orders: [:sweep(:abreast(tow, 4), 10)])
+  expect not voyage.obey(:sail(0, route)) and not voyage.obey(:sail_laden(11, route))
+  expect voyage.obey(:sail_laden(9, route)) and voyage.game.stars() == 2
+  expect not voyage.obey(:sail_laden(10, route))
+}

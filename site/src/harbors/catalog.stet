@@ -1,5 +1,5 @@
-// The harbors that can be played. The first few are chosen, and the rest are made from their
-// numbers.
+// The harbors that can be played, and the charters' names. The first few harbors are chosen, and
+// the rest are made from their numbers.
 import random
 import ../rules/seabed { Meters }
 import ./layout { Recipe, Vessel }
@@ -11,6 +11,9 @@ pub type HarborNumber = Int where 1 <= it <= harbor_count
 pub const first_charter = harbor_count + 1
 pub const last_charter = harbor_count + 100
 pub type CharterNumber = Int where first_charter <= it <= last_charter
+
+// A harbor's number or a charter's.
+pub type GameNumber = Int where 1 <= it <= last_charter
 
 pub data Entry { name: Text, blurb: Text, recipe: Recipe }
 
@@ -94,3 +97,21 @@ pub fn find(number: HarborNumber) -> Entry {
     },
   )
 }
+
+const cargoes: List<Text> = [
+  "Coal", "Salt", "Timber", "Barley", "Slate", "Copper", "Wool", "Granite", "Tea", "Iron",
+]
+
+const ports: List<Text> = [
+  "Aberlady", "Brixham", "Cromarty", "Dunmore", "Eyemouth", "Fowey", "Girvan", "Hayle", "Kinsale",
+  "Lerwick",
+]
+
+// Each cargo goes to each port once.
+pub fn name(number: GameNumber) -> Text {
+  if number <= harbor_count { return find(number).name }
+  at = number - first_charter
+  "{cargoes[at % 10]} for {ports[(at + at / 10) % 10]}"
+}
+
+expect Set.of(List.filled_by(100, at => name(first_charter + at))).size == 100
