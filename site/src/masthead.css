@@ -30,6 +30,10 @@ h1 {
 .harbors li [aria-current="true"] { border-color: #f0b840 }
 .harbors b { font: 1.15rem var(--font-heading) }
 .harbors small { grid-column: span 2; color: var(--muted-foreground) }
+
+/* The list is long, so this stays in reach. */
+.close { position: sticky; bottom: 0; background: var(--secondary); box-shadow: 0 0 1rem 0.5rem var(--popover) }
+
 .stars { color: #f0b840; letter-spacing: 0.1em }
 
 @media (orientation: portrait) {

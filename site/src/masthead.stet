@@ -68,26 +68,34 @@ view Harbors(on.close) {
 
   <dialog.Dialog aria-label="Harbors" class="harbors" on.close={on.close()}>
     <h2>"Harbors"</h2>
-    <ul>
+    <ul aria-label="Harbors">
       for number in 1..=catalog.harbor_count
           if number <= @next_uncharted or play.progress.orders.has(number) {
         entry = catalog.find(number)
-        stars = play.progress.stars_in(number)
-        <li>
-          <button
-            class="plain"
-            aria-current={number == play.voyage.number}
-            on.click={choose(number)}
-          >
-            <b>{entry.name}</b>
-            <span class="stars" role="img" aria-label="{stars} of 3 stars">
-              {words.stars(stars)}
-            </span>
-            <small>"{entry.blurb} {words.drafts(entry.recipe.fleet.map(it => it.draft))}"</small>
-          </button>
-        </li>
+        <Choice number={number} on.choose={choose(number)}>
+          <small>"{entry.blurb} {words.drafts(entry.recipe.fleet.map(it => it.draft))}"</small>
+        </Choice>
       }
     </ul>
-    <button on.click={on.close()}>"Close"</button>
+    <h2>"Charters"</h2>
+    <p class="muted">"Load her as deep as you can prove."</p>
+    <ul aria-label="Charters">
+      for number in catalog.first_charter..=catalog.last_charter {
+        <Choice number={number} on.choose={choose(number)}></Choice>
+      }
+    </ul>
+    <button class="close" on.click={on.close()}>"Close"</button>
   </dialog.Dialog>
+}
+
+view Choice(number: GameNumber, children: view(), on.choose) {
+  live stars = play.progress.stars_in(number)
+
+  <li>
+    <button class="plain" aria-current={number == play.voyage.number} on.click={on.choose()}>
+      <b>{catalog.name(number)}</b>
+      <span class="stars" role="img" aria-label="{@stars} of 3 stars">{words.stars(@stars)}</span>
+      children()
+    </button>
+  </li>
 }

@@ -19,7 +19,7 @@ test "a win is totted up, and leads on to the next harbor with a clean sketch" {
   expect tab.value("Depth") == "8" and tab.is_disabled("Undo") and tab.is_disabled("Sweep")
   tab.click(css(".harbor"))
   expect tab.texts(css(".harbors .stars"))[..2] == ["★★★", "☆☆☆"]
-    and tab.count(css(".harbors li")) == 7
+    and tab.count(css(`ul[aria-label="Harbors"] li`)) == 7
 }
 
 test "reloading in the middle of a sweep keeps the sweep and its cost" {
@@ -178,4 +178,17 @@ test "muting is remembered" {
   tab.click("Mute")
   tab.reload()
   expect tab.is_visible("Unmute")
+}
+
+test "with nothing saved, the list has 100 charters with different names, and the last opens" {
+  set_time_limit(120s)
+  tab = open_game()
+  tab.click(css(".harbor"))
+  names = tab.texts(css(`ul[aria-label="Charters"] b`))
+  expect names.size == 100 and Set.of(names).size == 100
+  expect tab.texts(css(`ul[aria-label="Charters"] li`)).all(row => row.ends_with("☆☆☆"))
+
+  tab.click(css(".harbors b", text: names[99]))
+  tab.reload()
+  expect tab.texts(css(".harbor")) == [names[99]] and fuel(tab) == "240 L"
 }

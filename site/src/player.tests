@@ -85,6 +85,14 @@ pub fn choose(tab: BrowserTab, harbor: Str) {
   wait(200ms)
 }
 
+pub const first_charter = "Coal for Aberlady"
+
+pub fn open_charter(name: Str = first_charter, width: Int = 1280) -> BrowserTab {
+  tab = open_game(width: width)
+  choose(tab, name)
+  tab
+}
+
 pub fn fuel(tab: BrowserTab) -> Text { tab.texts(css(".fuel strong"))[0] }
 
 // This goes through the gap in Pilchard Cove's ledge, from the ship to her buoy.
