@@ -56,8 +56,9 @@ dialog h2 { font-size: 1.4rem; font-weight: normal }
 /* On a tall screen the chart is turned, and the controls go under it. */
 @media (orientation: portrait) {
   .desk { display: flex; flex-direction: column; gap: 0.4rem; height: auto; padding: 0.4rem }
-  .table { height: clamp(24rem, 100svh - 20.5rem, 145vw) }
-  .desk:has(.notice) .table { height: clamp(24rem, 100svh - 22.25rem, 145vw) }
+  .desk:has(.notice) { --notice: 1.75rem }
+  .desk:has(.load) { --load: 1.75rem }
+  .table { height: clamp(24rem, 100svh - 20.5rem - var(--notice, 0rem) - var(--load, 0rem), 145vw) }
   .sheet { aspect-ratio: 1632 / 2400; width: min(100cqw, 100cqh * 1632 / 2400) }
 }
 

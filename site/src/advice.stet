@@ -12,7 +12,7 @@ type Tone = plain | good | warning
 data Advice { headline: Text, detail: Text, tone: Tone = :plain }
 
 live name = plotter.ship.name
-live is_linked = outlook.is_linked(play.game.survey.chart, plotter.ship)
+live is_linked = outlook.is_linked(play.game.survey.chart, plotter.ship.laden(plotter.load))
 live is_lost = outlook.is_lost(play.game)
 
 pub view AdviceLine() {
@@ -122,8 +122,8 @@ fn on_courses() -> Advice {
   }
 
   headline = "A clean pass proves {forecast.gains.size.with_noun("more square", "more squares")} to {depth} m."
-  if depth < plotter.ship.draft {
-    return warning(headline, "That’s too shallow for {@name}, who draws {plotter.ship.draft} m.")
+  if depth < plotter.draft {
+    return warning(headline, "That’s too shallow for {@name}, who draws {plotter.draft} m.")
   }
 
   plain(headline, "Drag a dot to adjust the course, or press Sweep.")
@@ -155,7 +155,7 @@ fn before_courses() -> Advice {
   }
 
   plain(
-    "{@name} draws {plotter.ship.draft} m, and needs a proved channel to her buoy.",
+    "{@name} draws {plotter.draft} m, and needs a proved channel to her buoy.",
     "Drag across the water to plot a tow for the launches.",
   )
 }

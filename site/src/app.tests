@@ -4,7 +4,7 @@ import ./harbors/catalog
 import ./harbors/layout
 import ./rules/grid
 import ./rules/line
-import ./player { color, draw, fuel, go, open_game, sweep, tints, win_first_harbor }
+import ./player { color, draw, fuel, go, open_charter, open_game, sweep, tints, win_first_harbor }
 
 with test_tabs
 
@@ -38,6 +38,17 @@ test "on a phone the chart is turned, a tow goes where it's drawn, and Sweep is 
   // Up on the screen is now east.
   tab.press_in(css("#chart"), "up")
   expect tab.texts(css(".cursor")) == ["N5, proved to 7 m"]
+}
+
+test "on a phone, the last charter's chart, Load and main button are on the screen together" {
+  tab = open_charter(name: catalog.name(catalog.last_charter), width: 390)
+  tab.click(each("Sweep a strip", "Pilot the ship"))
+  for part in ["#chart", ".load", ".go"] {
+    box = tab.bounding_box(css(part))
+    expect box.y >= 0.0 and box.y + box.height <= 800.0
+  }
+
+  expect not tab.overflows_horizontally(css("html"))
 }
 
 fn places(points: [grid.Point]) -> List<(F64, F64)> {

@@ -1,6 +1,7 @@
 // What would come of the lines that have been drawn, as far as the player can know.
 import ./play
 import ./plotter
+import ./rules/ship { Load }
 import ./rules/tow
 import ./rules/wire
 
@@ -19,7 +20,14 @@ pub live gains = @crossed.filter(square => @chart.depth(square) < plotter.depth)
 
 live route = plotter.sketch.route
 pub live poses = plotter.ship.poses(@route)
-pub live passage = plotter.ship.passage(@route)
+pub live passage = plotter.ship.laden(plotter.load).passage(@route)
 pub live verdict = @passage.judge(@chart)
 pub live reaches_berth = @route.last() == plotter.ship.berth
 pub live is_certified = @reaches_berth and @verdict is :certified
+
+// The greatest load that a charter's ship could come in at, by this route.
+pub live proved_load: Load? = if play.game.harbor.is_charter() and @reaches_berth {
+  @passage.greatest_load(@chart)
+} else {
+  none
+}

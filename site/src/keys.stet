@@ -11,6 +11,7 @@ pub type Shortcut =
   | pen(Pen)
   | depth(Int)
   | spread(Int)
+  | load(Int)
   | undo
   | clear
   | cancel
@@ -26,6 +27,8 @@ pub const commands: List<Command<Shortcut>> = [
   Command { id: :depth(1), label: "Lower the wire", keys: "]" },
   Command { id: :spread(-1), label: "Narrow the spread", keys: "," },
   Command { id: :spread(1), label: "Widen the spread", keys: "." },
+  Command { id: :load(-1), label: "Lighten a charter’s load", keys: "-" },
+  Command { id: :load(1), label: "Deepen a charter’s load", keys: "=" },
   Command { id: :undo, label: "Undo", keys: "mod+z" },
   Command { id: :clear, label: "Clear the line", keys: "x" },
   Command { id: :cancel, label: "Cancel a drag", keys: "escape" },
@@ -46,6 +49,7 @@ pub fn hear(event: KeyEvent) {
     }
     :depth(change) => plotter.set_depth(plotter.depth + change)
     :spread(change) => plotter.set_spread(plotter.spread + change)
+    :load(change) => plotter.set_load(plotter.draft + change)
     :undo => plotter.undo()
     :clear => if plotter.can_clear { plotter.clear() }
     :cancel => plotter.cancel()

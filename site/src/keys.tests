@@ -1,5 +1,5 @@
 import test_tabs { BrowserTab, css, role, wait }
-import ./player { fuel, open_game, point, tint }
+import ./player { fuel, open_charter, open_game, point, tint }
 
 with test_tabs
 
@@ -95,4 +95,21 @@ test "everything that has a tooltip can take the focus" {
   tab.click(each("Sweep a strip", "Pilot the ship", "How to play", "Pilchard Cove"))
   expect tab.count(css("[data-tip]")) > 0
   expect tab.texts(css(`[data-tip]:not(button, [tabindex="0"])`)) == []
+}
+
+test "the load has keys in both jobs, which stop at its ends" {
+  tab = open_charter()
+  press_times(tab, "=", 8)
+  expect tab.texts(css("output")) == ["12 m", "6 m", "4 squares"]
+  tab.press("p")
+  tab.press("-")
+  expect tab.texts(css("output")) == ["11 m"]
+  press_times(tab, "-", 8)
+  expect tab.texts(css("output")) == ["6 m"]
+}
+
+test "a harbor has no Load slider, and its keys change no draft" {
+  tab = open_game()
+  tab.press(each("-", "="))
+  expect tab.count(css(".load")) == 0 and tab.is_visible("draws 7 m")
 }

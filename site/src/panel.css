@@ -39,6 +39,7 @@
 
 .certificate :global(svg) { flex: none; width: 2.2rem; height: 2.2rem; color: #8ea3b5 }
 .certificate strong { display: block; font: 1.2rem var(--font-heading) }
+.certificate small + small { display: block; font-weight: 600 }
 .certificate.signed { border: 4px double #1f6b41; background: #f7f0dc; color: #1d3245 }
 .certificate.signed :global(svg) { color: #1f8a4c }
 
@@ -52,6 +53,7 @@
 .slider { display: grid; grid-template-columns: 3.2rem 1fr 4.4rem; align-items: center; gap: 0.4rem }
 .slider > * { grid-column: auto; min-width: 0; margin: 0 }
 .slider output { text-align: end; font-variant-numeric: tabular-nums; white-space: nowrap }
+.load { padding: 0.5rem 0 0.2rem }
 .slider:has(:disabled) { opacity: 0.45 }
 
 .actions { display: flex; gap: 0.5rem }
@@ -68,6 +70,8 @@
   .pens, .actions, .certificate { grid-column: span 2 }
   .slider { grid-template-columns: auto 1fr; gap: 0; font-size: 0.8rem }
   .slider input { grid-area: 2 / 1 / auto / span 2; height: 1.5rem; min-height: 0 }
+  .load { grid-template-columns: auto 1fr 2.2rem; gap: 0.6rem; padding: 0.25rem 0 0 }
+  .load input { grid-area: auto }
   .certificate { min-height: 5rem; padding: 0.4rem 0.75rem }
   .fleet, .key { order: 1 }
 }

@@ -7,6 +7,7 @@ import ./help { Legend }
 import ./notice { Notice }
 import ./play
 import ./plotter { Job }
+import ./rules/ship { Load, heaviest_load, lightest_load }
 import ./sketch { Pen }
 import ./victory { Victory }
 import ./words
@@ -24,6 +25,7 @@ pub view Panel() {
 
 view Orders() {
   <section class="controls" aria-label="Orders">
+    if plotter.load is some(load) { <LoadSlider load={load}/> }
     <tabs.Tabs
       id="jobs"
       aria-label="Job"
@@ -42,6 +44,22 @@ view Orders() {
   </section>
 }
 
+view LoadSlider(load: Load) {
+  <label class="slider load">
+    <span>"Load"</span>
+    <input
+      type="range"
+      aria-label="Load"
+      min={lightest_load}
+      max={heaviest_load}
+      disabled={not plotter.can_load}
+      value={load}
+      on.input={plotter.set_load(value)}
+    />
+    <output>"{load} m"</output>
+  </label>
+}
+
 view Fleet() {
   <div class="fleet" role="group" aria-label="Ships">
     for ship in play.game.harbor.ships key ship.name {
@@ -54,7 +72,7 @@ view Fleet() {
       >
         <i>{ship.name}</i>
         <small>
-          if is_in { "✓ berthed" } else { "draws {ship.draft} m" }
+          if is_in { "✓ berthed" } else { "draws {ship.laden(plotter.load).draft} m" }
         </small>
       </button>
     }
@@ -66,9 +84,10 @@ view PilotControls() {
     <Icon name={if forecast.is_certified { icons.badge_check } else { icons.badge_alert }}/>
     <span>
       <strong>
-        if forecast.is_certified { "Certified for {plotter.ship.draft} m" } else { "Not certified" }
+        if forecast.is_certified { "Certified for {plotter.draft} m" } else { "Not certified" }
       </strong>
-      <small>{words.verdict(forecast.verdict, forecast.reaches_berth, plotter.ship.draft)}</small>
+      <small>{words.verdict(forecast.verdict, forecast.reaches_berth, plotter.draft)}</small>
+      if forecast.proved_load is some(load) { <small>"This route is proved for {load} m."</small> }
     </span>
   </p>
   <div class="actions">

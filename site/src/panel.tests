@@ -1,9 +1,10 @@
-import test_tabs { BrowserTab, css, wait }
-import ./player { draw, fuel, open_game, sweep, tint, tints, way_in }
+import test_tabs { css, wait }
+import ./player {
+  certificate, draw, fuel, north_route, north_tow, open_charter, open_game, pilot, sweep, sweep_at,
+  tint, tints, way_in,
+}
 
 with test_tabs
-
-fn certificate(tab: BrowserTab) -> List<Text> { tab.texts(css(".certificate span > *")) }
 
 test "a route over unswept water is refused, and its unproved squares are counted and marked" {
   tab = open_game()
@@ -60,4 +61,67 @@ test "bending a route out of the channel takes its certificate away, and Undo re
   // A press on the ship starts again.
   draw(tab, [(3.5, 13.5)])
   expect certificate(tab)[1] == "Her route hasn’t reached her buoy." and tint(tab, "I17") == :proved
+}
+
+test "the certificate follows the load, and gives the greatest that the route is proved for" {
+  set_time_limit(120s)
+  tab = open_charter()
+  sweep_at(tab, 10, north_tow)
+  expect fuel(tab) == "163 L" and tab.has_text(css(".log"), "Clean pass")
+
+  // This route is proved as far as it goes, but it stops short of her buoy.
+  pilot(tab, 6, north_route[..2])
+  expect certificate(tab) == ["Not certified", "Her route hasn’t reached her buoy."]
+  draw(tab, north_route[2..])
+  expect certificate(tab) == [
+    "Certified for 6 m",
+    "Every square under her hull is proved.",
+    "This route is proved for 10 m.",
+  ]
+
+  tab.type("Load", "11")
+  expect certificate(tab)[0] == "Not certified" and tab.is_disabled("Bring her in")
+  expect certificate(tab)[2] == "This route is proved for 10 m." and tab.is_visible("draws 11 m")
+
+  // Once she's under way, her load is settled.
+  tab.type("Load", "10")
+  tab.click("Bring her in")
+  tab.press("=")
+  expect tab.is_disabled("Load") and certificate(tab)[0] == "Certified for 10 m"
+}
+
+test "a route that's proved to under 6 m isn't said to be proved for any load" {
+  tab = open_charter()
+  sweep_at(tab, 5, north_tow)
+  pilot(tab, 6, north_route)
+  expect certificate(tab).size == 2 and certificate(tab)[1].ends_with("aren’t proved to 6 m.")
+}
+
+test "one square that's proved a meter less than the rest sets the route's load" {
+  set_time_limit(120s)
+  tab = open_charter()
+  sweep_at(tab, 12, north_tow)
+  sweep_at(tab, 12, north_tow.reversed())
+  snags = tab.texts(css(".log li span"))
+  expect snags.size == 2 and snags.all(it => it.ends_with(", 10.4 m down")) and fuel(tab) == "154 L"
+  sweep_at(tab, 10, [(15.0, 6.0), (20.0, 6.0)])
+  expect fuel(tab) == "134 L"
+
+  // The cursor starts on the ship, and goes half a square at a time.
+  tab.focus(css("#chart"))
+  for (key, times) in [("up", 16), ("right", 24)] {
+    for _ in 0..times { tab.press(key) }
+  }
+
+  for said in ["G17, proved to 12 m", "G18, proved to 10 m", "G19, proved to 12 m"] {
+    for _ in 0..2 { tab.press("right") }
+    expect tab.texts(css(".cursor"))[0].starts_with(said)
+  }
+
+  pilot(tab, 11, north_route)
+  expect certificate(tab)[1..]
+    == ["1 square under her hull isn’t proved to 11 m.", "This route is proved for 10 m."]
+  expect tint(tab, "G18") == :unproved
+  tab.type("Load", "10")
+  expect certificate(tab)[0] == "Certified for 10 m" and tint(tab, "G18") != :unproved
 }

@@ -104,3 +104,25 @@ pub fn win_first_harbor(tab: BrowserTab) {
   draw(tab, way_in)
   go(tab)
 }
+
+// These go through the deeper gap of the first charter's ledge, and through the shallower one.
+pub const north_tow = [(3.5, 14.5), (14.0, 6.0), (21.0, 6.0), (30.5, 14.5)]
+pub const north_route = [(14.0, 6.5), (21.0, 6.5), (30.5, 14.5)]
+pub const south_tow = [(3.5, 14.5), (14.0, 19.0), (21.0, 19.0), (30.5, 14.5)]
+
+// This goes straight over that ledge, which is 6.9 m down there.
+pub const straight_tow = [(5.5, 14.5), (29.5, 14.5)]
+
+pub fn sweep_at(tab: BrowserTab, depth: Int, places: [(F64, F64)]) {
+  tab.type("Depth", "{depth}")
+  sweep(tab, places)
+}
+
+pub fn pilot(tab: BrowserTab, load: Int, route: [(F64, F64)]) {
+  tab.click("Pilot the ship")
+  draw(tab, route)
+  tab.type("Load", "{load}")
+}
+
+pub fn advice(tab: BrowserTab) -> Text { tab.texts(css(".advice > *")).join(" ") }
+pub fn certificate(tab: BrowserTab) -> List<Text> { tab.texts(css(".certificate span > *")) }

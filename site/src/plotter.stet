@@ -6,7 +6,7 @@ import ./rules/courses { Spread }
 import ./rules/grid { Point, side }
 import ./rules/line
 import ./rules/seabed { Meters }
-import ./rules/ship { Ship }
+import ./rules/ship { Load, Ship, lightest_load }
 import ./sketch { Dot, Pen, Sketch }
 import ./sketchbook { Sketchbook }
 
@@ -33,6 +33,7 @@ pub var depth: Meters = 7
 var history = undo.History<Sketch>.new(max_steps: 100)
 var gesture: Gesture? = none
 var chosen_ship: Ship? = none
+var chosen_load: Load = lightest_load
 
 // The launch that's being drawn for, while they have separate courses.
 var launch = Pen.red
@@ -41,6 +42,12 @@ var launch = Pen.red
 pub live ship: Ship = (play.game.waiting().first_where(it => it == @chosen_ship)
     else play.game.waiting().first())
   else play.game.harbor.ships[0]
+
+// Only a charter's ship has a load. It's kept out of `ship`, so that moving it isn't taken for
+// turning to another ship.
+pub live load: Load? = if play.game.harbor.is_charter() { @chosen_load } else { none }
+pub live draft = @ship.laden(@load).draft
+pub live can_load = @load is not none and play.show is not some(:passage(_))
 
 pub live pen: Pen = if @job == :piloting {
   :route
@@ -58,7 +65,7 @@ task open_sketch {
   restart on play.visits
 
   cancel()
-  (@job, @launch, @chosen_ship) = (:sweeping, :red, none)
+  (@job, @launch, @chosen_ship, @chosen_load) = (:sweeping, :red, none, lightest_load)
   @sketch = saved_sketch()
 }
 
@@ -204,6 +211,10 @@ pub fn choose_ship(ship: Ship) { @chosen_ship = ship }
 pub fn set_spread(spread: Int) { @spread = Spread.of(spread) else return }
 pub fn set_depth(depth: Int) { @depth = depth.clamp(shallowest_wire, deepest_wire) }
 
+pub fn set_load(load: Int) {
+  if @can_load { @chosen_load = Load.of(load) else return }
+}
+
 // Gives the order that has been drawn. A sweep's courses are then cleared, and Undo brings them
 // back to try at another depth.
 pub fn go() {
@@ -213,7 +224,9 @@ pub fn go() {
       change(it => it.clear_courses())
       @launch = :red
     }
-    :piloting => if play.game.harbor.ships.find(@ship) is some(index) {
+    :piloting => if @load is some(load) {
+      _ = play.give(:sail_laden(load, @sketch.route))
+    } else if play.game.harbor.ships.find(@ship) is some(index) {
       _ = play.give(:sail(index, @sketch.route))
     }
   }

@@ -1,5 +1,8 @@
 import test_tabs { BrowserTab, css, wait }
-import ./player { choose, color, draw, open_game, pixel, point, sweep, tint, tints }
+import ./player {
+  choose, color, draw, fuel, north_route, north_tow, open_charter, open_game, pixel, point,
+  south_tow, sweep, sweep_at, tint, tints,
+}
 
 with test_tabs
 
@@ -203,4 +206,27 @@ test "nothing but the player's own erasing takes a line away" {
   expect drawn[0] == "Sweep · 18 L" and drawn[1..].all(it => it.contains("squares under her hull"))
   make(detour, tab, other)
   expect forecasts(tab) == drawn
+}
+
+test "moving the load recolors the chart, and leaves the wire, the lines and the fuel alone" {
+  set_time_limit(120s)
+  tab = open_charter()
+  expect tab.value("Load") == "6" and tab.value("Depth") == "6"
+  for depth in [8, 9] { sweep_at(tab, depth, south_tow) }
+  tab.click("Pilot the ship")
+  draw(tab, north_route)
+  tab.click("Sweep a strip")
+  tab.type("Depth", "10")
+  draw(tab, north_tow)
+  expect tint(tab, "S20") == :proved and tab.is_enabled("Sweep · 77 L")
+
+  tab.type("Load", "9")
+  expect tints(tab, "S20 S16") == [:too_shallow, :proved]
+  expect tab.value("Depth") == "10" and fuel(tab) == "132 L"
+  expect tab.is_enabled("Sweep · 77 L") and tab.is_enabled("Undo")
+  tab.click("Pilot the ship")
+  expect tab.value("Load") == "9" and tab.is_enabled("Clear")
+
+  choose(tab, "Salt for Brixham")
+  expect tab.value("Load") == "6" and tab.value("Depth") == "6"
 }

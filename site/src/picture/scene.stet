@@ -16,7 +16,7 @@ import ./sweeps
 // The scene has to be painted again whenever any of these changes.
 pub live inputs = (
   (play.visits, play.voyage.orders, play.is_busy, play.seconds),
-  (plotter.sketch, plotter.spread, plotter.depth, plotter.job, plotter.ship),
+  (plotter.sketch, plotter.spread, plotter.depth, plotter.job, plotter.ship, plotter.draft),
 )
 
 live charted = play.game.survey.rocks()
@@ -40,7 +40,7 @@ pub fn paint(brush: Brush, figures: [Figure]) {
   if play.game.is_won() {
     marks.paint_swept_water(brush, play.game.survey.chart)
   } else {
-    marks.paint_proved(brush, chart, plotter.ship.draft, uncovered)
+    marks.paint_proved(brush, chart, plotter.draft, uncovered)
   }
 
   marks.paint_berths(brush, play.game, plotter.ship)
