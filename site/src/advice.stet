@@ -3,6 +3,7 @@ import ./forecast
 import ./outlook
 import ./play
 import ./plotter
+import ./rules/ship { Load, heaviest_load }
 import ./rules/tow { Limit }
 import ./voyage { Report }
 import ./words
@@ -13,6 +14,7 @@ data Advice { headline: Text, detail: Text, tone: Tone = :plain }
 
 live name = plotter.ship.name
 live is_linked = outlook.is_linked(play.game.survey.chart, plotter.ship.laden(plotter.load))
+live linked_load = outlook.linked_load(play.game, plotter.ship)
 live is_lost = outlook.is_lost(play.game)
 
 pub view AdviceLine() {
@@ -47,12 +49,13 @@ fn current_advice() -> Advice {
   if @is_lost {
     return warning(
       "Out of fuel.",
-      "The channel isn’t finished, so start this harbor over or choose another.",
+      "The channel isn’t finished, so start this {words.kind(play.game.harbor)} over or choose another.",
     )
   }
 
   if plotter.job == :piloting { return on_route() }
   if outlook.is_out_of_fuel(play.game) {
+    if @linked_load is some(load) { return on_linked_load(load) }
     return warning("Out of fuel.", "Pilot {@name} in over what you’ve proved, or start over.")
   }
 
@@ -66,6 +69,13 @@ fn on_route() -> Advice {
 
   if forecast.verdict is :off_chart {
     return warning("Her hull leaves the chart.", "Drag the route’s dots away from the edge.")
+  }
+
+  if @linked_load is some(load) and load < plotter.draft {
+    return warning(
+      "There’s no way in at {plotter.draft} m yet.",
+      "{reaches_buoy(load)} Lighten her load, or go back and look for a deeper way.",
+    )
   }
 
   if forecast.verdict is :unproved(_) {
@@ -143,6 +153,7 @@ fn before_courses() -> Advice {
     return plain("The tow starts here.", "Click where it goes next.")
   }
 
+  if @linked_load is some(load) { return on_linked_load(load) }
   if @is_linked {
     return good(
       "Proved water reaches {@name}’s buoy.",
@@ -160,14 +171,35 @@ fn before_courses() -> Advice {
   )
 }
 
+fn reaches_buoy(load: Load) -> Text { "Proved water reaches her buoy at {load} m." }
+
+// The player may go on for a deeper way, so a snag is still news.
+fn on_linked_load(load: Load) -> Advice {
+  next = if outlook.is_out_of_fuel(play.game) {
+    "There’s no fuel for another tow, so load her and pilot her in."
+  } else if load == heaviest_load {
+    "That’s her full load, so load her and pilot her in."
+  } else {
+    "Load her and pilot her in, or look for a deeper way."
+  }
+
+  if play.voyage.reports.last() is some(report) and report.sweep.snag is not none {
+    snag = words.outcome(report, play.game.harbor.seabed)
+    return warning("{snag}.", "{reaches_buoy(load)} {next}")
+  }
+
+  good(reaches_buoy(load), next)
+}
+
 fn on_report(report: Report) -> Advice {
   headline = "{words.outcome(report, play.game.harbor.seabed)}."
   if report.sweep.snag is none {
     return good(headline, "Start the next tow on proved water, so that the strips join.")
   }
 
+  gap = if play.game.harbor.is_charter() { "either of its two gaps" } else { "its gap" }
   warning(
     headline,
-    "Nothing beyond it is proved. If it’s part of a ledge, that gets half a meter deeper with each square toward its gap.",
+    "Nothing beyond it is proved. If it’s part of a ledge, that gets half a meter deeper with each square toward {gap}.",
   )
 }

@@ -1,5 +1,8 @@
 import test_tabs { BrowserTab, css }
-import ./player { choose, draw, fuel, open_game, sweep, way_in }
+import ./player {
+  advice, choose, draw, fuel, north_tow, open_charter, open_game, pilot, south_tow, straight_tow,
+  sweep, sweep_at, way_in,
+}
 
 with test_tabs
 
@@ -141,4 +144,65 @@ test "the advice speaks of red squares just when the certificate counts some" {
   tab.click("Pilot the ship")
   draw(tab, [end])
   expect detail(tab).contains("red squares") == tab.has_text(css(".certificate"), "proved to 7 m")
+}
+
+test "a charter's advice follows the load, and gives the deepest way along with the last snag" {
+  set_time_limit(120s)
+  tab = open_charter()
+  tab.type("Load", "9")
+  expect headline(tab) == "Providence draws 9 m, and needs a proved channel to her buoy."
+  tab.type("Depth", "8")
+  draw(tab, south_tow)
+  expect detail(tab) == "That’s too shallow for Providence, who draws 9 m."
+  player.go(tab)
+  expect fuel(tab) == "172 L" and headline(tab) == "Proved water reaches her buoy at 8 m."
+
+  sweep_at(tab, 9, south_tow)
+  expect fuel(tab) == "132 L"
+  for load in ["6", "12"] {
+    tab.type("Load", load)
+    expect headline(tab).starts_with("Snagged at ") and headline(tab).ends_with("18, 8.4 m down.")
+    expect detail(tab)
+      == "Proved water reaches her buoy at 8 m. Load her and pilot her in, or look for a deeper way."
+  }
+
+  sweep_at(tab, 10, north_tow)
+  expect headline(tab) == "Proved water reaches her buoy at 10 m."
+}
+
+test "a charter with a way in at 6 m isn't lost when the fuel runs out, whatever the load" {
+  set_time_limit(120s)
+  tab = open_charter()
+  for _ in 0..4 { sweep_at(tab, 6, straight_tow) }
+  tab.type("Load", "10")
+  expect fuel(tab) == "8 L"
+  expect advice(tab)
+    == "Proved water reaches her buoy at 6 m. There’s no fuel for another tow, so load her and pilot her in."
+
+  pilot(tab, 10, [(30.5, 14.5)])
+  expect headline(tab) == "There’s no way in at 10 m yet."
+  expect detail(tab).starts_with("Proved water reaches her buoy at 6 m. Lighten her load")
+  tab.type("Load", "6")
+  player.go(tab)
+  expect tab.is_visible("Safely in")
+}
+
+test "a snag that uses the last of a charter's fuel is still reported" {
+  set_time_limit(120s)
+  tab = open_charter()
+  for _ in 0..3 { sweep_at(tab, 6, straight_tow) }
+  sweep_at(tab, 6, [(5.5, 14.5), (12.5, 14.5)])
+  sweep_at(tab, 7, straight_tow)
+  expect fuel(tab) == "8 L" and headline(tab) == "Snagged at O18, 6.9 m down."
+  expect detail(tab).starts_with("Proved water reaches her buoy at 6 m. There’s no fuel")
+}
+
+test "a way in at 5 m isn't spoken of, and doesn't save a charter that's out of fuel" {
+  set_time_limit(120s)
+  tab = open_charter()
+  sweep_at(tab, 5, straight_tow)
+  expect headline(tab) == "Clean pass."
+  for _ in 0..3 { sweep_at(tab, 5, straight_tow) }
+  expect advice(tab)
+    == "Out of fuel. The channel isn’t finished, so start this charter over or choose another."
 }

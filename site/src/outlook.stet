@@ -4,7 +4,7 @@ import ./rules/game { Game }
 import ./rules/grid { Square }
 import ./rules/harbor { Harbor }
 import ./rules/seabed { Meters }
-import ./rules/ship { Ship }
+import ./rules/ship { Load, Ship, heaviest_load }
 import ./rules/sweep { catches }
 import ./rules/tow
 import ./rules/ways { Waters }
@@ -15,9 +15,17 @@ pub fn is_linked(chart: Chart, ship: Ship) -> Bool {
   Waters.proved(chart).has_way(ship, ship.draft)
 }
 
+// In a charter, the greatest load at which proved water joins her anchorage to her berth. It takes
+// no account of the Load slider.
+pub fn linked_load(game: Game, ship: Ship) -> Load? {
+  if not game.harbor.is_charter() { return none }
+  Load.of(min(Waters.proved(game.survey.chart).deepest_way(ship), heaviest_load))
+}
+
 // The shortest useful tow takes each launch one square.
 pub fn is_out_of_fuel(game: Game) -> Bool { game.fuel < tow.setting_cost + 2 }
 
+// A charter lists its ship at her lightest, so it's lost only if she can't come in at any load.
 pub fn is_lost(game: Game) -> Bool {
   is_out_of_fuel(game) and game.waiting().any(ship => not is_linked(game.survey.chart, ship))
 }

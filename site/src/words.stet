@@ -2,6 +2,7 @@
 import ./outlook { Hazard }
 import ./rules/game { Game }
 import ./rules/grid { Square }
+import ./rules/harbor { Harbor }
 import ./rules/passage { Verdict }
 import ./rules/seabed { Decimeters, Meters, Seabed }
 import ./voyage { Report }
@@ -48,6 +49,10 @@ pub fn square(square: Square, game: Game) -> Text {
   }
 
   text
+}
+
+pub fn kind(harbor: Harbor) -> Str {
+  if harbor.is_charter() { "charter" } else { "harbor" }
 }
 
 pub fn drafts(fleet: [Meters]) -> Text {
