@@ -39,6 +39,13 @@ fn current_advice() -> Advice {
     return good("Under way.", "{@name} is following your route.")
   }
 
+  if play.delivery is some(delivered) {
+    return good(
+      "Well piloted.",
+      "Here is the seabed as it really lies, with the rocks that could catch {@name} at {delivered.limit} m. The amber route clears them all.",
+    )
+  }
+
   if play.game.is_won() {
     return good(
       "Well piloted.",

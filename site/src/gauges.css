@@ -42,5 +42,6 @@
   .fuel p:first-child { grid-row: span 2; gap: 0.5rem }
   .fuel strong { font-size: 1.15rem }
   .marks { height: 0.9rem }
+  .tank:last-child { grid-row: span 2; align-self: center; margin: 0 }
   .log { order: 1; padding: 0.4rem }
 }

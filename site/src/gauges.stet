@@ -13,8 +13,6 @@ pub view Fuel() {
     0
   }
 
-  live marks = play.game.star_marks()
-
   <section class="fuel" aria-label="Fuel">
     <p>
       <span><Icon name={icons.fuel}/>"Fuel"</span>
@@ -24,21 +22,27 @@ pub view Fuel() {
       <div class="spending" style.width="{100.0 * F64(play.game.fuel) / @tank}%"></div>
       <div class="left" style.width="{100.0 * F64(play.game.fuel - @planned) / @tank}%"></div>
     </div>
-    <p class="marks">
-      for (liters, stars) in [(@marks.0, 2), (@marks.1, 3)] key stars {
-        <span
-          tabindex="0"
-          role="img"
-          aria-label="{stars} stars"
-          style.left="{100.0 * F64(liters) / @tank}%"
-          data-tip="Finish with {liters} L for {stars} stars"
-          class.missed={play.game.fuel < liters}
-        >
-          {"★".repeat(stars)}
-        </span>
-      }
-    </p>
+    if not play.game.harbor.is_charter() { <StarMarks tank={@tank}/> }
   </section>
+}
+
+view StarMarks(tank: F64) {
+  live marks = play.game.star_marks()
+
+  <p class="marks">
+    for (liters, stars) in [(@marks.0, 2), (@marks.1, 3)] key stars {
+      <span
+        tabindex="0"
+        role="img"
+        aria-label="{stars} stars"
+        style.left="{100.0 * F64(liters) / tank}%"
+        data-tip="Finish with {liters} L for {stars} stars"
+        class.missed={play.game.fuel < liters}
+      >
+        {"★".repeat(stars)}
+      </span>
+    }
+  </p>
 }
 
 pub view Logbook() {

@@ -72,7 +72,13 @@ view Fleet() {
       >
         <i>{ship.name}</i>
         <small>
-          if is_in { "✓ berthed" } else { "draws {ship.laden(plotter.load).draft} m" }
+          if play.delivery is some(delivered) {
+            "✓ berthed at {delivered.load} m"
+          } else if is_in {
+            "✓ berthed"
+          } else {
+            "draws {ship.laden(plotter.load).draft} m"
+          }
         </small>
       </button>
     }

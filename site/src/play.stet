@@ -55,6 +55,7 @@ var seen = @progress.orders_in(@progress.last_opened())
 pub var visits = 0
 
 pub live game = @voyage.game
+pub live delivery = @game.delivery()
 pub live is_busy = @show is not none
 pub live takes_orders = not @is_busy and not @game.is_won()
 

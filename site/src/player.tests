@@ -126,3 +126,11 @@ pub fn pilot(tab: BrowserTab, load: Int, route: [(F64, F64)]) {
 
 pub fn advice(tab: BrowserTab) -> Text { tab.texts(css(".advice > *")).join(" ") }
 pub fn certificate(tab: BrowserTab) -> List<Text> { tab.texts(css(".certificate span > *")) }
+
+pub fn win_first_charter(tab: BrowserTab, load: Int) {
+  sweep_at(tab, 10, north_tow)
+  pilot(tab, load, north_route)
+  go(tab)
+}
+
+pub fn result(tab: BrowserTab) -> List<Text> { tab.texts(css(".victory p:not(.tally)")) }

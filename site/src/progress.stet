@@ -1,7 +1,7 @@
 // What's kept in the browser. A game is saved as its orders and played again when it's loaded, so a
 // chart only ever comes from the rules.
 import json { Json, RawJson }
-import ./harbors/catalog { CharterNumber, GameNumber, HarborNumber }
+import ./harbors/catalog { CharterNumber, GameNumber, HarborNumber, first_charter, last_charter }
 import ./voyage { Order, Voyage }
 
 type Stars = Int where 0 <= it <= 3
@@ -156,4 +156,18 @@ pub fn Progress.first_unwon(self, start: HarborNumber) -> HarborNumber {
   }
 
   start
+}
+
+// The first charter after this one that hasn't been won, going round from the last to the first. If
+// they all have, it's just the next.
+pub fn Progress.next_charter(self, current: CharterNumber) -> CharterNumber {
+  for number in current + 1..last_charter + 1 {
+    if @stars_in(number) == 0 { return number }
+  }
+
+  for number in first_charter..current {
+    if @stars_in(number) == 0 { return number }
+  }
+
+  if current == last_charter { first_charter } else { current + 1 }
 }

@@ -203,3 +203,14 @@ test "a win that an earlier version saved is still a win in the browser" with te
     "+2 squares · 15 L",
   ]
 }
+
+fn having_won(numbers: [Int]) -> Progress {
+  Progress { best_stars: Map.of(numbers, number => (number, Stars(1))) }
+}
+
+test "the next charter is one that hasn't been won, even if that's an earlier one" {
+  expect having_won([301, 302, 304]).next_charter(301) == 303
+  expect having_won([399, 400, 301]).next_charter(399) == 302
+  all = having_won(List.filled_by(100, at => 301 + at))
+  expect all.next_charter(350) == 351 and all.next_charter(400) == 301
+}

@@ -7,11 +7,13 @@ import ./picture/figures
 import ./picture/frame { Frame }
 import ./picture/paper
 import ./picture/plans
+import ./picture/routes
 import ./picture/scene
 import ./play
 import ./plotter
 import ./rules/grid { Point, Square }
 import ./rules/line
+import ./rules/seabed { Meters }
 import ./words
 
 var frame: Frame? = none
@@ -75,7 +77,12 @@ view TrueSeabed() {
 
     await next_draw()
     brush = brush_for(document.element("canvas#seabed")) else return
-    paper.paint(brush, play.game.harbor, shows_seabed: true)
+    harbor = play.game.harbor
+    draft = Meters(play.delivery?.limit else harbor.ships[0].draft)
+    paper.paint(brush, harbor, seabed_for: draft)
+    if harbor.charter is some(charter) {
+      routes.paint_best_route(brush, harbor.ships[0], charter.best_route)
+    }
   }
 
   <canvas id="seabed" aria-hidden="true"></canvas>

@@ -3,19 +3,18 @@ import browser
 import math { tau }
 import random { Rng }
 import ../rules/grid
-import ../rules/harbor { Harbor }
 import ../rules/line { Vector, direction, vector, vector_of }
+import ../rules/seabed { Meters, Seabed }
 import ./brush { Brush }
 import ./contour { Field }
 
-// Each band is the water that's less than this many meters deeper than the deepest ship's keel.
+// Each band is the water that's less than this many meters deeper than the keel.
 const bands: List<(F64, Text)> = [
   (5.0, "#17527d"), (4.0, "#1c6490"), (3.0, "#2479a2"), (2.0, "#3190b2"), (1.0, "#4aa9bf"),
   (0.0, "#7bc6c9"), (-1.5, "#aedbcb"), (-3.0, "#d6e6c6"),
 ]
 
-pub fn paint(brush: Brush, harbor: Harbor) {
-  (seabed, draft) = (harbor.seabed, harbor.ships[0].draft)
+pub fn paint(brush: Brush, seabed: Seabed, draft: Meters) {
   heights = Field(grid.all_squares().map(square => -F64(seabed.depth(square)) / 10.0), 0.4)
   brush.pen.fill_style = "#124169"
   brush.pen.fill_rect(0, 0, grid.width, grid.height)

@@ -4,7 +4,7 @@ import browser
 import ../rules/grid { Square, side }
 import ../rules/harbor { Harbor }
 import ../rules/line { vector, vector_of }
-import ../rules/seabed { Seabed }
+import ../rules/seabed { Meters, Seabed }
 import ../words
 import ./brush { Brush, cream, ink, serif }
 import ./contour { Field }
@@ -15,14 +15,15 @@ import ./scenery
 const width = F64(grid.width)
 const height = F64(grid.height)
 
-pub fn paint(brush: Brush, harbor: Harbor, soundings: [Square] = [], shows_seabed: Bool = false) {
+// Given `seabed_for`, it shows the true seabed as it is for a ship of that draft.
+pub fn paint(brush: Brush, harbor: Harbor, soundings: [Square] = [], seabed_for: Meters? = none) {
   inland = grid.all_squares().map(square => distance_inland(harbor.seabed, square))
   shore = Field(inland, 0.35)
 
   brush.pen.fill_style = cream
   brush.pen.fill_rect(-2.0 * margin, -2.0 * margin, width + 4.0 * margin, height + 4.0 * margin)
-  if shows_seabed {
-    depths.paint(brush, harbor)
+  if seabed_for is some(draft) {
+    depths.paint(brush, harbor.seabed, draft)
   } else {
     paint_water(brush, shore)
     paint_grid(brush)

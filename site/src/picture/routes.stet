@@ -5,7 +5,7 @@ import ../rules/line { Pose, Vector, vector, vector_of }
 import ../rules/passage { Passage, Verdict }
 import ../rules/ship { Ship }
 import ../sailing { Sailing }
-import ./brush { Brush }
+import ./brush { Brush, ink }
 import ./marks { magenta }
 import ./plans
 import ./vessels
@@ -33,6 +33,13 @@ pub fn paint_route(brush: Brush, ship: Ship, route: [Point], poses: [Pose]) {
   brush.faded(0.55, () => vessels.paint_ship(brush, ship, poses[poses.size - 1]))
   brush.line(poses.map(pose => pose.place), magenta, 5.5)
   plans.paint_dots(brush, route, magenta)
+}
+
+// The route that would have brought a charter's ship in at the limit.
+pub fn paint_best_route(brush: Brush, ship: Ship, route: [Point]) {
+  track = ship.poses(route).map(pose => pose.place)
+  brush.line(track, ink, 15.0)
+  brush.line(track, "#ffb52e", 9.0)
 }
 
 pub fn paint_sailing(brush: Brush, sailing: Sailing, seconds: F64) {

@@ -1,0 +1,121 @@
+// These bring ships in with a load. The first charter's limit is 10 m.
+import test_tabs { BrowserTab, css, wait }
+import ./player {
+  advice, certificate, choose, color, fuel, go, north_route, north_tow, open_charter, pilot, result,
+  straight_tow, sweep_at, tint, tints, win_first_charter,
+}
+
+with test_tabs
+
+test "the straight way is proved to 6 m, and earns one star" {
+  set_time_limit(120s)
+  tab = open_charter()
+  sweep_at(tab, 7, straight_tow)
+  expect advice(tab).starts_with("Snagged at O18, 6.9 m down.") and fuel(tab) == "206 L"
+  sweep_at(tab, 6, [(15.5, 14.5), (29.5, 14.5)])
+  expect advice(tab).starts_with("Proved water reaches her buoy at 6 m.") and fuel(tab) == "168 L"
+
+  pilot(tab, 7, [(30.5, 14.5)])
+  expect certificate(tab)[1] == "11 squares under her hull aren’t proved to 7 m."
+  expect List.filled_by(13, at => tint(tab, "O{17 + at}") == :unproved)
+    == [false] + List.filled(11, true) + [false]
+
+  tab.type("Load", "6")
+  expect certificate(tab)[0] == "Certified for 6 m"
+  go(tab)
+  expect result(tab) == ["★☆☆", "She came in at 6 m. The limit is 10 m."]
+}
+
+test "the limit earns three stars, a meter less two, and less than that one, reloaded or not" {
+  set_time_limit(120s)
+  (load, stars) = each((10, "★★★"), (9, "★★☆"), (8, "★☆☆"))
+  tab = open_charter()
+  win_first_charter(tab, load)
+  for _ in 0..2 {
+    expect result(tab) == [stars, "She came in at {load} m. The limit is 10 m."]
+    expect tab.is_visible("✓ berthed at {load} m")
+    tab.reload()
+  }
+
+  tab.click("On to Salt for Brixham")
+  expect fuel(tab) == "240 L" and result(tab).is_empty()
+}
+
+test "a charter's gauge has no star marks, though a harbor's has" {
+  tab = open_charter()
+  expect tab.count(css(".marks span")) == 0
+  choose(tab, "Pilchard Cove")
+  expect tab.count(css(".marks span")) == 2
+}
+
+fn is_amber(tab: BrowserTab, x: F64, y: F64) -> Bool {
+  found = color(tab, x, y, canvas: "#seabed")
+  found.r > 240 and found.b < 80
+}
+
+fn is_boulder(tab: BrowserTab, x: F64, y: F64) -> Bool {
+  found = color(tab, x, y, canvas: "#seabed")
+  found.r >= found.b and found.r < 160
+}
+
+test "only once she's in is the limit given, and the seabed drawn with a route that reaches it" {
+  set_time_limit(120s)
+  tab = open_charter()
+  sweep_at(tab, 6, straight_tow)
+  pilot(tab, 6, [(30.5, 14.5)])
+  tab.click("Bring her in")
+  wait(500ms)
+  expect tab.count(css("#seabed")) == 0
+  expect not tab.screen().contains("limit") and not tab.screen().contains("10 m")
+
+  tab.click("Skip")
+  wait(2s)
+  expect tab.screen().contains("The limit is 10 m.")
+  expect is_amber(tab, 17.5, 6.0)
+    and not is_amber(tab, 17.5, 19.0)
+    and not is_amber(tab, 12.0, 14.5)
+
+  // I18 is 9.9 m down, and H18 is 10.4 m.
+  expect is_boulder(tab, 17.5, 8.5) and not is_boulder(tab, 17.5, 7.5)
+}
+
+test "a saved load that isn't proved, is out of range or is missing leaves her at anchor" {
+  set_time_limit(120s)
+  tab = open_charter()
+  win_first_charter(tab, 9)
+  (saved, order) = (tab.stored(:local, "sweep-the-harbor") else "", `"sail_laden":[9,`)
+  expect saved.contains(order)
+
+  for changed in [
+    `"sail_laden":[11,`,
+    `"sail_laden":[13,`,
+    `"sail_laden":[5,`,
+    `"sail_laden":[`,
+    `"sail":[0,`,
+  ] {
+    tab.store(:local, "sweep-the-harbor", saved.replace(order, changed))
+    tab.reload()
+    expect tab.is_visible("draws 6 m") and result(tab).is_empty() and fuel(tab) == "163 L"
+    expect tab.texts(css(".log li > *"))[..2] == ["10 m", "Clean pass"]
+    expect tints(tab, "E18 I18") == [:proved, :blank]
+  }
+}
+
+test "a saved order that gives Marigold a load doesn't bring her in" {
+  set_time_limit(120s)
+  tab = player.open_game()
+  sweep_at(tab, 7, player.way_in)
+  tab.click("Pilot the ship")
+  player.draw(tab, player.way_in)
+  go(tab)
+  expect tab.is_visible("✓ berthed")
+
+  saved = tab.stored(:local, "sweep-the-harbor") else ""
+  lighter = saved.replace("4]},7]", "4]},6]").replace(`"sail":[0,`, `"sail_laden":[6,`)
+  tab.store(:local, "sweep-the-harbor", lighter)
+  tab.reload()
+  expect lighter.contains("sail_laden") and tab.count(css(".notice")) == 0
+  expect tab.is_visible("draws 7 m") and tab.texts(css(".log b")) == ["6 m"]
+  tab.click("Pilot the ship")
+  expect certificate(tab)[1].ends_with("aren’t proved to 7 m.")
+}
