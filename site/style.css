@@ -58,7 +58,9 @@ dialog h2 { font-size: 1.4rem; font-weight: normal }
   .desk { display: flex; flex-direction: column; gap: 0.4rem; height: auto; padding: 0.4rem }
   .desk:has(.notice) { --notice: 1.75rem }
   .desk:has(.load) { --load: 1.75rem }
-  .table { height: clamp(24rem, 100svh - 20.5rem - var(--notice, 0rem) - var(--load, 0rem), 145vw) }
+  .desk:has(.cap) { --cap: 1.5rem }
+  .desk { --extra-rows: calc(var(--notice, 0rem) + var(--load, 0rem) + var(--cap, 0rem)) }
+  .table { height: clamp(24rem, 100svh - 20.5rem - var(--extra-rows), 145vw) }
   .sheet { aspect-ratio: 1632 / 2400; width: min(100cqw, 100cqh * 1632 / 2400) }
 }
 

@@ -41,7 +41,14 @@ test "on a phone the chart is turned, a tow goes where it's drawn, and Sweep is 
 }
 
 test "on a phone, the last charter's chart, Load and main button are on the screen together" {
+  set_time_limit(120s)
   tab = open_charter(name: catalog.name(catalog.last_charter), width: 390)
+  if each(false, true) {
+    crowded = `{"charter":400,"orders":[[400,[null]]],"started_over":[400]}`
+    tab.store(:local, "sweep-the-harbor", crowded)
+    expect tab.count(css(".notice, .cap")) == 2
+  }
+
   tab.click(each("Sweep a strip", "Pilot the ship"))
   for part in ["#chart", ".load", ".go"] {
     box = tab.bounding_box(css(part))

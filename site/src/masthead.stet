@@ -46,9 +46,14 @@ pub view Masthead() {
 action ask_to_start_over() {
   skip if running
 
-  detail = "Your chart of this harbor will be wiped, and the fuel refilled. You keep any stars."
+  kind = words.kind(play.game.harbor)
+  var detail = "Your chart of this {kind} will be wiped, and the fuel refilled. You keep any stars."
+  if play.game.harbor.is_charter() {
+    detail += " You’ve now seen its seabed, so two stars will be the most that it can earn."
+  }
+
   if await dialog.confirm(
-    "Start this harbor over?",
+    "Start this {kind} over?",
     detail: detail,
     accept: "Wipe the chart",
     is_destructive: true,

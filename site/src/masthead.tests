@@ -1,6 +1,11 @@
 import json
 import test_tabs { BrowserTab, css, wait }
-import ./player { choose, draw, fuel, open_game, sweep, tint, win_first_harbor }
+import ./rules/line
+import ./voyage { Voyage }
+import ./player {
+  choose, draw, fuel, open_charter, open_game, result, sweep, tint, win_first_charter,
+  win_first_harbor,
+}
 
 with test_tabs
 
@@ -48,6 +53,7 @@ test "starting over asks first, and keeps the stars" {
   expect tab.is_disabled("Start over")
   win_first_harbor(tab)
   tab.click("Start over")
+  expect not tab.has_text(css("dialog"), "two stars")
   tab.click("Cancel")
   expect fuel(tab) == "133 L"
   tab.click("Start over")
@@ -191,4 +197,64 @@ test "with nothing saved, the list has 100 charters with different names, and th
   tab.click(css(".harbors b", text: names[99]))
   tab.reload()
   expect tab.texts(css(".harbor")) == [names[99]] and fuel(tab) == "240 L"
+}
+
+const cap = "You started this charter over, so two stars is the most."
+const capped_result: List<Text> = ["★★☆", "She came in at 10 m. The limit is 10 m.", cap]
+
+fn start_charter_over(tab: BrowserTab) {
+  tab.click("Start over")
+  expect tab.has_text(css("dialog"), "two stars will be the most")
+  tab.click("Wipe the chart")
+}
+
+fn first_charters_stars(tab: BrowserTab) -> Text {
+  tab.click(css(".harbor"))
+  stars = tab.texts(css(`ul[aria-label="Charters"] .stars`))[0]
+  tab.click("Close")
+  stars
+}
+
+test "a charter that's started over earns two stars at most, after a reload or in another tab" {
+  set_time_limit(120s)
+  (first, second) = (open_charter(), open_game())
+  sweep(first, short_tow)
+  expect not first.is_visible(cap) and fuel(second) == "218 L"
+  start_charter_over(first)
+  first.reload()
+  expect first.is_visible(cap) and second.is_visible(cap)
+
+  win_first_charter(if each(true, false) { first } else { second }, 10)
+  expect result(first) == capped_result and result(second) == capped_result
+  expect first_charters_stars(first) == "★★☆"
+}
+
+// The saved orders are as this tab last saw them, so only the cap is news to it.
+test "the cap holds in a tab that didn't hear of the start over" {
+  set_time_limit(120s)
+  tab = open_charter()
+  wiped = `{"charter":301,"orders":[[301,[]]],"started_over":[301]}`
+  tab.store(:local, "sweep-the-harbor", wiped, is_heard: false)
+  win_first_charter(tab, 10)
+  expect result(tab) == capped_result and first_charters_stars(tab) == "★★☆"
+}
+
+test "starting a charter over keeps its three stars, and doesn't cap the next" {
+  set_time_limit(120s)
+  tab = open_charter()
+  win_first_charter(tab, 10)
+  start_charter_over(tab)
+  expect tab.value("Load") == "6" and not tab.screen().contains("limit")
+  win_first_charter(tab, 10)
+  expect result(tab) == capped_result and first_charters_stars(tab) == "★★★"
+
+  // The second charter's limit is 11 m.
+  tab.click("On to Salt for Brixham")
+  expect not tab.is_visible(cap)
+  route = line.simplified(Voyage(302).game.harbor.charter?.best_route else [], 8.0)
+  places = route.map(point => (F64(point.x) / 64.0, F64(point.y) / 64.0))
+  player.sweep_at(tab, 11, places)
+  player.pilot(tab, 11, places)
+  player.go(tab)
+  expect result(tab) == ["★★★", "She came in at 11 m. The limit is 11 m."]
 }

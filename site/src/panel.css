@@ -10,6 +10,8 @@
 .controls :global([role="tab"]) { flex: 1; justify-content: center }
 .job { display: grid; gap: 0.6rem; margin: 0; padding: 0.75rem 0 0 }
 
+.cap { margin: 0; color: #f0b840; line-height: 1.35 }
+
 .fleet { display: flex; gap: 0.4rem }
 
 .fleet button {
@@ -65,6 +67,7 @@
 
 @media (orientation: portrait) {
   .panel { display: contents }
+  .cap { order: -1; padding: 0 0.3rem; font-size: 0.8rem }
   .controls { padding: 0 0.6rem 0.6rem }
   .job { grid-template-columns: 1fr 1fr; gap: 0.4rem 1rem; padding-top: 0.4rem }
   .pens, .actions, .certificate { grid-column: span 2 }

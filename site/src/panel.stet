@@ -15,6 +15,7 @@ import ./words
 pub view Panel() {
   <aside class="panel">
     <Notice/>
+    if play.is_capped and not play.game.is_won() { <p class="cap">{words.cap}</p> }
     <Fuel/>
     <Fleet/>
     if play.game.is_won() { <Victory/> } else { <Orders/> }

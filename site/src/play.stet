@@ -56,6 +56,8 @@ pub var visits = 0
 
 pub live game = @voyage.game
 pub live delivery = @game.delivery()
+pub live is_capped = @progress.is_capped(@voyage.number)
+pub live stars = @progress.stars_for(@voyage)
 pub live is_busy = @show is not none
 pub live takes_orders = not @is_busy and not @game.is_won()
 

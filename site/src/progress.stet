@@ -19,6 +19,8 @@ pub type Progress {
   charter: CharterNumber? = none,
   pub readonly orders: Map<Int, List<Order>> = Map(),
   best_stars: Map<Int, Stars> = Map(),
+  // The charters that have been started over. It's none, and isn't written, until there is one.
+  started_over: Set<Int>? = none,
   unreadable: Map<Int, List<Unreadable>> = Map(),
 }
 
@@ -35,6 +37,7 @@ data Save is Json {
   charter: CharterNumber? = none,
   orders: Map<Int, List<RawJson>> = Map(),
   best_stars: Map<Int, Stars> = Map(),
+  started_over: Set<Int>? = none,
 }
 
 pub fn Progress.new() -> Progress { Progress {} }
@@ -50,6 +53,7 @@ fn salvage(text: Str) -> Progress? {
     harbor: save.harbor,
     charter: save.charter,
     best_stars: save.best_stars,
+    started_over: save.started_over,
   }
 
   for number, saved in save.orders {
@@ -70,6 +74,7 @@ pub fn to_text(progress: Progress) -> Text {
     harbor: progress.harbor,
     charter: progress.charter,
     best_stars: progress.best_stars,
+    started_over: progress.started_over,
   }
 
   for number, orders in progress.orders {
@@ -100,6 +105,17 @@ pub fn Progress.unreadable_in(self, number: GameNumber) -> Int {
   @unreadable.get(number)?.size else 0
 }
 
+// Whether this is a charter that has been started over, so that its seabed has been seen.
+pub fn Progress.is_capped(self, number: GameNumber) -> Bool {
+  @started_over is some(numbers) and numbers.has(number)
+}
+
+// The cap comes from the save and not from the voyage, so it holds in a tab that hasn't heard of
+// it.
+pub fn Progress.stars_for(self, voyage: Voyage) -> Int {
+  if @is_capped(voyage.number) { min(voyage.game.stars(), 2) } else { voyage.game.stars() }
+}
+
 pub fn Progress.voyage(self, number: GameNumber) -> Voyage {
   Voyage(number, orders: @orders_in(number))
 }
@@ -108,17 +124,18 @@ pub fn Progress.voyage(self, number: GameNumber) -> Voyage {
 // If another tab has played on since, the order was given on a chart that's out of date, and this
 // gives false.
 pub fn Progress.keep(edit self, order: Order, voyage: Voyage, seen: [Order]) -> Bool {
+  spec earned = min(voyage.game.stars(), if old @is_capped(voyage.number) { 2 } else { 3 })
   claim result == (old @orders_in(voyage.number) == seen)
   claim if result {
     @orders_in(voyage.number) == seen + [order]
-      and @stars_in(voyage.number) == max(old @stars_in(voyage.number), voyage.game.stars())
+      and @stars_in(voyage.number) == max(old @stars_in(voyage.number), earned)
   } else {
     identical(self, old self)
   }
 
   // An order that has been saved is never taken back, whichever tab or version gave it.
   claim (old @orders_in(voyage.number)).is_prefix_of(@orders_in(voyage.number))
-  claim identical(@unreadable, old @unreadable)
+  claim identical(@unreadable, old @unreadable) and identical(@started_over, old @started_over)
 
   // No other harbor's game is touched.
   claim every other: GameNumber {
@@ -130,7 +147,7 @@ pub fn Progress.keep(edit self, order: Order, voyage: Voyage, seen: [Order]) -> 
   if @orders_in(voyage.number) != seen { return false }
   @open(voyage.number)
   @orders[voyage.number] = seen + [order]
-  @best_stars[voyage.number] = max(@stars_in(voyage.number), voyage.game.stars())
+  @best_stars[voyage.number] = max(@stars_in(voyage.number), @stars_for(voyage))
   true
 }
 
@@ -142,6 +159,17 @@ pub fn Progress.start_over(edit self, number: GameNumber) {
       @orders_in(other) == old @orders_in(other)
         and @unreadable.get(other) == old @unreadable.get(other)
     }
+  }
+
+  // A charter is capped from now on. No other game is, and no cap is lifted.
+  claim every other: GameNumber {
+    @is_capped(other) == (old @is_capped(other) or (other == number and number > 300))
+  }
+
+  if number >= first_charter {
+    var numbers = @started_over else Set<Int>()
+    numbers.add(number)
+    @started_over = numbers
   }
 
   @open(number)

@@ -94,8 +94,9 @@ test "a save with no damage is written and read in the layout that saved/ record
   charter: CharterNumber?,
   orders: Map<Int, List<Order>>,
   best_stars: Map<Int, Stars>,
+  started_over: Set<Int>?,
 ) {
-  recorded = Progress { harbor, charter, orders, best_stars }
+  recorded = Progress { harbor, charter, orders, best_stars, started_over }
   text = json.encode(recorded)
   expect from_text(text) == recorded and salvage(text) == recorded and to_text(recorded) == text
 }
@@ -213,4 +214,12 @@ test "the next charter is one that hasn't been won, even if that's an earlier on
   expect having_won([399, 400, 301]).next_charter(399) == 302
   all = having_won(List.filled_by(100, at => 301 + at))
   expect all.next_charter(350) == 351 and all.next_charter(400) == 301
+}
+
+test "an order that can't be read doesn't lift a charter's cap" {
+  var progress = Progress()
+  for number in [1, 301] { progress.start_over(number) }
+  damaged = from_text(to_text(progress).replace("[301,[]]", "[301,[null]]")) else panic("refused")
+  expect damaged.unreadable_in(301) == 1
+  expect [1, 301, 302].map(number => damaged.is_capped(number)) == [false, true, false]
 }

@@ -59,6 +59,8 @@ pub fn drafts(fleet: [Meters]) -> Text {
   "{if fleet.size == 1 { "Draft" } else { "Drafts" }} {fleet.map(draft => "{draft}").join(", ")} m."
 }
 
+pub const cap = "You started this charter over, so two stars is the most."
+
 pub fn stars(count: Int) -> Text { "★".repeat(count) + "☆".repeat(3 - count) }
 
 expect depth(64) == "6.4" and depth(120) == "12.0"
