@@ -12,6 +12,9 @@ h1 {
 .harbor { flex: 0 1 auto; min-width: 0; margin-inline-end: auto; color: #f0b840; font: italic 1.15rem var(--font-heading) }
 .harbor span { overflow: hidden; padding-inline-end: 2px; text-overflow: ellipsis }
 
+/* The lists scroll by themselves, so that Close stays in reach. */
+.choices { max-height: calc(100dvh - 9.5rem); margin: 0 -0.4rem 0.75rem; padding: 0 0.4rem; overflow-y: auto }
+
 .harbors ul { display: grid; gap: 0.4rem; margin: 0.75rem 0; padding: 0; list-style: none }
 .harbors li { margin: 0 }
 
@@ -30,10 +33,6 @@ h1 {
 .harbors li [aria-current="true"] { border-color: #f0b840 }
 .harbors b { font: 1.15rem var(--font-heading) }
 .harbors small { grid-column: span 2; color: var(--muted-foreground) }
-
-/* The list is long, so this stays in reach. */
-.close { position: sticky; bottom: 0; background: var(--secondary); box-shadow: 0 0 1rem 0.5rem var(--popover) }
-
 .stars { color: #f0b840; letter-spacing: 0.1em }
 
 @media (orientation: portrait) {

@@ -11,9 +11,15 @@ import ./words
 pub view Masthead() {
   var is_choosing = false
 
+  // The list already has the stars that she's earning, which would give the limit away early.
+  fn open_list() {
+    if play.game.harbor.is_charter() and play.show is some(:passage(_)) { play.skip_show() }
+    @is_choosing = true
+  }
+
   <header>
     <h1>"Sweep the Harbor"</h1>
-    <button class="ghost harbor" data-tip="Choose a harbor" on.click={@is_choosing = true}>
+    <button class="ghost harbor" data-tip="Choose a harbor" on.click={open_list()}>
       <span>{catalog.name(play.voyage.number)}</span>
       <Icon name={icons.chevron_down}/>
     </button>
@@ -72,24 +78,26 @@ view Harbors(on.close) {
   live next_uncharted = play.progress.first_unwon(catalog.chosen.size + 1)
 
   <dialog.Dialog aria-label="Harbors" class="harbors" on.close={on.close()}>
-    <h2>"Harbors"</h2>
-    <ul aria-label="Harbors">
-      for number in 1..=catalog.harbor_count
-          if number <= @next_uncharted or play.progress.orders.has(number) {
-        entry = catalog.find(number)
-        <Choice number={number} on.choose={choose(number)}>
-          <small>"{entry.blurb} {words.drafts(entry.recipe.fleet.map(it => it.draft))}"</small>
-        </Choice>
-      }
-    </ul>
-    <h2>"Charters"</h2>
-    <p class="muted">"Load her as deep as you can prove."</p>
-    <ul aria-label="Charters">
-      for number in catalog.first_charter..=catalog.last_charter {
-        <Choice number={number} on.choose={choose(number)}></Choice>
-      }
-    </ul>
-    <button class="close" on.click={on.close()}>"Close"</button>
+    <div class="choices">
+      <h2>"Harbors"</h2>
+      <ul aria-label="Harbors">
+        for number in 1..=catalog.harbor_count
+            if number <= @next_uncharted or play.progress.orders.has(number) {
+          entry = catalog.find(number)
+          <Choice number={number} on.choose={choose(number)}>
+            <small>"{entry.blurb} {words.drafts(entry.recipe.fleet.map(it => it.draft))}"</small>
+          </Choice>
+        }
+      </ul>
+      <h2>"Charters"</h2>
+      <p class="muted">"Load her as deep as you can prove."</p>
+      <ul aria-label="Charters">
+        for number in catalog.first_charter..=catalog.last_charter {
+          <Choice number={number} on.choose={choose(number)}></Choice>
+        }
+      </ul>
+    </div>
+    <button on.click={on.close()}>"Close"</button>
   </dialog.Dialog>
 }
 

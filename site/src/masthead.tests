@@ -258,3 +258,21 @@ test "starting a charter over keeps its three stars, and doesn't cap the next" {
   player.go(tab)
   expect result(tab) == ["★★★", "She came in at 11 m. The limit is 11 m."]
 }
+
+test "the list's Close is on the screen, however long the list is" {
+  tab = open_game(width: each(1280, 390))
+  tab.click(css(".harbor"))
+  box = tab.bounding_box("Close")
+  expect box.y + box.height <= 780.0
+}
+
+test "a charter's stars aren't in the list while she's still shown under way" {
+  set_time_limit(120s)
+  tab = open_charter()
+  player.sweep_at(tab, 10, player.north_tow)
+  player.pilot(tab, 9, player.north_route)
+  tab.click("Bring her in")
+  tab.click(css(".harbor"))
+  wait(200ms)
+  expect tab.texts(css(".fleet small")) == ["✓ berthed at 9 m"]
+}
