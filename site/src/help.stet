@@ -28,8 +28,9 @@ pub view Help() {
         </li>
       </ol>
       <p>
-        "Setting the wire burns {tow.setting_cost} L, and each launch burns 1 L a square. Finish with a fifth of your fuel for two stars, or two fifths for three. A smaller ship berths on a bank, where you’ll need a shallower wire."
+        "Setting the wire burns {tow.setting_cost} L, and each launch burns 1 L a square. In a harbor, finish with a fifth of your fuel for two stars, or two fifths for three. A smaller ship berths on a bank, where you’ll need a shallower wire."
       </p>
+      <Charters/>
       <Legend/>
       <details>
         <summary>"Keyboard"</summary>
@@ -41,6 +42,16 @@ pub view Help() {
       <button class="primary" on.click={@is_open = false}>"Back to the chart"</button>
     </dialog.Dialog>
   }
+}
+
+view Charters() {
+  <p>
+    <b>"Charters. "</b>
+    "A charter, from the harbor list, asks how deep a ship you can bring in. The Load slider sets her draft, from 6 to 12 m, and moving it is free. Each ledge has two gaps, one deeper than the other, so the first way that you find may not be the best."
+  </p>
+  <p>
+    "A charter’s limit is the deepest load that its seabed has a way for, and you’re told it once she’s in. Bring her in at the limit for three stars, a meter less for two, or any lighter for one. Fuel that’s left earns nothing. Starting over keeps the seabed, so after that two stars is the most."
+  </p>
 }
 
 view Diagram() {

@@ -113,3 +113,16 @@ test "a harbor has no Load slider, and its keys change no draft" {
   tab.press(each("-", "="))
   expect tab.count(css(".load")) == 0 and tab.is_visible("draws 7 m")
 }
+
+test "the help explains charters, and lists the load's keys" {
+  tab = open_game()
+  tab.press("?")
+  tab.click("Keyboard")
+  for words in [
+    "The Load slider sets her draft",
+    "at the limit for three stars",
+    "Lighten a charter’s load",
+  ] {
+    expect tab.has_text(css(".help"), words)
+  }
+}

@@ -53,6 +53,19 @@ test "a sounding that the advice could name is on the chart, even in a proved sq
   expect tab.is_visible("The wire would catch the 8.5 m sounding at N32.")
 }
 
+// R12 is on one of the second charter's ledges, and has a sounding of 10.2 m.
+test "in a charter, a proved square's sounding goes by the wire's depth and not by the load" {
+  set_time_limit(120s)
+  tab = player.open_charter(name: "Salt for Brixham")
+  sweep(tab, [(10.0, 17.5), (13.0, 17.5)])
+  expect tint(tab, "R12") == :proved
+  for (depth, load, shows) in [("10", "12", false), ("11", "6", true)] {
+    tab.type("Depth", depth)
+    tab.type("Load", load)
+    expect shows_sounding(tab, "R12") == shows
+  }
+}
+
 test "a charted rock's square loses its old sounding, until the harbor is started over" {
   set_time_limit(120s)
   tab = open_game()
