@@ -57,7 +57,7 @@ dialog h2 { font-size: 1.4rem; font-weight: normal }
 @media (orientation: portrait) {
   .desk { display: flex; flex-direction: column; gap: 0.4rem; height: auto; padding: 0.4rem }
   .desk:has(.notice) { --notice: 1.75rem }
-  .desk:has(.load) { --load: 1.75rem }
+  .desk:has(.load, .delivery) { --load: 1.75rem }
   .desk:has(.cap) { --cap: 1.5rem }
   .desk { --extra-rows: calc(var(--notice, 0rem) + var(--load, 0rem) + var(--cap, 0rem)) }
   .table { height: clamp(24rem, 100svh - 20.5rem - var(--extra-rows), 145vw) }

@@ -13,7 +13,7 @@ h1 {
 .harbor span { overflow: hidden; padding-inline-end: 2px; text-overflow: ellipsis }
 
 /* The lists scroll by themselves, so that Close stays in reach. */
-.choices { max-height: calc(100dvh - 9.5rem); margin: 0 -0.4rem 0.75rem; padding: 0 0.4rem; overflow-y: auto }
+.choices { max-height: calc(100dvh - 9.5rem); margin: 0 -0.4rem 0.75rem; padding: 0 0.4rem; overflow-y: auto; border-bottom: 1px solid var(--border) }
 
 .harbors ul { display: grid; gap: 0.4rem; margin: 0.75rem 0; padding: 0; list-style: none }
 .harbors li { margin: 0 }

@@ -90,7 +90,6 @@ view Harbors(on.close) {
         }
       </ul>
       <h2>"Charters"</h2>
-      <p class="muted">"Load her as deep as you can prove."</p>
       <ul aria-label="Charters">
         for number in catalog.first_charter..=catalog.last_charter {
           <Choice number={number} on.choose={choose(number)}></Choice>

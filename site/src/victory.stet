@@ -12,14 +12,12 @@ pub view Victory() {
   }
 
   <section class="victory" aria-label="Result">
-    <p class="stars" role="img" aria-label="{play.stars} of 3 stars">
-      {words.stars(play.stars)}
-    </p>
+    <p class="stars" role="img" aria-label="{play.stars} of 3 stars">{words.stars(play.stars)}</p>
     <h2>"Safely in"</h2>
     if play.delivery is some(delivered) {
       <p class="delivery">"She came in at {delivered.load} m. The limit is {delivered.limit} m."</p>
     }
-    if play.is_capped { <p>{words.cap}</p> }
+    if play.is_capped { <p class="cap">{words.cap}</p> }
     <p class="tally">"{@sweeps}, {@rocks} charted, and {play.game.fuel} L to spare."</p>
     <button class="primary" autofocus on.click={play.open(@next)}>
       "On to {catalog.name(@next)}"

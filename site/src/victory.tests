@@ -119,3 +119,18 @@ test "a saved order that gives Marigold a load doesn't bring her in" {
   tab.click("Pilot the ship")
   expect certificate(tab)[1].ends_with("aren’t proved to 7 m.")
 }
+
+test "on a phone, the whole of the true seabed and the result are on the screen together" {
+  set_time_limit(120s)
+  tab = open_charter(width: 390)
+  if each(false, true) {
+    tab.store(:local, "sweep-the-harbor", `{"charter":301,"started_over":[301]}`)
+  }
+
+  win_first_charter(tab, 10)
+  wait(1s)
+  for part in ["#seabed", ".victory button"] {
+    box = tab.bounding_box(css(part))
+    expect box.y >= 0.0 and box.y + box.height <= 800.0
+  }
+}
