@@ -18,8 +18,30 @@ pub fn is_linked(chart: Chart, ship: Ship) -> Bool {
 // In a charter, the greatest load at which proved water joins her anchorage to her berth. It takes
 // no account of the Load slider.
 pub fn linked_load(game: Game, ship: Ship) -> Load? {
+  claim every load: Load {
+    is_joined = game.harbor.is_charter() and Waters.proved(game.survey.chart).lets_in(ship, load)
+    is_joined == (result is some(greatest) and load <= greatest)
+  }
+
   if not game.harbor.is_charter() { return none }
   Load.of(min(Waters.proved(game.survey.chart).deepest_way(ship), heaviest_load))
+}
+
+// The depth that the advice gives is never more than the limit.
+pub proof fn linked_load_is_really_there(game: Game, ship: Ship) {
+  claim if linked_load(game, ship) is some(load) {
+    load <= Waters.true_to(game.harbor.seabed).deepest_way(ship)
+  }
+
+  if linked_load(game, ship) is some(load) {
+    ways.deeper_waters(
+      Waters.proved(game.survey.chart),
+      Waters.true_to(game.harbor.seabed),
+      ship,
+      load,
+      load,
+    )
+  }
 }
 
 // The shortest useful tow takes each launch one square.
@@ -27,6 +49,11 @@ pub fn is_out_of_fuel(game: Game) -> Bool { game.fuel < tow.setting_cost + 2 }
 
 // A charter lists its ship at her lightest, so it's lost only if she can't come in at any load.
 pub fn is_lost(game: Game) -> Bool {
+  claim result
+    == (is_out_of_fuel(game) and any ship in game.waiting() {
+      not Waters.proved(game.survey.chart).lets_in(ship, ship.draft)
+    })
+
   is_out_of_fuel(game) and game.waiting().any(ship => not is_linked(game.survey.chart, ship))
 }
 

@@ -189,6 +189,14 @@ pub fn Progress.first_unwon(self, start: HarborNumber) -> HarborNumber {
 // The first charter after this one that hasn't been won, going round from the last to the first. If
 // they all have, it's just the next.
 pub fn Progress.next_charter(self, current: CharterNumber) -> CharterNumber {
+  claim result != current
+  claim every other: CharterNumber {
+    if other != current and @stars_in(other) == 0 {
+      @stars_in(result) == 0
+        and (result - current).floor_mod(100) <= (other - current).floor_mod(100)
+    }
+  }
+
   for number in current + 1..last_charter + 1 {
     if @stars_in(number) == 0 { return number }
   }
