@@ -65,7 +65,6 @@ pub fn Waters.deepest_way(self, ship: Ship) -> Int {
     if depth >= 1 { @lets_in(ship, depth) == (depth <= result) }
   }
 
-  proof shallower_ways(self, ship)
   for depth in reverse 1..deepest + 1 {
     if @has_way(ship, depth) { return depth }
   }

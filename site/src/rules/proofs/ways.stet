@@ -83,22 +83,6 @@ pub proof fn deeper_waters(one: Waters, other: Waters, ship: Ship, depth: Int, l
   if Square.under(ship.anchorage) is some(from) and Square.under(ship.berth) is some(to) {
     prove every way: Way {
       if one.is_way(way, from, to, depth) { other.are_joined(from, to, lighter) }
-    } by {
-      joined_by(other, way, from, to, lighter)
     }
-  }
-}
-
-proof fn shallower_ways(waters: Waters, ship: Ship) {
-  claim every depth: Int {
-    every lighter: Int {
-      if lighter <= depth and waters.lets_in(ship, depth) { waters.lets_in(ship, lighter) }
-    }
-  } by {
-    deeper_waters(waters, waters, ship, depth, lighter)
-  }
-
-  claim every depth: Int {
-    if waters.lets_in(ship, depth) { depth <= deepest }
   }
 }
