@@ -113,6 +113,8 @@ pub fn Progress.is_capped(self, number: GameNumber) -> Bool {
 // The cap comes from the save and not from the voyage, so it holds in a tab that hasn't heard of
 // it.
 pub fn Progress.stars_for(self, voyage: Voyage) -> Int {
+  claim result == min(voyage.game.stars(), if @is_capped(voyage.number) { 2 } else { 3 })
+
   if @is_capped(voyage.number) { min(voyage.game.stars(), 2) } else { voyage.game.stars() }
 }
 
@@ -163,7 +165,8 @@ pub fn Progress.start_over(edit self, number: GameNumber) {
 
   // A charter is capped from now on. No other game is, and no cap is lifted.
   claim every other: GameNumber {
-    @is_capped(other) == (old @is_capped(other) or (other == number and number > 300))
+    @is_capped(other)
+      == (old @is_capped(other) or (other == number and number > catalog.harbor_count))
   }
 
   if number >= first_charter {

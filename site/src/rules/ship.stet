@@ -15,6 +15,9 @@ pub type Load = Int where lightest_load <= it <= heaviest_load
 
 // A load is her draft, and changes nothing else about her.
 pub fn Ship.laden(self, load: Load?) -> Ship {
+  claim result.draft == if load is some(draft) { Int(draft) } else { Int(@draft) }
+  claim Ship { ..result, draft: @draft } == self
+
   match load {
     some(draft) => Ship { ..self, draft }
     none => self
