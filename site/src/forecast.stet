@@ -12,7 +12,7 @@ pub live wires = @courses.wires()
 pub live plan = play.game.plan(@courses)
 
 // What the sweep would burn if it didn't snag. It's none if the launches can't set out.
-pub live cost: Int? = if @plan.steps.is_empty() { none } else { tow.cost(@plan.steps) }
+pub live cost: Int? = if @plan.steps.is_empty() { none } else { tow.cost(@plan.steps, :setting) }
 
 // The squares that a clean pass would prove deeper than they're proved now.
 live crossed = wire.crossed_squares(@plan.steps)

@@ -93,7 +93,7 @@ pub fn Voyage.has_just_sailed(self) -> Bool {
 fn Voyage.sweep(edit self, courses: Courses, depth: Meters) -> Bool {
   (chart, fuel) = (copy @game.survey.chart, @game.fuel)
   planned = @game.plan(courses).steps
-  sweep = @game.sweep(courses, depth) else return false
+  sweep = @game.sweep(courses, depth, may_carry_on: false) else return false
   @reports.push(Report {
     last_step: planned[min(sweep.steps.size, planned.size - 1)],
     liters: fuel - @game.fuel,

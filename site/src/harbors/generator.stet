@@ -25,7 +25,7 @@ pub fn build(recipe: Recipe) -> Harbor {
 
 // There's enough to sweep the main channel twice, and more for each thing that has to be found.
 fn fuel_for(recipe: Recipe, plan: Layout) -> u16 {
-  main_channel = tow.cost(wire.steps_between(plan.channels[0].courses().wires()))
+  main_channel = tow.cost(wire.steps_between(plan.channels[0].courses().wires()), :setting)
   searching = 55 * recipe.ledges + 4 * recipe.pinnacles + 60 * (recipe.fleet.size - 1)
   u16((2 * main_channel + searching).round_up(10))
 }

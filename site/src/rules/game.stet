@@ -8,9 +8,9 @@ import ./seabed { Meters }
 import ./ship { Load, Ship }
 import ./survey { Survey }
 import ./sweep { Sweep }
-import ./tow { Tow }
+import ./tow { Start, Tow }
 import ./ways { Waters }
-import ./wire
+import ./wire { Wire, fully_crosses }
 
 // `ship` is as the harbor lists her, and `load` is the draft that a charter's ship came in at.
 pub data Arrival { ship: Ship, load: Load?, route: List<Point>, passage: Passage }
@@ -23,14 +23,25 @@ pub type Game {
   pub readonly harbor: Harbor,
   pub readonly survey: Survey,
   pub readonly fuel: Int,
+  // How each of the player's sweeps began.
+  starts: List<Start>,
   pub readonly arrivals: List<Arrival>,
 }
   claim @survey.seabed == @harbor.seabed
   claim 0 <= @fuel <= @harbor.fuel
   // Fuel goes only on the player's own sweeps, and each of them is paid for.
-  claim @harbor.old_sweeps.size <= @survey.sweeps.size
+  claim @harbor.old_sweeps.size + @starts.size == @survey.sweeps.size
     and @fuel
-      == @harbor.fuel - @survey.sweeps[@harbor.old_sweeps.size..].sum(made => tow.price(made.steps))
+      == @harbor.fuel
+        - @starts.sum(start => start.liters())
+        - @survey.sweeps[@harbor.old_sweeps.size..].sum(made => tow.running_price(made.steps))
+  // None is let off setting the wire, unless it took up from the player's sweep before it.
+  claim every at, start in @starts {
+    own = @harbor.old_sweeps.size + at
+    if start == :carrying_on {
+      at > 0 and takes_up(@survey.sweeps[own], @survey.sweeps[own - 1])
+    }
+  }
   // A ship comes in only over squares that are proved to her draft.
   claim every arrival in @arrivals {
     arrival.passage.draft == arrival.draft() and is_proved(arrival.passage, @survey.chart)
@@ -47,6 +58,14 @@ pub type Game {
   claim every later in 0..@arrivals.size {
     every earlier in 0..later { @arrivals[earlier].ship != @arrivals[later].ship }
   }
+
+spec fn takes_up(made: Sweep, before: Sweep) -> Bool {
+  before.snag is none
+    and made.depth == before.depth
+    and made.steps.first() is some(first)
+    and before.steps.last() is some(last)
+    and first.from.is_near(last.to)
+}
 
 // Whatever the player does, no ship that's brought in touches the bottom.
 pub proof fn no_ship_grounds(game: Game, square: Square) {
@@ -69,6 +88,7 @@ pub proof fn no_ship_leaves_the_chart(game: Game) {
 pub fn Game.new(harbor: Harbor) -> Game {
   claim result.harbor == harbor and result.fuel == harbor.fuel and result.arrivals.is_empty()
   claim result.survey.sweeps.size == harbor.old_sweeps.size
+  claim result.wire_down() is none
   claim every at, (courses, depth) in harbor.old_sweeps {
     result.survey.sweeps[at] == sweep.run(harbor.seabed, wire.steps_between(courses.wires()), depth)
   }
@@ -78,48 +98,82 @@ pub fn Game.new(harbor: Harbor) -> Game {
     _ = survey.sweep(wire.steps_between(courses.wires()), depth)
   }
 
-  Game { harbor, survey, fuel: harbor.fuel, arrivals: [] }
+  Game { harbor, survey, fuel: harbor.fuel, starts: [], arrivals: [] }
 }
 
-pub fn Game.plan(self, courses: Courses) -> Tow {
-  tow.plan(courses.wires(), @harbor.seabed.coast(), @fuel)
+pub data WireDown { wire: Wire, depth: Meters }
+
+// The wire stays where the launches finished, if the player's last sweep was clean.
+pub fn Game.wire_down(self) -> WireDown? {
+  made = try @own_sweeps().last()
+  if made.snag is not none { return none }
+  WireDown { wire: (try made.steps.last()).to, depth: made.depth }
+}
+
+// How a tow through these positions of the wire would begin.
+pub fn Game.start_for(self, wires: [Wire], depth: Meters) -> Start {
+  down = @wire_down() else return :setting
+  first = wires.first() else return :setting
+  if depth == down.depth and first.is_near(down.wire) { :carrying_on } else { :setting }
+}
+
+pub fn Game.plan(self, courses: Courses, start: Start = :setting) -> Tow {
+  tow.plan(courses.wires(), @harbor.seabed.coast(), @fuel, start: start)
 }
 
 // What's shown before a sweep is the same whatever lies under the water.
-pub proof fn plan_gives_no_rock_away(one: Game, other: Game, courses: Courses) {
+pub proof fn plan_gives_no_rock_away(one: Game, other: Game, courses: Courses, start: Start) {
   spec has_same_land = every square: Square {
     (one.harbor.seabed.depth(square) == 0) == (other.harbor.seabed.depth(square) == 0)
   }
 
-  claim if has_same_land and one.fuel == other.fuel { one.plan(courses) == other.plan(courses) }
+  claim if has_same_land and one.fuel == other.fuel {
+    one.plan(courses, start: start) == other.plan(courses, start: start)
+  }
 }
 
-// Gives none if the launches can't set out. They only burn fuel as far as a snag.
-pub fn Game.sweep(edit self, courses: Courses, depth: Meters) -> Sweep? {
+// Gives none if the launches can't set out. They only burn fuel as far as a snag. Without
+// `may_carry_on`, they set the wire afresh wherever it lies.
+pub fn Game.sweep(edit self, courses: Courses, depth: Meters, may_carry_on: Bool = true) -> Sweep? {
+  spec begun = if may_carry_on {
+    (old self).start_for(courses.wires(), depth)
+  } else {
+    Start.setting
+  }
+
   claim match result {
     some(made) => @survey.sweeps == old @survey.sweeps + [made]
       and made.depth == depth
-      and @fuel == old @fuel - tow.price(made.steps)
+      and @fuel == old @fuel - tow.price(made.steps, begun)
     none => identical(self, old self)
   }
 
   // It's the plan for these courses, run over this harbor's seabed.
-  spec planned = tow.plan(courses.wires(), old @harbor.seabed.coast(), old @fuel).steps
+  spec planned =
+    tow.plan(courses.wires(), old @harbor.seabed.coast(), old @fuel, start: begun).steps
   claim (result is none) == planned.is_empty()
   claim if result is some(made) { made == sweep.run(@harbor.seabed, planned, depth) }
 
   // So the launches make the courses' own steps from the start, and skip none.
   claim if result is some(made) { made.steps.is_prefix_of(wire.steps_between(courses.wires())) }
 
+  // Carrying on or not, it proves only the squares that its own wire fully crosses.
+  claim every square: Square {
+    @survey.chart.depth(square) == old @survey.chart.depth(square)
+      or (result is some(made) and fully_crosses(made.steps, square))
+  }
+
   claim @arrivals == old @arrivals and identical(@harbor, old @harbor)
 
-  steps = @plan(courses).steps
+  start: Start = if may_carry_on { @start_for(courses.wires(), depth) } else { :setting }
+  steps = @plan(courses, start: start).steps
   if steps.is_empty() { return none }
   made = @survey.sweep(steps, depth)
 
   // The whole plan was within the fuel, so the part that was made is too.
-  proof tow.stopping_early_costs_less(made.steps, steps)
-  @fuel -= tow.cost(made.steps)
+  proof tow.stopping_early_costs_less(made.steps, steps, start)
+  @fuel -= tow.cost(made.steps, start)
+  @starts.push(start)
   made
 }
 

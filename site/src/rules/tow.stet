@@ -8,14 +8,21 @@ import ./wire { Step, Wire }
 // Setting the wire burns this many liters, and then each launch burns one for every square it runs.
 pub const setting_cost = 10
 
+// A tow begins by setting the wire, or by carrying on with one that's already down.
+pub type Start = setting | carrying_on
+
+pub fn Start.liters(self) -> Int {
+  if self == :setting { setting_cost } else { 0 }
+}
+
 pub type Limit = land | wire_length | fuel
 
 // `limit` says why the tow is shorter than what was plotted, if it is.
 pub data Tow { steps: List<Step>, limit: Limit? }
 
-pub fn plan(wires: [Wire], coast: Coast, fuel: Int) -> Tow {
+pub fn plan(wires: [Wire], coast: Coast, fuel: Int, start: Start = :setting) -> Tow {
   spec plotted = wire.steps_between(wires)
-  claim result.steps.is_empty() or price(result.steps) <= fuel
+  claim result.steps.is_empty() or price(result.steps, start) <= fuel
   claim every step in result.steps { step.from.fits() and step.to.fits() }
   claim every step in result.steps {
     keeps_off_land(step.from, coast) and keeps_off_land(step.to, coast)
@@ -25,7 +32,7 @@ pub fn plan(wires: [Wire], coast: Coast, fuel: Int) -> Tow {
   claim result.steps.is_prefix_of(plotted)
   claim match result.limit {
     some(limit) => result.steps.size < plotted.size
-      and forbids(limit, plotted[..result.steps.size + 1], coast, fuel)
+      and forbids(limit, plotted[..result.steps.size + 1], coast, fuel, start)
     none => result.steps == plotted
   }
 
@@ -39,7 +46,7 @@ pub fn plan(wires: [Wire], coast: Coast, fuel: Int) -> Tow {
     }
 
     run += distance_run(step)
-    if liters_for(run) > fuel { return Tow { steps, limit: :fuel } }
+    if liters_for(run, start) > fuel { return Tow { steps, limit: :fuel } }
     steps.push(step)
   }
 
@@ -47,36 +54,38 @@ pub fn plan(wires: [Wire], coast: Coast, fuel: Int) -> Tow {
 }
 
 // Whether a limit rules out the last of these steps.
-spec fn forbids(limit: Limit, steps: [Step], coast: Coast, fuel: Int) -> Bool {
+spec fn forbids(limit: Limit, steps: [Step], coast: Coast, fuel: Int, start: Start) -> Bool {
   last = steps.last() else return false
   match limit {
     :wire_length => not last.from.fits() or not last.to.fits()
     :land => is_by_land(last.from, coast) or is_by_land(last.to, coast)
-    :fuel => price(steps) > fuel
+    :fuel => price(steps, start) > fuel
   }
 }
 
-pub spec fn price(steps: [Step]) -> Int { setting_cost + steps.sum(distance_run).ceil_div(side) }
+pub spec fn price(steps: [Step], start: Start) -> Int { start.liters() + running_price(steps) }
+pub spec fn running_price(steps: [Step]) -> Int { steps.sum(distance_run).ceil_div(side) }
 
-// Setting the wire burns 10 L, and each launch burns 1 L a square.
+// Setting the wire burns 10 L and carrying on doesn't. Either way, each launch burns 1 L a square.
 pub proof fn both_launches_pay(steps: [Step]) {
   spec red_run = steps.sum(step => distance(step.from.red, step.to.red))
   spec green_run = steps.sum(step => distance(step.from.green, step.to.green))
-  claim price(steps) == 10 + (red_run + green_run).ceil_div(side)
+  claim price(steps, :setting) == 10 + (red_run + green_run).ceil_div(side)
+  claim price(steps, :carrying_on) == (red_run + green_run).ceil_div(side)
 }
 
-pub fn cost(steps: [Step]) -> Int {
-  claim result == price(steps)
+pub fn cost(steps: [Step], start: Start) -> Int {
+  claim result == price(steps, start)
 
-  liters_for(steps.sum(distance_run))
+  liters_for(steps.sum(distance_run), start)
 }
 
-pub proof fn stopping_early_costs_less(made: [Step], planned: [Step]) {
+pub proof fn stopping_early_costs_less(made: [Step], planned: [Step], start: Start) {
   require made.is_prefix_of(planned)
-  claim 0 <= price(made) <= price(planned)
+  claim 0 <= price(made, start) <= price(planned, start)
 }
 
-fn liters_for(run: Int) -> Int { setting_cost + run.ceil_div(side) }
+fn liters_for(run: Int, start: Start) -> Int { start.liters() + run.ceil_div(side) }
 
 // How far the two launches go between them.
 fn distance_run(step: Step) -> u16 {

@@ -3,13 +3,19 @@ import ./fixtures { eastward, seabed_with }
 test "a tow costs ten liters, and one for each square that each launch runs" {
   tow = plan(eastward(1, 1, 8, 4), seabed_with([]).coast(), 24)
   expect tow.limit is none and tow.steps.size == 28
-  expect cost(tow.steps) == 24
+  expect cost(tow.steps, :setting) == 24
 }
 
 test "a tow ends where the fuel does" {
   tow = plan(eastward(1, 1, 8, 4), seabed_with([]).coast(), 16)
   expect tow.limit == :fuel and tow.steps.size == 12
   expect plan(eastward(1, 1, 8, 4), seabed_with([]).coast(), 10) == Tow { steps: [], limit: :fuel }
+}
+
+test "a tow that carries on pays only for its run, so the same fuel takes it further" {
+  tow = plan(eastward(1, 1, 8, 4), seabed_with([]).coast(), 10, start: :carrying_on)
+  expect tow.limit == :fuel and tow.steps.size == 20
+  expect cost(tow.steps, :carrying_on) == 10
 }
 
 test "a tow ends before an islet that's between the launches" {

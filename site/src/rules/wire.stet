@@ -16,6 +16,19 @@ pub fn Wire.fits(self) -> Bool {
   squared_distance(@red, @green) <= longest_wire * longest_wire
 }
 
+const carrying_reach = 3 * side
+
+// Whether launches that finished at `other` can carry on from here.
+pub fn Wire.is_near(self, other: Wire) -> Bool {
+  // Each is within three squares, in a straight line, of its own end.
+  claim result == every (from, to) in [(other.red, @red), (other.green, @green)] {
+    (to.x - from.x) * (to.x - from.x) + (to.y - from.y) * (to.y - from.y) <= 192 * 192
+  }
+
+  max(squared_distance(other.red, @red), squared_distance(other.green, @green))
+    <= carrying_reach * carrying_reach
+}
+
 pub fn Wire.middle(self) -> Point {
   Point { x: (@red.x + @green.x) / 2, y: (@red.y + @green.y) / 2 }
 }
