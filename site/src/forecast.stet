@@ -9,10 +9,11 @@ live chart = play.game.survey.chart
 live courses = plotter.sketch.courses(plotter.spread)
 
 pub live wires = @courses.wires()
-pub live plan = play.game.plan(@courses)
+live start = play.game.start_for(@wires, plotter.depth)
+pub live plan = play.game.plan(@courses, start: @start)
 
 // What the sweep would burn if it didn't snag. It's none if the launches can't set out.
-pub live cost: Int? = if @plan.steps.is_empty() { none } else { tow.cost(@plan.steps, :setting) }
+pub live cost: Int? = if @plan.steps.is_empty() { none } else { tow.cost(@plan.steps, @start) }
 
 // The squares that a clean pass would prove deeper than they're proved now.
 live crossed = wire.crossed_squares(@plan.steps)

@@ -75,6 +75,18 @@ test "two tabs in one harbor draw on the same tank" {
   expect fuel(first) == "160 L" and fuel(second) == "160 L"
 }
 
+test "two tabs in one harbor share the wire, and a price follows it when the other tab moves it" {
+  set_time_limit(120s)
+  (first, second) = (open_game(), open_game())
+  draw(first, [(7.5, 9.5), (11.5, 9.5)])
+  draw(second, [(10.5, 9.5), (15.5, 9.5)])
+  expect second.is_enabled("Sweep · 20 L")
+  first.click("Sweep · 18 L")
+  second.click("Sweep · 10 L")
+  wait(3s)
+  expect fuel(first) == "172 L" and fuel(second) == "172 L"
+}
+
 test "starting over in one tab wipes the chart in another" {
   set_time_limit(120s)
   (first, second) = (open_game(), open_game())

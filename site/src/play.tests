@@ -1,7 +1,10 @@
-// These play Pilchard Cove. Its ledge has a gap in rows H to K, and is 5.9 m down at N18.
+// Most of these play Pilchard Cove. Its ledge has a gap in rows H to K, and is 5.9 m down at N18.
 import test_tabs { BrowserTab, css, wait }
 import ./rules/fixtures { square }
-import ./player { color, draw, fuel, open_game, sweep, tint, tints }
+import ./player {
+  along, certificate, choose, color, draw, fuel, go, open_charter, open_game, sweep, sweep_at, tint,
+  tints,
+}
 
 with test_tabs
 
@@ -81,4 +84,83 @@ test "the tank shows what would be left after the tow that's drawn" {
   draw(tab, [(7.5, 10.5), (27.5, 10.5)])
   expect ["spending", "left"].map(part => tab.attribute(css(".tank .{part}"), "style"))
     == [some("width: 75%;"), some("width: 50%;")]
+}
+
+fn button(tab: BrowserTab) -> Text { tab.texts(css(".go"))[0] }
+
+test "a tow that carries on doesn't pay to set the wire, even after a reload" {
+  set_time_limit(120s)
+  tab = open_charter()
+  sweep(tab, along(5.5, 16.5))
+  draw(tab, along(15.5, 29.5))
+  expect fuel(tab) == "208 L" and button(tab) == "Sweep · 28 L"
+  expect tab.attribute(css(".tank .left"), "style") == "width: 75%;"
+  go(tab)
+  expect fuel(tab) == "180 L"
+  tab.reload()
+  expect fuel(tab) == "180 L"
+  sweep(tab, along(28.5, 31.5))
+  expect fuel(tab) == "174 L"
+  expect tab.texts(css(".log small"))
+    == ["+0 squares · 6 L", "+36 squares · 28 L", "+30 squares · 32 L"]
+}
+
+test "another depth pays to set the wire, and so does the first tow after starting over" {
+  set_time_limit(120s)
+  tab = open_charter()
+  sweep(tab, along(5.5, 16.5))
+  draw(tab, along(15.5, 29.5))
+  tab.type("Depth", "5")
+  expect button(tab) == "Sweep · 38 L"
+  tab.type("Depth", "6")
+  expect button(tab) == "Sweep · 28 L"
+  tab.click("Start over")
+  tab.click("Wipe the chart")
+  draw(tab, along(15.5, 29.5))
+  expect tab.value("Depth") == "6" and button(tab) == "Sweep · 38 L"
+}
+
+test "a tow carries on from three squares away, with one course or two, but not with sides changed" {
+  set_time_limit(120s)
+  (from, to, liters) = each((13.5, 29.5, 32), (13.0, 29.5, 43), (16.5, 10.5, 22))
+  tab = open_charter()
+  sweep(tab, along(5.5, 16.5))
+  draw(tab, along(from, to))
+  expect button(tab) == "Sweep · {liters} L"
+  tab.click("Red")
+  expect button(tab) == "Sweep · {liters} L"
+  go(tab)
+  expect fuel(tab) == "{208 - liters} L"
+}
+
+test "carrying on proves nothing between where the wire lay and where the tow starts" {
+  set_time_limit(120s)
+  tab = open_charter()
+  sweep(tab, along(5.5, 16.5))
+  sweep(tab, along(18.5, 29.5))
+  expect fuel(tab) == "186 L"
+  expect tints(tab, "O16 O17 O18 O19 O20") == [:proved, :blank, :blank, :blank, :proved]
+}
+
+test "a snag hauls the wire in, so the same tow again pays to set it" {
+  set_time_limit(120s)
+  tab = open_charter()
+  sweep_at(tab, 7, along(5.5, 16.5))
+  for left in ["204 L", "190 L"] {
+    sweep(tab, along(15.5, 29.5))
+    expect log(tab)[1] == "Snagged at O18, 6.9 m down" and fuel(tab) == left
+  }
+}
+
+test "the wire stays down in a harbor while another is visited" {
+  set_time_limit(120s)
+  tab = open_game()
+  sweep(tab, [(3.5, 13.5), (9.0, 11.0), (16.0, 9.0), (19.0, 9.0)])
+  expect fuel(tab) == "157 L"
+  for harbor in ["Gannet Sound", "Pilchard Cove"] { choose(tab, harbor) }
+  sweep(tab, [(18.0, 9.0), (30.5, 11.5)])
+  expect fuel(tab) == "131 L"
+  tab.click("Pilot the ship")
+  draw(tab, [(9.0, 11.0), (16.0, 9.0), (19.0, 9.0), (30.5, 11.5)])
+  expect certificate(tab)[0] == "Certified for 7 m"
 }

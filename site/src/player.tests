@@ -113,6 +113,9 @@ pub const south_tow = [(3.5, 14.5), (14.0, 19.0), (21.0, 19.0), (30.5, 14.5)]
 // This goes straight over that ledge, which is 6.9 m down there.
 pub const straight_tow = [(5.5, 14.5), (29.5, 14.5)]
 
+// A part of that line, between these distances from the chart's west edge.
+pub fn along(from: F64, to: F64) -> List<(F64, F64)> { [(from, 14.5), (to, 14.5)] }
+
 pub fn sweep_at(tab: BrowserTab, depth: Int, places: [(F64, F64)]) {
   tab.type("Depth", "{depth}")
   sweep(tab, places)

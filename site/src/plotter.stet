@@ -220,7 +220,7 @@ pub fn set_load(load: Int) {
 pub fn go() {
   if @is_drawing { return }
   match @job {
-    :sweeping => if play.give(:sweep(@sketch.courses(@spread), @depth)) {
+    :sweeping => if play.give(play.voyage.tow_order(@sketch.courses(@spread), @depth)) {
       change(it => it.clear_courses())
       @launch = :red
     }

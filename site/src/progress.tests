@@ -7,6 +7,7 @@ import sha256
 import test_tabs { css }
 import ./player { fuel, open_game }
 import ./rules/courses { Courses }
+import ./rules/fixtures { straight }
 import ./rules/game { Game }
 import ./rules/grid { Point }
 import ./words
@@ -203,6 +204,29 @@ test "a win that an earlier version saved is still a win in the browser" with te
     "Snagged at O8, 8.2 m down",
     "+2 squares · 15 L",
   ]
+}
+
+// In each of these games, the last tow starts a square from where the one before it ended. The
+// answers are the ones that the version before carrying on gave.
+const saved_tows: [u8] = embed "golden/saved-tows.json"
+
+test "tows that an earlier version saved still pay to set the wire, and leave it down" {
+  progress = from_text(saved_tows.utf8_lossy()) else panic("the whole save was refused")
+  (won, dry) = (copy progress.voyage(1).game, copy progress.voyage(301).game)
+  expect (won.fuel, won.stars(), fingerprint(won)) == (71, 2, "bf5c26a5")
+  expect (dry.fuel, fingerprint(dry)) == (0, "9cd90346")
+  expect dry.wire_down()?.depth == 7
+}
+
+test "a tow that carried on from an unreadable order is still made, and pays to set the wire" {
+  var progress = Progress(), played = Voyage(301)
+  for (from, to) in [(5.5, 16.5), (15.5, 29.5), (28.5, 31.5)] {
+    give(played.tow_order(straight(from, to, 14.5, 4), 6), edit played, edit progress)
+  }
+
+  expect from_text(to_text(progress))?.voyage(301) == played
+  damaged = from_text(to_text(progress).replace("sweep", "dredge")) else panic("refused")
+  expect damaged.voyage(301).reports.map(report => report.liters) == [38, 6]
 }
 
 fn having_won(numbers: [Int]) -> Progress {

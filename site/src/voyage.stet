@@ -9,14 +9,17 @@ import ./rules/grid { Point }
 import ./rules/seabed { Meters }
 import ./rules/ship { Load }
 import ./rules/sweep { Sweep }
+import ./rules/tow { Start }
 import ./rules/wire { Step }
 
 // `ship` is a position in the harbor's list of ships. A charter's one ship comes in by
-// `sail_laden`.
+// `sail_laden`. A `sweep` always pays to set the wire, as it did when earlier versions saved it, so
+// a tow that carries on is a `carry_on`.
 pub type Order =
   | sweep(courses: Courses, depth: Meters)
   | sail(ship: Int, route: List<Point>)
   | sail_laden(load: Load, route: List<Point>)
+  | carry_on(courses: Courses, depth: Meters)
 
 pub Order is Json
 
@@ -44,6 +47,21 @@ pub fn Voyage.new(number: GameNumber, orders: [Order] = []) -> Voyage {
   voyage
 }
 
+// The order for a tow that the player has plotted.
+pub fn Voyage.tow_order(self, courses: Courses, depth: Meters) -> Order {
+  match @game.start_for(courses.wires(), depth) {
+    :setting => :sweep(courses, depth)
+    :carrying_on => :carry_on(courses, depth)
+  }
+}
+
+// Whether the one game is the other after this tow has been made and paid for.
+spec fn is_towed(after: Game, before: Game, courses: Courses, depth: Meters, start: Start) -> Bool {
+  made = sweep.run(before.harbor.seabed, before.plan(courses, start: start).steps, depth)
+  after.survey.sweeps == before.survey.sweeps + [made]
+    and after.fuel == before.fuel - tow.price(made.steps, start)
+}
+
 pub fn Voyage.obey(edit self, order: Order) -> Bool {
   // What's saved is just the orders that were carried out, and a refused one changes nothing.
   claim if result {
@@ -56,9 +74,9 @@ pub fn Voyage.obey(edit self, order: Order) -> Bool {
   spec before = old @game
   claim if result {
     match order {
-      :sweep(courses, depth) => @game.survey.sweeps
-        == before.survey.sweeps
-          + [sweep.run(before.harbor.seabed, before.plan(courses).steps, depth)]
+      :sweep(courses, depth) => is_towed(@game, before, courses, depth, :setting)
+      :carry_on(courses, depth) =>
+        is_towed(@game, before, courses, depth, before.start_for(courses.wires(), depth))
       :sail(index, route) => before.harbor.ships.get(index) is some(ship)
         and @game.arrivals
           == before.arrivals + [Arrival { ship, load: none, route, passage: ship.passage(route) }]
@@ -74,8 +92,15 @@ pub fn Voyage.obey(edit self, order: Order) -> Bool {
     result == (not before.is_won() and not before.plan(courses).steps.is_empty())
   }
 
+  // That goes even for one that can no longer carry on, because an earlier order was left out.
+  claim if order is :carry_on(courses, depth) {
+    start = before.start_for(courses.wires(), depth)
+    result == (not before.is_won() and not before.plan(courses, start: start).steps.is_empty())
+  }
+
   is_obeyed = not @game.is_won() and match order {
     :sweep(courses, depth) => @sweep(courses, depth)
+    :carry_on(courses, depth) => @sweep(courses, depth, may_carry_on: true)
     :sail(ship, route) =>
       copy @game.harbor.ships.get(ship) is some(found) and @game.sail(found, route)
     :sail_laden(load, route) =>
@@ -90,10 +115,11 @@ pub fn Voyage.has_just_sailed(self) -> Bool {
   @orders.last() is some(:sail(_, _) | :sail_laden(_, _))
 }
 
-fn Voyage.sweep(edit self, courses: Courses, depth: Meters) -> Bool {
+fn Voyage.sweep(edit self, courses: Courses, depth: Meters, may_carry_on: Bool = false) -> Bool {
   (chart, fuel) = (copy @game.survey.chart, @game.fuel)
-  planned = @game.plan(courses).steps
-  sweep = @game.sweep(courses, depth, may_carry_on: false) else return false
+  start: Start = if may_carry_on { @game.start_for(courses.wires(), depth) } else { :setting }
+  planned = @game.plan(courses, start: start).steps
+  sweep = @game.sweep(courses, depth, may_carry_on: may_carry_on) else return false
   @reports.push(Report {
     last_step: planned[min(sweep.steps.size, planned.size - 1)],
     liters: fuel - @game.fuel,
