@@ -123,10 +123,12 @@ fn on_courses() -> Advice {
   if forecast.plan.limit is some(limit) {
     return warning(
       limit_headline(limit),
-      if steps.is_empty() {
-        "The tow can’t start there."
-      } else {
+      if not steps.is_empty() {
         "The tow will stop at the red bar."
+      } else if limit == :fuel and play.game.wire_down() is some(down) {
+        "You can only carry on from where the wire lies, at {down.depth} m."
+      } else {
+        "The tow can’t start there."
       },
     )
   }

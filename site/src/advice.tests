@@ -1,7 +1,7 @@
 import test_tabs { BrowserTab, css }
 import ./player {
-  advice, choose, draw, fuel, north_tow, open_charter, open_game, pilot, south_tow, straight_tow,
-  sweep, sweep_at, way_in,
+  advice, along, choose, draw, fuel, north_tow, open_charter, open_game, pilot, south_tow,
+  straight_tow, sweep, sweep_at, way_in,
 }
 
 with test_tabs
@@ -170,12 +170,32 @@ test "a charter's advice follows the load, and gives the deepest way along with 
   expect headline(tab) == "Proved water reaches her buoy at 10 m."
 }
 
+test "8 L is enough to carry on, as far as it goes, but not to set the wire again" {
+  set_time_limit(120s)
+  tab = open_charter()
+  for _ in 0..4 { sweep_at(tab, 6, straight_tow) }
+  expect fuel(tab) == "8 L"
+    and detail(tab) == "Load her and pilot her in, or look for a deeper way."
+  draw(tab, along(27.5, 32.5))
+  tab.type("Depth", "7")
+  expect tab.is_disabled("Sweep")
+  expect detail(tab) == "You can only carry on from where the wire lies, at 6 m."
+  tab.type("Depth", "6")
+  expect tab.is_enabled("Sweep · 8 L")
+  expect advice(tab) == "There isn’t the fuel for all of that. The tow will stop at the red bar."
+  bar = player.color(tab, 31.5, 13.1)
+  expect bar.r > bar.g + 90
+  player.go(tab)
+  expect fuel(tab) == "0 L"
+}
+
 test "a charter with a way in at 6 m isn't lost when the fuel runs out, whatever the load" {
   set_time_limit(120s)
   tab = open_charter()
   for _ in 0..4 { sweep_at(tab, 6, straight_tow) }
   tab.type("Load", "10")
-  expect fuel(tab) == "8 L"
+  sweep(tab, along(27.5, 32.5))
+  expect fuel(tab) == "0 L"
   expect advice(tab)
     == "Proved water reaches her buoy at 6 m. There’s no fuel for another tow, so load her and pilot her in."
 
@@ -203,6 +223,8 @@ test "a way in at 5 m isn't spoken of, and doesn't save a charter that's out of 
   sweep_at(tab, 5, straight_tow)
   expect headline(tab) == "Clean pass."
   for _ in 0..3 { sweep_at(tab, 5, straight_tow) }
+  expect fuel(tab) == "8 L" and headline(tab) == "Clean pass."
+  sweep(tab, along(27.5, 32.5))
   expect advice(tab)
     == "Out of fuel. The channel isn’t finished, so start this charter over or choose another."
 }

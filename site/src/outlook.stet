@@ -6,7 +6,7 @@ import ./rules/harbor { Harbor }
 import ./rules/seabed { Meters }
 import ./rules/ship { Load, Ship, heaviest_load }
 import ./rules/sweep { catches }
-import ./rules/tow
+import ./rules/tow { Start }
 import ./rules/ways { Waters }
 import ./rules/wire { Step, fully_crosses }
 
@@ -45,7 +45,12 @@ pub proof fn linked_load_is_really_there(game: Game, ship: Ship) {
 }
 
 // The shortest useful tow takes each launch one square.
-pub fn is_out_of_fuel(game: Game) -> Bool { game.fuel < tow.setting_cost + 2 }
+pub fn is_out_of_fuel(game: Game) -> Bool {
+  claim result == (game.fuel < if game.wire_down() is none { 12 } else { 2 })
+
+  cheapest: Start = if game.wire_down() is none { :setting } else { :carrying_on }
+  game.fuel < cheapest.liters() + 2
+}
 
 // A charter lists its ship at her lightest, so it's lost only if she can't come in at any load.
 pub fn is_lost(game: Game) -> Bool {

@@ -50,3 +50,12 @@ test "an empty tank loses the game only if the channel isn't finished" {
     expect game.fuel == 0 and is_lost(game) != is_finished
   }
 }
+
+// The tow burns 42 L at 6 m. At 7 m it snags, and burns 21 L.
+test "the fuel is out below 2 L while the wire is down, and otherwise below 12 L" {
+  (depth, burned, left, is_out) =
+    each((6, 42, 2, false), (6, 42, 1, true), (7, 21, 12, false), (7, 21, 11, true))
+  var game = Game(Harbor { ..harbor_with([("F7", 65)]), fuel: u16(burned + left) })
+  _ = game.sweep(straight(1.0, 17.0, 5.5, 3), Meters(depth))
+  expect game.fuel == left and is_out_of_fuel(game) == is_out and is_lost(game) == is_out
+}
