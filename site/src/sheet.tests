@@ -1,6 +1,6 @@
 // These read the chart's drawings back from its pixels.
 import test_tabs { BrowserTab, css, wait }
-import ./player { color, draw, fuel, open_game, pixel, sweep, tint, way_in }
+import ./player { along, color, draw, fuel, open_charter, open_game, pixel, sweep, tint, way_in }
 import ./picture/figures
 import ./rules/fixtures { square }
 import ./rules/line { Vector, vector, vector_of }
@@ -162,4 +162,36 @@ test "a ship leaves her anchorage, and ends at her buoy" {
   expect not has_ship(tab, 3.25, 13.5)
   wait(4s)
   expect has_ship(tab, 30.25, 11.44) and not has_ship(tab, 3.25, 13.5)
+}
+
+// Whether the wire's red end, the wire itself and its green end are drawn, from (x, 12.5) to
+// (x, 16.5).
+fn wire_parts(tab: BrowserTab, x: F64) -> List<Bool> {
+  (red, between, green) = (color(tab, x, 12.5), color(tab, x, 13.2), color(tab, x, 16.5))
+  [red.r > red.g + 90, between.a > 200 and between.r < 70, green.g > green.r + 70]
+}
+
+test "the wire is shown where the last clean pass left it, until starting over or a snag" {
+  set_time_limit(120s)
+  (shown, gone) = ([true, true, true], [false, false, false])
+  tab = open_charter()
+  sweep(tab, along(5.5, 10.5))
+  expect wire_parts(tab, 10.5) == shown
+  sweep(tab, along(5.5, 16.5))
+  expect wire_parts(tab, 16.5) == shown and wire_parts(tab, 10.5) == gone
+  tab.reload()
+  tab.type("Depth", "7")
+  draw(tab, along(22.5, 19.5))
+  expect wire_parts(tab, 16.5) == shown
+
+  if each(true, false) {
+    tab.click("Start over")
+    tab.click("Wipe the chart")
+  } else {
+    tab.click("Clear")
+    player.sweep_at(tab, 12, [(14.0, 6.0), (21.0, 6.0)])
+    expect tab.count(css(".log .snagged")) == 1
+  }
+
+  expect wire_parts(tab, 16.5) == gone
 }

@@ -9,7 +9,7 @@ import ./voyage { Report }
 const steps_a_second = 26.0
 const longest_tow_seconds = 6.0
 const snag_seconds = 1.5
-const haul_in_seconds = 0.4
+const fade_seconds = 0.4
 
 // How far the launches run on before a snagged wire stops them.
 const overrun = 1.6 * F64(side)
@@ -43,7 +43,7 @@ pub fn Towing.tow_seconds(self) -> F64 {
 }
 
 pub fn Towing.total_seconds(self) -> F64 {
-  @tow_seconds() + if @report.sweep.snag is none { haul_in_seconds } else { snag_seconds }
+  @tow_seconds() + if @report.sweep.snag is none { fade_seconds } else { snag_seconds }
 }
 
 // This goes from 0 to 1 once the tow has ended.

@@ -47,6 +47,10 @@ pub fn paint(brush: Brush, figures: [Figure]) {
   if play.takes_orders and not plotter.sketch.route.is_empty() { paint_hull_check(brush) }
   sweeps.paint_snags(brush, play.voyage.reports, seabed)
   marks.paint_ships(brush, play.game, plotter.ship, under_way())
+  if play.takes_orders and plotter.job == :sweeping and play.game.wire_down() is some(down) {
+    sweeps.paint_wire_down(brush, down.wire)
+  }
+
   marks.paint_uncovered_soundings(brush, seabed, uncovered)
   sweeps.paint_rocks(brush, @charted, figures.filter(it => @charted.has(it.rock)), seabed)
   match play.show {

@@ -2,6 +2,7 @@
 import ../rules/grid { Square }
 import ../rules/line { Vector, vector, vector_of }
 import ../rules/seabed { Seabed }
+import ../rules/wire { Wire }
 import ../towing { Launches, Towing }
 import ../voyage { Report }
 import ./brush { Brush, cream, ink, sans }
@@ -25,10 +26,17 @@ pub fn paint_towing(brush: Brush, tow: Towing, figures: [Figure], seabed: Seabed
   }
 
   launches = tow.launches_at(seconds)
-  brush.faded(1.0 - ending, () => {
-    vessels.paint_wire(brush, [launches.red.place, launches.green.place])
-    paint_launches(brush, launches)
-  })
+  vessels.paint_wire(brush, [launches.red.place, launches.green.place])
+  brush.faded(1.0 - ending, () => paint_launches(brush, launches))
+}
+
+// Each end has its launch's color, since a launch can carry on only from its own.
+pub fn paint_wire_down(brush: Brush, wire: Wire) {
+  vessels.paint_wire(brush, [vector_of(wire.red), vector_of(wire.green)])
+  for (end, color) in [(wire.red, red), (wire.green, green)] {
+    brush.disc(vector_of(end), 12.0, color)
+    brush.stroke(ink, 3.0)
+  }
 }
 
 // The wire stretches, springs back a little, and settles.
