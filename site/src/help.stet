@@ -30,6 +30,10 @@ pub view Help() {
       <p>
         "Setting the wire burns {tow.setting_cost} L, and each launch burns 1 L a square. In a harbor, finish with a fifth of your fuel for two stars, or two fifths for three. A smaller ship berths on a bank, where you’ll need a shallower wire."
       </p>
+      <p>
+        <b>"Carrying on. "</b>
+        "After a clean pass the wire stays down, and the chart shows where. Your next tow carries on, and saves the {tow.setting_cost} L, if it’s at the same depth and each launch starts within 3 squares of its own end of the wire. It proves only the squares that it crosses completely itself, so start a little way back. A snag hauls the wire in, and so does starting over."
+      </p>
       <Charters/>
       <Legend/>
       <details>

@@ -49,6 +49,7 @@ test "the help opens from a key, and keeps the other keys from the game" {
   tab = open_game()
   tab.press("?")
   expect tab.is_visible(role(:dialog, "How to play"))
+  expect tab.has_text(role(:dialog), "Your next tow carries on, and saves the 10 L")
   tab.press("]")
   tab.click("Back to the chart")
   expect tab.value("Depth") == "7" and tab.count(role(:dialog)) == 0
