@@ -49,6 +49,10 @@ pub fn Voyage.new(number: GameNumber, orders: [Order] = []) -> Voyage {
 
 // The order for a tow that the player has plotted.
 pub fn Voyage.tow_order(self, courses: Courses, depth: Meters) -> Order {
+  spec carries_on = @game.start_for(courses.wires(), depth) == :carrying_on
+  claim result
+    == if carries_on { Order.carry_on(courses, depth) } else { Order.sweep(courses, depth) }
+
   match @game.start_for(courses.wires(), depth) {
     :setting => :sweep(courses, depth)
     :carrying_on => :carry_on(courses, depth)
@@ -85,6 +89,17 @@ pub fn Voyage.obey(edit self, order: Order) -> Bool {
           == before.arrivals
             + [Arrival { ship, load, route, passage: ship.laden(load).passage(route) }]
     }
+  }
+
+  // A plotted tow's price is just what a clean pass burns, and a snag never burns more.
+  claim if result
+      and order is :sweep(courses, depth) | :carry_on(courses, depth)
+      and order == (old self).tow_order(courses, depth) {
+    start = before.start_for(courses.wires(), depth)
+    quoted = tow.price(before.plan(courses, start: start).steps, start)
+    burned = before.fuel - @game.fuel
+    @game.survey.sweeps.last() is some(made)
+      and if made.snag is none { burned == quoted } else { burned <= quoted }
   }
 
   // A tow that can set out is never refused before the harbor is won.

@@ -59,12 +59,12 @@ pub type Game {
     every earlier in 0..later { @arrivals[earlier].ship != @arrivals[later].ship }
   }
 
+// A sweep that snags at once keeps no steps, so it has no record of where it started.
 spec fn takes_up(made: Sweep, before: Sweep) -> Bool {
   before.snag is none
     and made.depth == before.depth
-    and made.steps.first() is some(first)
     and before.steps.last() is some(last)
-    and first.from.is_near(last.to)
+    and (made.steps.is_empty() or made.steps[0].from.is_near(last.to))
 }
 
 // Whatever the player does, no ship that's brought in touches the bottom.
@@ -112,6 +112,12 @@ pub fn Game.wire_down(self) -> WireDown? {
 
 // How a tow through these positions of the wire would begin.
 pub fn Game.start_for(self, wires: [Wire], depth: Meters) -> Start {
+  claim (result == :carrying_on)
+    == (@wire_down() is some(lying)
+      and lying.depth == depth
+      and not wires.is_empty()
+      and wires[0].is_near(lying.wire))
+
   down = @wire_down() else return :setting
   first = wires.first() else return :setting
   if depth == down.depth and first.is_near(down.wire) { :carrying_on } else { :setting }
@@ -156,6 +162,15 @@ pub fn Game.sweep(edit self, courses: Courses, depth: Meters, may_carry_on: Bool
 
   // So the launches make the courses' own steps from the start, and skip none.
   claim if result is some(made) { made.steps.is_prefix_of(wire.steps_between(courses.wires())) }
+
+  // A clean pass leaves the wire where it ended, and a snag hauls it in.
+  claim if result is some(made) {
+    if made.snag is none {
+      made.steps.last() is some(last) and @wire_down() == WireDown { wire: last.to, depth }
+    } else {
+      @wire_down() is none
+    }
+  }
 
   // Carrying on or not, it proves only the squares that its own wire fully crosses.
   claim every square: Square {
@@ -214,6 +229,7 @@ pub fn Game.sail(edit self, ship: Ship, route: [Point], load: Load? = none) -> B
   }
 
   claim @fuel == old @fuel and identical(@survey, old @survey) and identical(@harbor, old @harbor)
+  claim @wire_down() == old @wire_down()
 
   if not @waiting().has(ship) or route.last() != ship.berth { return false }
   if (load is not none) != @harbor.is_charter() { return false }

@@ -66,6 +66,13 @@ test "the harbor master doesn't leave the wire down, and a snag hauls it in" {
   expect game.fuel == 100 - 18 - 5 and game.wire_down() is none
 }
 
+test "a tow that carries on and snags in its first step burns nothing, but hauls the wire in" {
+  var game = Game(harbor_with([("F12", 40)]))
+  _ = game.sweep(straight(5.0, 9.0, 5.5, 3), 7)
+  expect game.sweep(straight(11.375, 17.0, 5.5, 3), 7)?.snag == square("F12")
+  expect game.fuel == 100 - 18 and game.wire_down() is none
+}
+
 test "a tow that can't set out, and a ship that comes in, leave the wire alone" {
   var game = Game(harbor_with([("K2", 0)]))
   _ = game.sweep(straight(1.0, 17.0, 5.5, 3), 7)
