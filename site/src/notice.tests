@@ -1,6 +1,8 @@
 // These open the page on saves that are damaged.
 import test_tabs { BrowserTab, css }
-import ./player { choose, fuel, open_game, sweep }
+import ./player {
+  advice, along, choose, fuel, open_charter, open_game, straight_tow, sweep, sweep_at, tints,
+}
 
 with test_tabs
 
@@ -127,4 +129,34 @@ test "a harbor whose only order can't be read can be started over" {
   tab.click("Start over")
   tab.click("Wipe the chart")
   expect notices(tab).is_empty() and tab.is_disabled("Start over")
+}
+
+fn last_sweep(tab: BrowserTab) -> Text { tab.texts(css(".log small"))[0] }
+
+test "a tow that ran out of fuel goes no further once an earlier order is left out" {
+  set_time_limit(120s)
+  tab = open_charter()
+  for end in [29.5, 29.5, 29.5, 19.5] { sweep_at(tab, 5, along(5.5, end)) }
+  expect fuel(tab) == "28 L"
+  sweep_at(tab, 6, straight_tow)
+  expect fuel(tab) == "0 L" and last_sweep(tab) == "+24 squares · 28 L"
+
+  tab.store(
+    :local,
+    "sweep-the-harbor",
+    saved_text(tab).replace(`[301,[{"sweep"`, `[301,[{"dredge"`),
+  )
+  tab.reload()
+  expect notices(tab) == [one_unread]
+  expect fuel(tab) == "58 L" and last_sweep(tab) == "+24 squares · 28 L"
+  expect tints(tab, "O14 O15 O27") == [:proved, :too_shallow, :too_shallow]
+  expect not advice(tab).contains("reaches her buoy")
+
+  // The fuel that the left-out order burned can be spent again.
+  sweep_at(tab, 6, along(13.5, 29.5))
+  for _ in 0..2 {
+    expect fuel(tab) == "26 L" and last_sweep(tab).ends_with(" · 32 L")
+    expect advice(tab).starts_with("Proved water reaches her buoy at 6 m.")
+    tab.reload()
+  }
 }
