@@ -64,8 +64,8 @@ pub live takes_orders = not @is_busy and not @game.is_won()
 // Gives false if the rules refuse the order, another is still being shown, or the game has gone on
 // in another tab without this one hearing of it.
 pub fn give(order: Order) -> Bool {
-  var next = copy @voyage
-  if @is_busy or not next.obey(order) { return false }
+  if @is_busy { return false }
+  next = @voyage.after(order) else return false
 
   // It's saved at once, so that reloading the page can't take back a sweep that's going badly.
   earlier = copy @seen

@@ -10,6 +10,8 @@ import ./rules/courses { Courses }
 import ./rules/fixtures { straight }
 import ./rules/game { Game }
 import ./rules/grid { Point }
+import ./rules/tow
+import ./voyage { Report }
 import ./words
 
 // It takes in all that an order's outcome depends on, and leaves out names and old soundings.
@@ -227,6 +229,52 @@ test "a tow that carried on from an unreadable order is still made, and pays to 
   expect from_text(to_text(progress))?.voyage(301) == played
   damaged = from_text(to_text(progress).replace("sweep", "dredge")) else panic("refused")
   expect damaged.voyage(301).reports.map(report => report.liters) == [38, 6]
+}
+
+// Half of these go on from where the wire lies, if it's down.
+fn careless_tow(played: Voyage, edit rng: Rng) -> Order {
+  if played.game.wire_down() is some(down) and rng.chance(0.5) {
+    (red, green) = (down.wire.red, down.wire.green)
+    way = stray(Point { x: 0, y: 0 }, 900, edit rng)
+    ends = [red, green].map(from => Point { x: from.x + way.x, y: from.y + way.y })
+    return played.tow_order(:separate([red, ends[0]], [green, ends[1]]), down.depth)
+  }
+
+  :sweep(courses, depth) = careless_sweep(edit rng) else panic("it's always a sweep")
+  played.tow_order(courses, depth)
+}
+
+// Each game goes on until the fuel is gone, and then again with what the left-out orders burned.
+test "whichever orders are left out, each tow goes no further than it did, and pays for no more" (
+  number: GameNumber,
+  seed: u16,
+) {
+  set_time_limit(120s)
+  var rng = random.new(seed), progress = Progress(), made = Map<Order, Report>()
+  for _ in 0..2 {
+    var played = progress.voyage(number)
+    for _ in 0..60 {
+      (order, seen) = (careless_tow(played, edit rng), copy progress.orders_in(number))
+      if not played.obey(order) { continue }
+      expect progress.keep(order, played, seen)
+      made[order] = played.reports[played.reports.size - 1]
+    }
+
+    var text = to_text(progress)
+    for order in progress.orders_in(number) {
+      if rng.chance(0.3) { text = text.replace(json.encode(order), "null") }
+    }
+
+    progress = from_text(text) else panic("the whole save was refused")
+    loaded = progress.voyage(number)
+    for at, again in loaded.reports {
+      first = made.get(loaded.orders[at]) else panic("that order was never given")
+      expect again.sweep.steps.size <= first.sweep.steps.size
+      expect again.sweep.steps == first.sweep.steps[..again.sweep.steps.size]
+      expect again.sweep.snag is none or again.sweep.snag == first.sweep.snag
+      expect again.liters - tow.cost(again.sweep.steps, :carrying_on) is 0 | 10
+    }
+  }
 }
 
 fn having_won(numbers: [Int]) -> Progress {

@@ -5,9 +5,10 @@ import ./harbors/charters
 import ./harbors/generator
 import ./rules/courses { Courses }
 import ./rules/game { Arrival, Game }
-import ./rules/grid { Point }
+import ./rules/grid { Point, Square }
 import ./rules/seabed { Meters }
 import ./rules/ship { Load }
+import ./rules/survey { Survey }
 import ./rules/sweep { Sweep }
 import ./rules/tow { Start }
 import ./rules/wire { Step }
@@ -124,6 +125,37 @@ pub fn Voyage.obey(edit self, order: Order) -> Bool {
 
   if is_obeyed { @orders.push(order) }
   is_obeyed
+}
+
+// Gives none if the rules refuse the order.
+pub fn Voyage.after(self, order: Order) -> Voyage? {
+  var next = copy self
+  if next.obey(order) { next } else { none }
+}
+
+// A tow is given in the game `played`, and its order is obeyed again in `loaded`, which may have
+// had any other orders before it. There it proves no square and charts no rock that it didn't at
+// first.
+pub proof fn replay_finds_nothing_new(
+  played: Voyage,
+  loaded: Voyage,
+  courses: Courses,
+  depth: Meters,
+) {
+  require played.game.harbor == loaded.game.harbor
+
+  spec order = played.tow_order(courses, depth)
+  claim if played.after(order) is some(first) and loaded.after(order) is some(again) {
+    adds_nothing_to(first.game.survey, loaded.game.survey, again.game.survey)
+  }
+}
+
+// Whether all that's new from `before` to `after` is already in `known`.
+spec fn adds_nothing_to(known: Survey, before: Survey, after: Survey) -> Bool {
+  every square: Square {
+    after.chart.depth(square) <= max(before.chart.depth(square), known.chart.depth(square))
+      and if after.rocks().has(square) { before.rocks().has(square) or known.rocks().has(square) }
+  }
 }
 
 pub fn Voyage.has_just_sailed(self) -> Bool {
