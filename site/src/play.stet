@@ -76,7 +76,8 @@ pub fn give(order: Order) -> Bool {
 
   @seen.push(order)
   @show = match order {
-    :sweep(_, _) | :carry_on(_, _) => :tow(Towing(next.reports[next.reports.size - 1]))
+    :sweep(_, _) | :carry_on(_, _) | :cut_short(_, _, _, _) =>
+      :tow(Towing(next.reports[next.reports.size - 1]))
     :sail(_, _) | :sail_laden(_, _) =>
       :passage(Sailing(next.game.arrivals[next.game.arrivals.size - 1]))
   }

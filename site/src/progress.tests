@@ -13,6 +13,7 @@ import ./rules/grid { Point }
 import ./rules/tow
 import ./voyage { Report }
 import ./words
+import ./rules/seabed { Meters }
 
 // It takes in all that an order's outcome depends on, and leaves out names and old soundings.
 fn fingerprint(game: Game) -> Text {
@@ -229,6 +230,41 @@ test "a tow that carried on from an unreadable order is still made, and pays to 
   expect from_text(to_text(progress))?.voyage(301) == played
   damaged = from_text(to_text(progress).replace("sweep", "dredge")) else panic("refused")
   expect damaged.voyage(301).reports.map(report => report.liters) == [38, 6]
+}
+
+fn without_first_order(progress: Progress) -> Voyage {
+  first = json.encode(progress.orders_in(301)[0])
+  damaged =
+    from_text(to_text(progress).replace("[301,[{first}", "[301,[null")) else panic("refused")
+  damaged.voyage(301)
+}
+
+test "a tow that carried on until the fuel ran out is saved with how far it went" {
+  var progress = Progress(), played = Voyage(301)
+  for (from, to) in List.filled(4, (5.5, 29.5)) + [(26.5, 32.5)] {
+    give(played.tow_order(straight(from, to, 14.5, 4), 6), edit played, edit progress)
+  }
+
+  expect to_text(progress)
+    .contains(`{"cut_short":[{"abreast":[[{"x":1696,"y":928},{"x":2080,"y":928}],4]},6,true,16]}`)
+
+  expect from_text(to_text(progress))?.voyage(301) == played
+  loaded = without_first_order(progress)
+  expect loaded.reports.last() == played.reports.last() and loaded.game.fuel == 58
+}
+
+test "a tow that an earlier version saved has no record of where it stopped, and loads as it did" {
+  var progress = Progress(), played = Voyage(301)
+  for (to, depth) in [(29.5, 5), (29.5, 5), (29.5, 5), (19.5, 5), (29.5, 6)] {
+    give(:sweep(straight(5.5, to, 14.5, 4), Meters(depth)), edit played, edit progress)
+  }
+
+  for (loaded, gained, fuel) in [
+    (progress.voyage(301), 24, 0),
+    (without_first_order(progress), 66, 28),
+  ] {
+    expect loaded.reports.last()?.gained == gained and loaded.game.fuel == fuel
+  }
 }
 
 // Half of these go on from where the wire lies, if it's down.

@@ -15,12 +15,14 @@ import ./rules/wire { Step }
 
 // `ship` is a position in the harbor's list of ships. A charter's one ship comes in by
 // `sail_laden`. A `sweep` always pays to set the wire, as it did when earlier versions saved it, so
-// a tow that carries on is a `carry_on`.
+// a tow that carries on is a `carry_on`. One that hadn't the fuel to finish is a `cut_short`, with
+// the number of `steps` that it had fuel for, since there may be more fuel when it's loaded.
 pub type Order =
   | sweep(courses: Courses, depth: Meters)
   | sail(ship: Int, route: List<Point>)
   | sail_laden(load: Load, route: List<Point>)
   | carry_on(courses: Courses, depth: Meters)
+  | cut_short(courses: Courses, depth: Meters, carries_on: Bool, steps: Size)
 
 pub Order is Json
 
@@ -51,20 +53,52 @@ pub fn Voyage.new(number: GameNumber, orders: [Order] = []) -> Voyage {
 // The order for a tow that the player has plotted.
 pub fn Voyage.tow_order(self, courses: Courses, depth: Meters) -> Order {
   spec carries_on = @game.start_for(courses.wires(), depth) == :carrying_on
+  spec planned = @game.plan(courses, start: @game.start_for(courses.wires(), depth))
   claim result
-    == if carries_on { Order.carry_on(courses, depth) } else { Order.sweep(courses, depth) }
+    == if planned.limit == :fuel {
+      Order.cut_short(courses, depth, carries_on, planned.steps.size)
+    } else if carries_on {
+      Order.carry_on(courses, depth)
+    } else {
+      Order.sweep(courses, depth)
+    }
 
-  match @game.start_for(courses.wires(), depth) {
+  start = @game.start_for(courses.wires(), depth)
+  plan = @game.plan(courses, start: start)
+  if plan.limit == :fuel {
+    return :cut_short(courses, depth, start == :carrying_on, plan.steps.size)
+  }
+
+  match start {
     :setting => :sweep(courses, depth)
     :carrying_on => :carry_on(courses, depth)
   }
 }
 
+// How an order's tow would begin in this game.
+spec fn start_ordered(game: Game, order: Order) -> Start {
+  match order {
+    :carry_on(courses, depth) | :cut_short(courses, depth, true, _) =>
+      game.start_for(courses.wires(), depth)
+    else => :setting
+  }
+}
+
+// The steps that it would make, if no rock stopped it.
+spec fn steps_ordered(game: Game, order: Order) -> [Step] {
+  start = start_ordered(game, order)
+  match order {
+    :sweep(courses, _) | :carry_on(courses, _) => game.plan(courses, start: start).steps
+    :cut_short(courses, _, _, steps) => game.plan(courses, start: start).up_to(steps)
+    else => []
+  }
+}
+
 // Whether the one game is the other after this tow has been made and paid for.
-spec fn is_towed(after: Game, before: Game, courses: Courses, depth: Meters, start: Start) -> Bool {
-  made = sweep.run(before.harbor.seabed, before.plan(courses, start: start).steps, depth)
+spec fn is_towed(after: Game, before: Game, order: Order, depth: Meters) -> Bool {
+  made = sweep.run(before.harbor.seabed, steps_ordered(before, order), depth)
   after.survey.sweeps == before.survey.sweeps + [made]
-    and after.fuel == before.fuel - tow.price(made.steps, start)
+    and after.fuel == before.fuel - tow.price(made.steps, start_ordered(before, order))
 }
 
 pub fn Voyage.obey(edit self, order: Order) -> Bool {
@@ -79,9 +113,8 @@ pub fn Voyage.obey(edit self, order: Order) -> Bool {
   spec before = old @game
   claim if result {
     match order {
-      :sweep(courses, depth) => is_towed(@game, before, courses, depth, :setting)
-      :carry_on(courses, depth) =>
-        is_towed(@game, before, courses, depth, before.start_for(courses.wires(), depth))
+      :sweep(_, depth) | :carry_on(_, depth) | :cut_short(_, depth, _, _) =>
+        is_towed(@game, before, order, depth)
       :sail(index, route) => before.harbor.ships.get(index) is some(ship)
         and @game.arrivals
           == before.arrivals + [Arrival { ship, load: none, route, passage: ship.passage(route) }]
@@ -94,7 +127,9 @@ pub fn Voyage.obey(edit self, order: Order) -> Bool {
 
   // A plotted tow's price is just what a clean pass burns, and a snag never burns more.
   claim if result
-      and order is :sweep(courses, depth) | :carry_on(courses, depth)
+      and order is :sweep(courses, depth)
+        | :carry_on(courses, depth)
+        | :cut_short(courses, depth, _, _)
       and order == (old self).tow_order(courses, depth) {
     start = before.start_for(courses.wires(), depth)
     quoted = tow.price(before.plan(courses, start: start).steps, start)
@@ -103,20 +138,17 @@ pub fn Voyage.obey(edit self, order: Order) -> Bool {
       and if made.snag is none { burned == quoted } else { burned <= quoted }
   }
 
-  // A tow that can set out is never refused before the harbor is won.
-  claim if order is :sweep(courses, _) {
-    result == (not before.is_won() and not before.plan(courses).steps.is_empty())
-  }
-
-  // That goes even for one that can no longer carry on, because an earlier order was left out.
-  claim if order is :carry_on(courses, depth) {
-    start = before.start_for(courses.wires(), depth)
-    result == (not before.is_won() and not before.plan(courses, start: start).steps.is_empty())
+  // A tow that can set out is never refused before the harbor is won. That goes even for one that
+  // can no longer carry on, because an earlier order was left out.
+  claim if order is :sweep(_, _) | :carry_on(_, _) | :cut_short(_, _, _, _) {
+    result == (not before.is_won() and not steps_ordered(before, order).is_empty())
   }
 
   is_obeyed = not @game.is_won() and match order {
     :sweep(courses, depth) => @sweep(courses, depth)
     :carry_on(courses, depth) => @sweep(courses, depth, may_carry_on: true)
+    :cut_short(courses, depth, carries_on, steps) =>
+      @sweep(courses, depth, may_carry_on: carries_on, most_steps: steps)
     :sail(ship, route) =>
       copy @game.harbor.ships.get(ship) is some(found) and @game.sail(found, route)
     :sail_laden(load, route) =>
@@ -134,8 +166,8 @@ pub fn Voyage.after(self, order: Order) -> Voyage? {
 }
 
 // A tow is given in the game `played`, and its order is obeyed again in `loaded`, which may have
-// had any other orders before it. There it proves no square and charts no rock that it didn't at
-// first.
+// had any other orders before it. There it goes no further, and proves no square and charts no rock
+// that it didn't at first.
 pub proof fn replay_finds_nothing_new(
   played: Voyage,
   loaded: Voyage,
@@ -146,7 +178,28 @@ pub proof fn replay_finds_nothing_new(
 
   spec order = played.tow_order(courses, depth)
   claim if played.after(order) is some(first) and loaded.after(order) is some(again) {
-    adds_nothing_to(first.game.survey, loaded.game.survey, again.game.survey)
+    steps_ordered(loaded.game, order).is_prefix_of(steps_ordered(played.game, order))
+      and adds_nothing_to(first.game.survey, loaded.game.survey, again.game.survey)
+  }
+
+  if played.after(order) is some(first) and loaded.after(order) is some(again) {
+    (whole, part) = (steps_ordered(played.game, order), steps_ordered(loaded.game, order))
+    seabed = played.game.harbor.seabed
+    (start, restart) = (start_ordered(played.game, order), start_ordered(loaded.game, order))
+    prove start == played.game.start_for(courses.wires(), depth)
+    tow.only_fuel_holds_back(
+      courses.wires(),
+      seabed.coast(),
+      played.game.fuel,
+      start,
+      loaded.game.fuel,
+      restart,
+    )
+    prove whole == played.game.plan(courses, start: start).steps
+    prove part.is_prefix_of(whole)
+    sweep.part_finds_no_more(seabed, part, whole, depth)
+    prove first.game.survey.sweeps == played.game.survey.sweeps + [sweep.run(seabed, whole, depth)]
+    prove again.game.survey.sweeps == loaded.game.survey.sweeps + [sweep.run(seabed, part, depth)]
   }
 }
 
@@ -154,21 +207,32 @@ pub proof fn replay_finds_nothing_new(
 spec fn adds_nothing_to(known: Survey, before: Survey, after: Survey) -> Bool {
   every square: Square {
     after.chart.depth(square) <= max(before.chart.depth(square), known.chart.depth(square))
-      and if after.rocks().has(square) { before.rocks().has(square) or known.rocks().has(square) }
+      and if is_snagged(after, square) { is_snagged(before, square) or is_snagged(known, square) }
   }
+}
+
+spec fn is_snagged(survey: Survey, square: Square) -> Bool {
+  any made in survey.sweeps { made.snag == square }
 }
 
 pub fn Voyage.has_just_sailed(self) -> Bool {
   @orders.last() is some(:sail(_, _) | :sail_laden(_, _))
 }
 
-fn Voyage.sweep(edit self, courses: Courses, depth: Meters, may_carry_on: Bool = false) -> Bool {
+fn Voyage.sweep(
+  edit self,
+  courses: Courses,
+  depth: Meters,
+  may_carry_on: Bool = false,
+  most_steps: Size? = none,
+) -> Bool {
   (chart, fuel) = (copy @game.survey.chart, @game.fuel)
   start: Start = if may_carry_on { @game.start_for(courses.wires(), depth) } else { :setting }
   planned = @game.plan(courses, start: start).steps
-  sweep = @game.sweep(courses, depth, may_carry_on: may_carry_on) else return false
+  sweep = @game.sweep(courses, depth, may_carry_on: may_carry_on, most_steps: most_steps)
+    else return false
   @reports.push(Report {
-    last_step: planned[min(sweep.steps.size, planned.size - 1)],
+    last_step: planned[if sweep.snag is none { sweep.steps.size - 1 } else { sweep.steps.size }],
     liters: fuel - @game.fuel,
     gained: grid.all_squares()
       .count(square => @game.survey.chart.depth(square) > chart.depth(square)),

@@ -139,8 +139,15 @@ pub proof fn plan_gives_no_rock_away(one: Game, other: Game, courses: Courses, s
 }
 
 // Gives none if the launches can't set out. They only burn fuel as far as a snag. Without
-// `may_carry_on`, they set the wire afresh wherever it lies.
-pub fn Game.sweep(edit self, courses: Courses, depth: Meters, may_carry_on: Bool = true) -> Sweep? {
+// `may_carry_on`, they set the wire afresh wherever it lies. They stop after `most_steps`, even if
+// they have the fuel for more.
+pub fn Game.sweep(
+  edit self,
+  courses: Courses,
+  depth: Meters,
+  may_carry_on: Bool = true,
+  most_steps: Size? = none,
+) -> Sweep? {
   spec begun = if may_carry_on {
     (old self).start_for(courses.wires(), depth)
   } else {
@@ -156,7 +163,7 @@ pub fn Game.sweep(edit self, courses: Courses, depth: Meters, may_carry_on: Bool
 
   // It's the plan for these courses, run over this harbor's seabed.
   spec planned =
-    tow.plan(courses.wires(), old @harbor.seabed.coast(), old @fuel, start: begun).steps
+    tow.plan(courses.wires(), old @harbor.seabed.coast(), old @fuel, start: begun).up_to(most_steps)
   claim (result is none) == planned.is_empty()
   claim if result is some(made) { made == sweep.run(@harbor.seabed, planned, depth) }
 
@@ -181,12 +188,13 @@ pub fn Game.sweep(edit self, courses: Courses, depth: Meters, may_carry_on: Bool
   claim @arrivals == old @arrivals and identical(@harbor, old @harbor)
 
   start: Start = if may_carry_on { @start_for(courses.wires(), depth) } else { :setting }
-  steps = @plan(courses, start: start).steps
+  plan = @plan(courses, start: start)
+  steps = plan.up_to(most_steps)
   if steps.is_empty() { return none }
   made = @survey.sweep(steps, depth)
 
   // The whole plan was within the fuel, so the part that was made is too.
-  proof tow.stopping_early_costs_less(made.steps, steps, start)
+  proof tow.stopping_early_costs_less(made.steps, plan.steps, start)
   @fuel -= tow.cost(made.steps, start)
   @starts.push(start)
   made

@@ -1,7 +1,7 @@
 // What happens when a wire is towed over the seabed.
 import ./grid { Square }
 import ./seabed { Meters, Seabed }
-import ./wire { Step }
+import ./wire { Step, fully_crosses }
 
 // `steps` are the ones that the wire made cleanly. `snag` is the square whose peak then caught it.
 pub data Sweep { depth: Meters, steps: List<Step>, snag: Square? }
@@ -26,11 +26,13 @@ pub fn run(seabed: Seabed, steps: [Step], depth: Meters) -> Sweep {
     none => result.steps == steps
   }
 
-  // Of the rocks in that step, none is nearer to the wire than the one that's charted.
+  // Of the rocks in that step, none is nearer to the wire than the one that's charted. A tie goes
+  // to the northernmost, and then the westernmost.
   claim if result.snag is some(rock) and steps.get(result.steps.size) is some(step) {
     every other: Square {
       if catches(seabed, other, step, depth) {
-        step.from.gap_to(seabed.peak_point(rock)) <= step.from.gap_to(seabed.peak_point(other))
+        (step.from.gap_to(seabed.peak_point(rock)), rock.index)
+          <= (step.from.gap_to(seabed.peak_point(other)), other.index)
       }
     }
   }
@@ -38,10 +40,21 @@ pub fn run(seabed: Seabed, steps: [Step], depth: Meters) -> Sweep {
   shoals = grid.all_squares().filter(square => not seabed.is_deeper_than(square, depth))
   for at, step in steps {
     caught = shoals.filter(square => step.passes_over(seabed.peak_point(square)))
-    if caught.min_by(square => step.from.gap_to(seabed.peak_point(square))) is some(rock) {
-      return Sweep { depth, steps: steps[..at], snag: rock }
-    }
+    nearest = caught.min_by(square => (step.from.gap_to(seabed.peak_point(square)), square.index))
+    if nearest is some(rock) { return Sweep { depth, steps: steps[..at], snag: rock } }
   }
 
   Sweep { depth, steps, snag: none }
+}
+
+// A sweep along the first part of a tow finds nothing that one along all of it doesn't.
+pub proof fn part_finds_no_more(seabed: Seabed, part: [Step], whole: [Step], depth: Meters) {
+  require part.is_prefix_of(whole)
+
+  spec (shorter, longer) = (run(seabed, part, depth), run(seabed, whole, depth))
+  claim shorter.steps.is_prefix_of(longer.steps)
+  claim shorter.snag is none or shorter.snag == longer.snag
+  claim every square: Square {
+    if fully_crosses(shorter.steps, square) { fully_crosses(longer.steps, square) }
+  }
 }

@@ -20,6 +20,14 @@ pub type Limit = land | wire_length | fuel
 // `limit` says why the tow is shorter than what was plotted, if it is.
 pub data Tow { steps: List<Step>, limit: Limit? }
 
+// Its first steps, or all of them if there's no `most`.
+pub fn Tow.up_to(self, most: Size?) -> [Step] {
+  claim result.is_prefix_of(@steps)
+  claim result.size == if most is some(size) { min(size, @steps.size) } else { @steps.size }
+
+  if most is some(size) and size < @steps.size { @steps[..size] } else { @steps }
+}
+
 pub fn plan(wires: [Wire], coast: Coast, fuel: Int, start: Start = :setting) -> Tow {
   spec plotted = wire.steps_between(wires)
   claim result.steps.is_empty() or price(result.steps, start) <= fuel
@@ -34,6 +42,12 @@ pub fn plan(wires: [Wire], coast: Coast, fuel: Int, start: Start = :setting) -> 
     some(limit) => result.steps.size < plotted.size
       and forbids(limit, plotted[..result.steps.size + 1], coast, fuel, start)
     none => result.steps == plotted
+  }
+
+  // Any stop but for fuel is at a step that no tow could make.
+  claim every step in result.steps { is_possible(step, coast) }
+  claim if result.limit is some(:land | :wire_length) {
+    not is_possible(plotted[result.steps.size], coast)
   }
 
   var steps = List<Step>(), run = 0
@@ -51,6 +65,25 @@ pub fn plan(wires: [Wire], coast: Coast, fuel: Int, start: Start = :setting) -> 
   }
 
   Tow { steps, limit: none }
+}
+
+// A tow that wasn't stopped by its fuel goes as far as any other along the same line.
+pub proof fn only_fuel_holds_back(
+  wires: [Wire],
+  coast: Coast,
+  fuel: Int,
+  start: Start,
+  other_fuel: Int,
+  other_start: Start,
+) {
+  spec one = plan(wires, coast, fuel, start: start)
+  spec other = plan(wires, coast, other_fuel, start: other_start)
+  claim other.steps.is_prefix_of(one.steps)
+    or (one.limit == :fuel and one.steps.is_prefix_of(other.steps))
+}
+
+spec fn is_possible(step: Step, coast: Coast) -> Bool {
+  step.from.fits() and step.to.fits() and is_afloat(step.from, coast) and is_afloat(step.to, coast)
 }
 
 // Whether a limit rules out the last of these steps.
