@@ -230,3 +230,42 @@ test "moving the load recolors the chart, and leaves the wire, the lines and the
   choose(tab, "Salt for Brixham")
   expect tab.value("Load") == "6" and tab.value("Depth") == "6"
 }
+
+fn sliders_and_price(tab: BrowserTab) -> List<Text> {
+  [tab.value("Depth"), tab.value("Load")] + tab.texts(css(".go"))
+}
+
+test "a tow that carries on costs the same after a reload, or a visit to another harbor" {
+  set_time_limit(120s)
+  tab = open_charter()
+  sweep_at(tab, 10, [(3.5, 14.5), (14.0, 6.0), (16.0, 6.0)])
+  expect fuel(tab) == "198 L"
+  draw(tab, [(15.0, 6.0), (21.0, 6.0), (30.5, 14.5)])
+  tab.type("Load", "9")
+  tab.reload()
+  expect sliders_and_price(tab) == ["10", "6", "Sweep · 38 L"]
+  choose(tab, "Pilchard Cove")
+  expect tab.value("Depth") == "7"
+  choose(tab, player.first_charter)
+  expect sliders_and_price(tab) == ["10", "6", "Sweep · 38 L"]
+  tab.click("Start over")
+  tab.click("Wipe the chart")
+  expect tab.value("Depth") == "6"
+}
+
+test "after a snag or a ship's passage, Depth opens at the waiting ship's draft" {
+  set_time_limit(120s)
+  tab = open_charter()
+  sweep_at(tab, 7, player.straight_tow)
+  tab.reload()
+  expect tab.has_text(css(".log"), "Snagged at O18") and tab.value("Depth") == "6"
+
+  choose(tab, "Saint Abb’s Pool")
+  way_in = [(3.5, 13.5), (16.0, 8.5), (18.0, 8.5), (30.5, 11.5)]
+  sweep_at(tab, 9, way_in)
+  tab.click("Pilot the ship")
+  draw(tab, way_in)
+  player.go(tab)
+  tab.reload()
+  expect tab.is_visible("✓ berthed") and tab.value("Depth") == "5"
+}
