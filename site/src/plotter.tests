@@ -1,8 +1,11 @@
+import json
 import test_tabs { BrowserTab, css, wait }
 import ./player {
   choose, color, draw, fuel, north_route, north_tow, open_charter, open_game, pixel, point,
   south_tow, sweep, sweep_at, tint, tints,
 }
+import ./rules/fixtures { points }
+import ./voyage { Voyage }
 
 with test_tabs
 
@@ -253,6 +256,9 @@ test "a tow that carries on costs the same after a reload, or a visit to another
   expect tab.value("Depth") == "6"
 }
 
+// This is Corinthia's way in, in Saint Abb's Pool.
+const into_the_pool = [(3.5, 13.5), (16.0, 8.5), (18.0, 8.5), (30.5, 11.5)]
+
 test "after a snag or a ship's passage, Depth opens at the waiting ship's draft" {
   set_time_limit(120s)
   tab = open_charter()
@@ -261,11 +267,83 @@ test "after a snag or a ship's passage, Depth opens at the waiting ship's draft"
   expect tab.has_text(css(".log"), "Snagged at O18") and tab.value("Depth") == "6"
 
   choose(tab, "Saint Abb’s Pool")
-  way_in = [(3.5, 13.5), (16.0, 8.5), (18.0, 8.5), (30.5, 11.5)]
-  sweep_at(tab, 9, way_in)
+  sweep_at(tab, 9, into_the_pool)
   tab.click("Pilot the ship")
-  draw(tab, way_in)
+  draw(tab, into_the_pool)
   player.go(tab)
   tab.reload()
   expect tab.is_visible("✓ berthed") and tab.value("Depth") == "5"
+}
+
+fn tow_along(places: [(F64, F64)], depth: Meters, edit played: Voyage) {
+  expect played.obey(played.tow_order(:abreast(points(places), 4), depth))
+}
+
+// Each way that the last order in Saint Abb's Pool can go, and the Depth that it should open at.
+// Corinthia draws 9 m, and Wren draws 5.
+table LastOrder | depth: Int {
+  no_order      | 9
+  clean_pass    | 4
+  carrying_on   | 4
+  ended_by_land | 3
+  ended_by_fuel | 3
+  snag          | 9
+  passage       | 5
+  pass_after_it | 6
+}
+
+fn game_after(last: LastOrder) -> Voyage {
+  var played = Voyage(3)
+  if last != :no_order { tow_along(at_anchorage, 4, edit played) }
+  match last {
+    :no_order | :clean_pass => {}
+    :carrying_on => tow_along(at_anchorage, 4, edit played)
+    :ended_by_land => tow_along([(3.5, 13.5), (3.5, 9.5), (16.0, 0.5)], 3, edit played)
+    :ended_by_fuel => while played.game.fuel > 0 { tow_along(into_the_pool, 3, edit played) }
+    :snag => tow_along([(3.5, 13.5), (30.5, 13.5)], 12, edit played)
+    :passage | :pass_after_it => {
+      tow_along(into_the_pool, 9, edit played)
+      expect played.obey(:sail(0, points(into_the_pool[1..])))
+      if last == :pass_after_it { tow_along(at_anchorage, 6, edit played) }
+    }
+  }
+
+  played
+}
+
+fn store(tab: BrowserTab, played: Voyage, opened: Int) {
+  orders = "[[{played.number},{json.encode(played.orders)}]]"
+  tab.store(:local, "sweep-the-harbor", "\{\"harbor\":{opened},\"orders\":{orders}\}")
+  tab.reload()
+}
+
+test "however a harbor is opened, Depth starts at the last order's if that was a clean pass" {
+  set_time_limit(120s)
+  last = each(LastOrder.all)
+  tab = open_game()
+  store(tab, game_after(last), 3)
+  expect tab.value("Depth") == "{last.depth}"
+
+  // Turning to another ship, and back again, goes by their drafts.
+  if last is not :passage | :pass_after_it {
+    for (ship, draft) in [("Wren", "5"), ("Corinthia", "9"), ("Wren", "5")] {
+      tab.click(css(".fleet i", text: ship))
+      expect tab.value("Depth") == draft
+    }
+  }
+
+  for harbor in ["Pilchard Cove", "Saint Abb’s Pool"] { choose(tab, harbor) }
+  expect tab.value("Depth") == "{last.depth}"
+}
+
+// Harbors 14 and 15 have the very same second ship.
+test "leaving a ship that the next harbor has too isn't taken for turning to another" {
+  var played = Voyage(15)
+  tow_along(at_anchorage, 4, edit played)
+  expect played.game.harbor.ships[1] == Voyage(14).game.harbor.ships[1]
+  tab = open_game()
+  store(tab, played, 14)
+  tab.click(css(".fleet i", text: "Aurora"))
+  choose(tab, "Cormorant Haven")
+  expect tab.value("Depth") == "4"
 }
