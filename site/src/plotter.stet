@@ -35,6 +35,10 @@ var gesture: Gesture? = none
 var chosen_ship: Ship? = none
 var chosen_load: Load = lightest_load
 
+// The ship that the depth was last set for, so that opening a harbor isn't taken for turning to
+// her.
+var depth_set_for: Ship? = none
+
 // The launch that's being drawn for, while they have separate courses.
 var launch = Pen.red
 
@@ -67,6 +71,8 @@ task open_sketch {
   cancel()
   (@job, @launch, @chosen_ship, @chosen_load) = (:sweeping, :red, none, lightest_load)
   @sketch = saved_sketch()
+  set_depth(play.voyage.last_pass_depth() else @ship.draft)
+  @depth_set_for = @ship
 }
 
 task turn_to_next_ship {
@@ -75,7 +81,7 @@ task turn_to_next_ship {
   cancel()
   @sketch.route = saved_sketch().route
   @history.clear()
-  @depth = @ship.draft
+  if @ship != @depth_set_for { (@depth, @depth_set_for) = (@ship.draft, @ship) }
 }
 
 fn saved_sketch() -> Sketch { @book.value.sketch(play.voyage.number, @ship.name) }

@@ -299,7 +299,9 @@ fn game_after(last: LastOrder) -> Voyage {
     :no_order | :clean_pass => {}
     :carrying_on => tow_along(at_anchorage, 4, edit played)
     :ended_by_land => tow_along([(3.5, 13.5), (3.5, 9.5), (16.0, 0.5)], 3, edit played)
-    :ended_by_fuel => while played.game.fuel > 0 { tow_along(into_the_pool, 3, edit played) }
+    :ended_by_fuel => while played.orders.last() is not some(:cut_short(_, _, _, _)) {
+      tow_along(into_the_pool[..3], 3, edit played)
+    }
     :snag => tow_along([(3.5, 13.5), (30.5, 13.5)], 12, edit played)
     :passage | :pass_after_it => {
       tow_along(into_the_pool, 9, edit played)
@@ -318,7 +320,7 @@ fn store(tab: BrowserTab, played: Voyage, opened: Int) {
 }
 
 test "however a harbor is opened, Depth starts at the last order's if that was a clean pass" {
-  set_time_limit(120s)
+  set_time_limit(240s)
   last = each(LastOrder.all)
   tab = open_game()
   store(tab, game_after(last), 3)

@@ -219,6 +219,11 @@ pub fn Voyage.has_just_sailed(self) -> Bool {
   @orders.last() is some(:sail(_, _) | :sail_laden(_, _))
 }
 
+// The depth of the last order, if that was a clean pass.
+pub fn Voyage.last_pass_depth(self) -> Meters? {
+  if @has_just_sailed() { none } else { @game.wire_down()?.depth }
+}
+
 fn Voyage.sweep(
   edit self,
   courses: Courses,
