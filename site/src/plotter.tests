@@ -1,8 +1,8 @@
 import json
 import test_tabs { BrowserTab, css, wait }
 import ./player {
-  choose, color, draw, fuel, north_route, north_tow, open_charter, open_game, pixel, point,
-  south_tow, sweep, sweep_at, tint, tints,
+  certificate, choose, color, draw, fuel, north_route, north_tow, open_charter, open_game, pixel,
+  point, south_tow, sweep, sweep_at, tint, tints, way_in,
 }
 import ./rules/fixtures { points }
 import ./voyage { Voyage }
@@ -348,4 +348,24 @@ test "leaving a ship that the next harbor has too isn't taken for turning to ano
   tab.click(css(".fleet i", text: "Aurora"))
   choose(tab, "Cormorant Haven")
   expect tab.value("Depth") == "4"
+}
+
+test "a click or a wobble on the ship leaves her route alone, and a drag from her starts it again" {
+  set_time_limit(120s)
+  tab = open_game()
+  sweep(tab, way_in)
+  tab.click("Pilot the ship")
+  draw(tab, way_in)
+  draw(tab, [(3.5, 13.5)])
+  expect certificate(tab)[0] == "Certified for 7 m"
+  draw(tab, [(3.5, 13.5), (4.0, 13.5)])
+  expect certificate(tab)[0] == "Certified for 7 m"
+  tab.reload()
+  tab.click("Pilot the ship")
+  expect certificate(tab)[0] == "Certified for 7 m"
+
+  draw(tab, [(3.5, 13.5), (9.0, 11.0)])
+  expect certificate(tab) == ["Not certified", "Her route hasn’t reached her buoy."]
+  tab.click("Undo")
+  expect certificate(tab)[0] == "Certified for 7 m" and tab.is_disabled("Undo")
 }
