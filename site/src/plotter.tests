@@ -369,3 +369,49 @@ test "a click or a wobble on the ship leaves her route alone, and a drag from he
   tab.click("Undo")
   expect certificate(tab)[0] == "Certified for 7 m" and tab.is_disabled("Undo")
 }
+
+// These are on Leviathan, who is three squares long and lies at (3.5, 14.5) in Port Resolute. They
+// click her middle, bow, stern and side, and then wobble. The last strays too little to leave a
+// dot.
+const idle_strokes: List<List<(F64, F64)>> = [
+  [(3.5, 14.5)],
+  [(4.9, 14.5)],
+  [(2.1, 14.7)],
+  [(3.5, 13.6)],
+  [(3.5, 14.5), (4.6, 14.5), (3.5, 15.6), (3.5, 14.5)],
+  [(4.9, 14.5), (4.95, 14.55)],
+  [(4.48, 14.5), (4.67, 14.98), (4.48, 15.25)],
+]
+
+// The second route has a dot that a press on her bow could take hold of.
+test "no press on the ship that draws no route changes hers, or gives Undo anything" {
+  set_time_limit(240s)
+  route: List<(F64, F64)> = each([], [(5.2, 14.5), (8.0, 12.0)], [(9.0, 14.5)], [(30.5, 11.5)])
+  tab = open_game()
+  choose(tab, "Port Resolute")
+  tab.click("Pilot the ship")
+  for dot in route { draw(tab, [dot]) }
+  for job in ["Sweep a strip", "Pilot the ship"] { tab.click(job) }
+
+  before = route_state(tab)
+  for stroke in idle_strokes {
+    draw(tab, stroke)
+    expect route_state(tab) == before
+
+    // Her route doesn't even vanish while a finger is down.
+    (x, y) = pixel(tab, stroke[0].0, stroke[0].1)
+    tab.finger_down(css("#chart"), x, y)
+    tab.finger_move(css("#chart"), x + 2.0, y)
+    expect route_state(tab) == before
+    tab.finger_up()
+    expect route_state(tab) == before
+  }
+
+  // The cursor starts on the ship.
+  for key in ["right", "space", "left", "space"] { tab.press_in(css("#chart"), key) }
+  expect route_state(tab) == before and tab.is_disabled("Undo")
+}
+
+fn route_state(tab: BrowserTab) -> (Text?, List<Text>, Bool) {
+  (tab.stored(:local, "sweep-the-harbor-lines"), certificate(tab), tab.is_enabled("Undo"))
+}
