@@ -58,8 +58,8 @@ test "bending a route out of the channel takes its certificate away, and Undo re
   tab.click("Undo")
   expect tab.is_enabled("Bring her in")
 
-  // A press on the ship starts again.
-  draw(tab, [(3.5, 13.5)])
+  // A drag from the ship starts again.
+  draw(tab, [(3.5, 13.5), (9.0, 11.0)])
   expect certificate(tab)[1] == "Her route hasn’t reached her buoy." and tint(tab, "I17") == :proved
 }
 

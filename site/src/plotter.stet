@@ -3,11 +3,10 @@ import storage
 import extra/undo
 import ./play
 import ./rules/courses { Spread }
-import ./rules/grid { Point, side }
-import ./rules/line
+import ./rules/grid { Point }
 import ./rules/seabed { Meters }
 import ./rules/ship { Load, Ship, lightest_load }
-import ./sketch { Dot, Pen, Sketch }
+import ./sketch { Dot, Pen, Sketch, is_amidships, is_on_ship, leaves_ship }
 import ./sketchbook { Sketchbook }
 
 pub const shallowest_wire = 3
@@ -18,8 +17,9 @@ pub table Job | label: Str {
   piloting    | "Pilot the ship"
 }
 
-// `from` is the first point of the stroke that's being drawn.
-type Grip = drawing(pen: Pen, from: Int) | moving(Dot)
+// `from` is the first point of the stroke that's being drawn. A stroke that's still `on_ship` is
+// held back from the sketch, since it may turn out to be only a click.
+type Grip = drawing(pen: Pen, from: Int) | moving(Dot) | on_ship(stroke: List<Point>, reach: F64)
 
 // `before` is the sketch as it was when the pointer went down.
 data Gesture { pointer: Int, grip: Grip, before: Sketch }
@@ -112,12 +112,21 @@ task cancel_when_window_is_left {
   }
 }
 
-// A press on a dot or a leg takes hold of it, and one anywhere else adds to the line.
 pub fn press(pointer: Int, point: Point, reach: F64) {
   if @is_drawing or not play.takes_orders { return }
   before = copy @sketch
-  grip: Grip = if take_hold(point, reach) is some(dot) { :moving(dot) } else { start_stroke(point) }
+  grip: Grip = if @pen == :route and is_on_ship(@ship, point) {
+    :on_ship([point], reach)
+  } else {
+    grip_at(point, reach)
+  }
+
   @gesture = Gesture { pointer, grip, before }
+}
+
+// A press on a dot or a leg takes hold of it, and one anywhere else adds to the line.
+fn grip_at(point: Point, reach: F64) -> Grip {
+  if take_hold(point, reach) is some(dot) { :moving(dot) } else { start_stroke(point) }
 }
 
 fn take_hold(point: Point, reach: F64) -> Dot? {
@@ -125,8 +134,8 @@ fn take_hold(point: Point, reach: F64) -> Dot? {
   if @sketch.dot_near(pens, point, reach) is some(dot) { return dot }
   if @pen != :route { return @sketch.bend(@pen, none, point, reach / 2.0) }
 
-  // A press on the ship starts her route again. One that has reached her berth can only be bent.
-  if line.distance(point, @ship.anchorage) < F64(side) { @sketch.route.clear() }
+  // A drag from the ship starts her route again. One that has reached her berth can only be bent.
+  if is_amidships(@ship, point) { @sketch.route.clear() }
   is_complete = @sketch.route.last() == @ship.berth
   @sketch.bend(
     :route,
@@ -143,9 +152,16 @@ fn start_stroke(point: Point) -> Grip {
 
 pub fn drag(pointer: Int, point: Point) {
   if @gesture?.pointer != pointer { return }
-  match (@gesture else return).grip {
+  held = copy @gesture else return
+  match held.grip {
     :drawing(pen, _) => @sketch.extend(pen, point)
     :moving(dot) => @sketch.move(dot, point)
+    :on_ship(stroke, reach) => if leaves_ship(@ship, stroke[0], point) {
+      @gesture = Gesture { ..held, grip: grip_at(stroke[0], reach) }
+      for later in stroke[1..] + [point] { drag(pointer, later) }
+    } else {
+      @gesture = Gesture { ..held, grip: :on_ship(stroke + [point], reach) }
+    }
   }
 }
 
@@ -160,6 +176,9 @@ pub fn release(pointer: Int) {
   }
 
   @sketch.fit_route(@ship.anchorage, @ship.berth)
+
+  // A stroke that comes to no route at all doesn't replace the one that she had.
+  if ended.grip is :drawing(:route, _) and @sketch.route.is_empty() { @sketch = ended.before }
   record_change_from(ended.before)
 }
 

@@ -2,6 +2,7 @@
 import ./rules/courses { Courses, Spread }
 import ./rules/grid { Point, side }
 import ./rules/line
+import ./rules/ship { Ship }
 
 // `middle` is the line that the launches run on either side of, and `route` is the ship's.
 pub type Pen = middle | red | green | route
@@ -12,6 +13,9 @@ const longest_line = F64(4 * grid.width)
 
 // A line that's drawn freehand is kept to within this much of where the pointer went.
 const tolerance = F64(side) / 5.0
+
+// A route has no dots this near to either of its ends.
+const mooring_room = 1.25 * F64(side)
 
 // The launches are abreast unless `is_separate`.
 pub data Sketch {
@@ -114,12 +118,27 @@ pub fn Sketch.tidy(edit self, pen: Pen, from: Int) {
 // Drops the dots that are near the anchorage, and ends the route at the berth if it ends near it.
 // A large ship would otherwise swing right round for the sake of a small wobble.
 pub fn Sketch.fit_route(edit self, anchorage: Point, berth: Point) {
-  reach = 1.25 * F64(side)
-  while @route.first() is some(first) and line.distance(first, anchorage) < reach {
+  while @route.first() is some(first) and line.distance(first, anchorage) < mooring_room {
     _ = @route.remove(0)
   }
 
   size = @route.size
-  while @route.last() is some(last) and line.distance(last, berth) < reach { _ = @route.pop() }
+  while @route.last() is some(last) and line.distance(last, berth) < mooring_room { _ = @route.pop() }
   if @route.size < size { @route.push(berth) }
+}
+
+// Whether a point is within a square of a waiting ship's middle.
+pub fn is_amidships(ship: Ship, point: Point) -> Bool {
+  line.distance(point, ship.anchorage) < F64(side)
+}
+
+// This takes in her bow and stern too. She lies heading east.
+pub fn is_on_ship(ship: Ship, point: Point) -> Bool {
+  (ahead, abeam) = (point.x - ship.anchorage.x, point.y - ship.anchorage.y)
+  is_amidships(ship, point) or (2 * ahead.abs() <= ship.length and 2 * abeam.abs() <= ship.beam)
+}
+
+// Whether a stroke from a press on a ship has become more than a wobble.
+pub fn leaves_ship(ship: Ship, press: Point, point: Point) -> Bool {
+  line.distance(point, ship.anchorage) >= mooring_room and line.distance(point, press) >= tolerance
 }
