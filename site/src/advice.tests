@@ -228,3 +228,48 @@ test "a way in at 5 m isn't spoken of, and doesn't save a charter that's out of 
   expect advice(tab)
     == "Out of fuel. The channel isn’t finished, so start this charter over or choose another."
 }
+
+const keep_clear = "Drag the route’s dots to keep her clear"
+
+test "with 8 L and the wire down at 6 m, only a tow at 6 m is suggested, and with 0 L none is" {
+  set_time_limit(120s)
+  tab = open_charter()
+  for _ in 0..4 { sweep_at(tab, 6, straight_tow) }
+  expect fuel(tab) == "8 L"
+  expect advice(tab) == "Proved water reaches her buoy at 6 m. Load her and pilot her in."
+  pilot(tab, 6, [(3.5, 14.5), (17.0, 10.0), (30.5, 14.5)])
+  expect detail(tab) == "{keep_clear}, or go back and sweep the red squares."
+  tab.type("Load", "8")
+  expect detail(tab) == "Proved water reaches her buoy at 6 m. Lighten her load."
+
+  tab.click("Sweep a strip")
+  sweep(tab, along(27.5, 32.5))
+  tab.click("Pilot the ship")
+  expect fuel(tab) == "0 L"
+  expect detail(tab) == "Proved water reaches her buoy at 6 m. Lighten her load."
+  tab.type("Load", "6")
+  expect detail(tab) == "{keep_clear}."
+}
+
+test "with 8 L and the wire down at 9 m, a deeper way than 6 m is suggested" {
+  set_time_limit(120s)
+  tab = open_charter()
+  for _ in 0..3 { sweep_at(tab, 6, straight_tow) }
+  sweep_at(tab, 9, [(3.5, 6.5), (27.5, 6.5)])
+  expect fuel(tab) == "8 L"
+  expect detail(tab) == "Load her and pilot her in, or look for a deeper way."
+}
+
+test "a wire that's down too shallow for her, with no fuel to set it again, loses the game" {
+  set_time_limit(120s)
+  tab = open_game()
+  for end in [27.5, 27.5, 27.5, 23.5] { sweep_at(tab, 3, [(7.5, 10.5), (end, 10.5)]) }
+  expect fuel(tab) == "8 L" and headline(tab) == "Out of fuel for setting the wire."
+  expect detail(tab)
+    == "The game is lost. The channel isn’t finished, so start this harbor over or choose another."
+
+  draw(tab, [(22.5, 10.5), (25.5, 10.5)])
+  expect tab.is_enabled("Sweep · 6 L")
+  player.go(tab)
+  expect fuel(tab) == "2 L"
+}
