@@ -1,8 +1,12 @@
+import json
 import test_tabs { BrowserTab, css }
 import ./player {
   advice, along, choose, draw, fuel, north_tow, open_charter, open_game, pilot, south_tow,
   straight_tow, sweep, sweep_at, way_in,
 }
+import ./rules/fixtures { straight }
+import ./rules/seabed { Meters }
+import ./voyage { Order }
 
 with test_tabs
 
@@ -272,4 +276,78 @@ test "a wire that's down too shallow for her, with no fuel to set it again, lose
   expect tab.is_enabled("Sweep · 6 L")
   player.go(tab)
   expect fuel(tab) == "2 L"
+}
+
+// Saves a game of the first charter that has `left` liters, and has charted the rock at O18. The
+// wire is down at x = 15.5, unless `down` is none. If it `has_way`, proved water reaches her buoy
+// at 6 m.
+fn store_game(tab: BrowserTab, left: Int, down: Meters?, has_way: Bool) {
+  snag = tow(15.5, 29.5, 7)
+  var orders: List<Order> = [snag, tow(5.5, 29.5, if has_way { 6 } else { 5 })]
+  orders += List.filled(2, tow(5.5, 29.5, 3))
+  orders.push(tow(5.5, 5.5 + F64(28 - left) / 2.0, 3))
+  orders.push(if down is some(depth) { tow(13.5, 15.5, depth) } else { snag })
+  tab.store(
+    :local,
+    "sweep-the-harbor",
+    "\{\"charter\":301,\"orders\":[[301,{json.encode(orders)}]]\}",
+  )
+  expect fuel(tab) == "{left} L"
+}
+
+fn tow(from: F64, to: F64, depth: Meters) -> Order { :sweep(straight(from, to, 14.5, 4), depth) }
+
+// What a piece of advice sends the player to do, other than to pilot her in.
+fn errands(tab: BrowserTab) -> List<Text> {
+  said = advice(tab)
+  known: List<Text> = ["deeper way", "red squares", "next tow", "charter over"]
+  known.filter(words => said.contains(words))
+}
+
+fn only_if(is_due: Bool, errand: Text) -> List<Text> {
+  if is_due { [errand] } else { [] }
+}
+
+test "whatever the fuel and the wire, the advice suggests just the tows that can be paid for" {
+  set_time_limit(240s)
+  (left, has_way) = (each(1, 2, 11, 12), each(true, false))
+  tab = open_charter()
+  pilot(tab, 6, [(9.0, 11.0)])
+  for down in [none, some(Meters(5)), some(Meters(6)), some(Meters(7))] {
+    store_game(tab, left, down, has_way)
+    deepest = if left >= 12 { 12 } else if left >= 2 { Int(down else 0) } else { 0 }
+    is_hopeless = not has_way and deepest < 6
+    for load in [6, 7] {
+      tab.type("Load", "{load}")
+      errand = if has_way and load == 7 { "deeper way" } else { "red squares" }
+      expect errands(tab)
+        == if is_hopeless { ["charter over"] } else { only_if(deepest >= load, errand) }
+    }
+
+    tab.click("Sweep a strip")
+    expect errands(tab)
+      == if has_way {
+        only_if(deepest >= 7, "deeper way")
+      } else if is_hopeless {
+        ["charter over"]
+      } else {
+        only_if(down is not none, "next tow")
+      }
+
+    tab.click("Pilot the ship")
+  }
+}
+
+test "a shallower wire is suggested only with the fuel to set it" {
+  set_time_limit(120s)
+  tab = open_charter()
+  tab.type("Depth", "7")
+  draw(tab, along(15.5, 19.5))
+  for (left, next) in [
+    (12, "Steer round it, or set the wire shallower."),
+    (11, "Steer round it."),
+  ] {
+    store_game(tab, left, 7, true)
+    expect advice(tab) == "The wire would catch the rock at O18. {next}"
+  }
 }

@@ -52,12 +52,15 @@ pub fn is_out_of_fuel(game: Game) -> Bool {
   game.fuel < cheapest.liters() + 2
 }
 
+spec fn can_pay(game: Game, depth: Int) -> Bool {
+  game.fuel >= 12 or (game.fuel >= 2 and game.wire_down() is some(down) and down.depth >= depth)
+}
+
 // A charter lists its ship at her lightest, so it's lost only if she can't come in at any load.
 pub fn is_lost(game: Game) -> Bool {
-  claim result
-    == (is_out_of_fuel(game) and any ship in game.waiting() {
-      not Waters.proved(game.survey.chart).lets_in(ship, ship.draft)
-    })
+  claim result == any ship in game.waiting() {
+    not Waters.proved(game.survey.chart).lets_in(ship, ship.draft) and not can_pay(game, ship.draft)
+  }
 
   is_out_of_fuel(game) and game.waiting().any(ship => not is_linked(game.survey.chart, ship))
 }
