@@ -53,13 +53,7 @@ fn current_advice() -> Advice {
     )
   }
 
-  if @is_lost {
-    return warning(
-      "Out of fuel.",
-      "The channel isn’t finished, so start this {words.kind(play.game.harbor)} over or choose another.",
-    )
-  }
-
+  if @is_lost { return on_loss() }
   if plotter.job == :piloting { return on_route() }
   if outlook.is_out_of_fuel(play.game) {
     if @linked_load is some(load) { return on_linked_load(load) }
@@ -67,6 +61,19 @@ fn current_advice() -> Advice {
   }
 
   if not forecast.wires.is_empty() { on_courses() } else { before_courses() }
+}
+
+fn on_loss() -> Advice {
+  next = "The channel isn’t finished, so start this {words.kind(play.game.harbor)} over or choose another."
+  if outlook.is_out_of_fuel(play.game) { return warning("Out of fuel.", next) }
+
+  // The wire is down and can still be towed, but it's too shallow.
+  warning("Out of fuel for setting the wire.", "The game is lost. {next}")
+}
+
+// Offers a tow as another way out, if the player can pay for its depth.
+fn or_tow(first: Str, tow: Str, depth: Int) -> Text {
+  if outlook.can_pay_for(play.game, depth) { "{first}, or {tow}." } else { "{first}." }
 }
 
 fn on_route() -> Advice {
@@ -81,14 +88,22 @@ fn on_route() -> Advice {
   if @linked_load is some(load) and load < plotter.draft {
     return warning(
       "There’s no way in at {plotter.draft} m yet.",
-      "{reaches_buoy(load)} Lighten her load, or go back and look for a deeper way.",
+      or_tow(
+        "{reaches_buoy(load)} Lighten her load",
+        "go back and look for a deeper way",
+        load + 1,
+      ),
     )
   }
 
   if forecast.verdict is :unproved(_) {
     return warning(
       "Her hull leaves proved water.",
-      "Drag the route’s dots to keep her clear, or go back and sweep the red squares.",
+      or_tow(
+        "Drag the route’s dots to keep her clear",
+        "go back and sweep the red squares",
+        plotter.draft,
+      ),
     )
   }
 
@@ -116,7 +131,11 @@ fn on_courses() -> Advice {
   if outlook.hazard_ahead(play.game, steps, depth) is some(hazard) {
     return warning(
       "The wire would catch the {words.hazard(hazard, play.game.harbor.seabed)}.",
-      "Steer round it, or set the wire shallower.",
+      if outlook.can_set_wire(play.game) {
+        "Steer round it, or set the wire shallower."
+      } else {
+        "Steer round it."
+      },
     )
   }
 
@@ -189,7 +208,7 @@ fn on_linked_load(load: Load) -> Advice {
   } else if load == heaviest_load {
     "That’s her full load, so load her and pilot her in."
   } else {
-    "Load her and pilot her in, or look for a deeper way."
+    or_tow("Load her and pilot her in", "look for a deeper way", load + 1)
   }
 
   if play.voyage.reports.last() is some(report) and report.sweep.snag is not none {

@@ -178,8 +178,7 @@ test "8 L is enough to carry on, as far as it goes, but not to set the wire agai
   set_time_limit(120s)
   tab = open_charter()
   for _ in 0..4 { sweep_at(tab, 6, straight_tow) }
-  expect fuel(tab) == "8 L"
-    and detail(tab) == "Load her and pilot her in, or look for a deeper way."
+  expect fuel(tab) == "8 L" and detail(tab) == "Load her and pilot her in."
   draw(tab, along(27.5, 32.5))
   tab.type("Depth", "7")
   expect tab.is_disabled("Sweep")
@@ -227,7 +226,7 @@ test "a way in at 5 m isn't spoken of, and doesn't save a charter that's out of 
   sweep_at(tab, 5, straight_tow)
   expect headline(tab) == "Clean pass."
   for _ in 0..3 { sweep_at(tab, 5, straight_tow) }
-  expect fuel(tab) == "8 L" and headline(tab) == "Clean pass."
+  expect fuel(tab) == "8 L" and headline(tab) == "Out of fuel for setting the wire."
   sweep(tab, along(27.5, 32.5))
   expect advice(tab)
     == "Out of fuel. The channel isn’t finished, so start this charter over or choose another."

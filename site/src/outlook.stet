@@ -8,7 +8,7 @@ import ./rules/ship { Load, Ship, heaviest_load }
 import ./rules/sweep { catches }
 import ./rules/tow { Start }
 import ./rules/ways { Waters }
-import ./rules/wire { Step, fully_crosses }
+import ./rules/wire { Step, Wire, fully_crosses }
 
 // Whether squares that are proved to a ship's draft join her anchorage to her berth, side by side.
 pub fn is_linked(chart: Chart, ship: Ship) -> Bool {
@@ -45,24 +45,51 @@ pub proof fn linked_load_is_really_there(game: Game, ship: Ship) {
 }
 
 // The shortest useful tow takes each launch one square.
+const shortest_run = 2
+
 pub fn is_out_of_fuel(game: Game) -> Bool {
   claim result == (game.fuel < if game.wire_down() is none { 12 } else { 2 })
 
   cheapest: Start = if game.wire_down() is none { :setting } else { :carrying_on }
-  game.fuel < cheapest.liters() + 2
+  game.fuel < cheapest.liters() + shortest_run
 }
 
-spec fn can_pay(game: Game, depth: Int) -> Bool {
-  game.fuel >= 12 or (game.fuel >= 2 and game.wire_down() is some(down) and down.depth >= depth)
+pub fn can_set_wire(game: Game) -> Bool {
+  claim result == (game.fuel >= 12)
+
+  game.fuel >= Start.setting.liters() + shortest_run
+}
+
+// Whether there's the fuel for a tow that's at least this deep.
+pub fn can_pay_for(game: Game, depth: Int) -> Bool {
+  claim result
+    == (game.fuel >= 12
+      or (game.fuel >= 2 and game.wire_down() is some(down) and down.depth >= depth))
+
+  if can_set_wire(game) { return true }
+  not is_out_of_fuel(game) and game.wire_down() is some(lying) and lying.depth >= depth
+}
+
+// No game is given up while a tow that's deep enough could still be of use. That takes over 1 L of
+// running, which is tested.
+pub proof fn unpaid_depth_is_out_of_reach(game: Game, needed: Int, wires: [Wire], depth: Meters) {
+  require not can_pay_for(game, needed), depth >= needed
+
+  spec start = game.start_for(wires, depth)
+  claim tow.running_price(
+    tow.plan(wires, game.harbor.seabed.coast(), game.fuel, start: start).steps
+  ) <= 1
 }
 
 // A charter lists its ship at her lightest, so it's lost only if she can't come in at any load.
 pub fn is_lost(game: Game) -> Bool {
   claim result == any ship in game.waiting() {
-    not Waters.proved(game.survey.chart).lets_in(ship, ship.draft) and not can_pay(game, ship.draft)
+    not Waters.proved(game.survey.chart).lets_in(ship, ship.draft)
+      and not can_pay_for(game, ship.draft)
   }
 
-  is_out_of_fuel(game) and game.waiting().any(ship => not is_linked(game.survey.chart, ship))
+  game.waiting()
+    .any(ship => not can_pay_for(game, ship.draft) and not is_linked(game.survey.chart, ship))
 }
 
 // Something on the chart that would catch a wire.
