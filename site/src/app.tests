@@ -91,3 +91,13 @@ test "pressing things at random never breaks the page" {
     tab.run_random_steps(25)
   }
 }
+
+test "in a small window the chart is still there, and a tow can be drawn on it and made" {
+  (width, height) = each((320, 256), (427, 240), (568, 320))
+  tab = open_game(width: width, height: height)
+  chart = tab.bounding_box(css(".sheet"))
+  expect max(chart.width, chart.height) >= 280.0
+  expect not tab.bounding_box(css(".fuel")).overlaps(tab.bounding_box(css("h1")))
+  sweep(tab, [(7.5, 10.5), (13.5, 10.5)])
+  expect fuel(tab) == "178 L"
+}
