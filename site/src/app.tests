@@ -1,5 +1,5 @@
 import random
-import test_tabs { css }
+import test_tabs { BrowserTab, css, wait }
 import ./harbors/catalog
 import ./harbors/layout
 import ./rules/grid
@@ -100,4 +100,94 @@ test "in a small window the chart is still there, and a tow can be drawn on it a
   expect not tab.bounding_box(css(".fuel")).overlaps(tab.bounding_box(css("h1")))
   sweep(tab, [(7.5, 10.5), (13.5, 10.5)])
   expect fuel(tab) == "178 L"
+}
+
+// These are on either side of each size at which the layout changes, and at the extremes.
+const widths = [320, 427, 513, 615, 639, 640, 644, 801, 1057, 2560]
+const heights = [240, 320, 426, 512, 513, 705, 1440]
+
+const page_parts: List<Text> = [
+  "h1",
+  "header > button",
+  ".sheet",
+  ".advice",
+  ".notice",
+  ".panel > .cap",
+  ".fuel p > :not([role])",
+  ".tank",
+  ".fleet i",
+  ".fleet small",
+  `[role="tab"]`,
+  ".pens button",
+  ".slider > *",
+  ".certificate",
+  ".actions button",
+  ".victory > *",
+  ".log > :not(:empty)",
+  ".key",
+]
+
+// What's wrong with the page in a window of this size.
+fn flaws(tab: BrowserTab, width: Int, height: Int) -> List<Text> {
+  tab.resize(width, height)
+  var found = List<Text>()
+  chart = tab.bounding_box(css(".sheet"))
+  if max(chart.width, chart.height) < 280.0 { found.push("the chart is too small") }
+  if tab.overflows_horizontally(css("html, header, .controls, .advice, .fleet, .fleet button")) {
+    found.push("something is too wide")
+  }
+
+  boxes = tab.bounding_boxes(css(page_parts.join(", ")))
+  for at, box in boxes {
+    if box.x < 0.0 or box.x + box.width > F64(width) { found.push("part {at} is off the side") }
+    if boxes[..at].find_where(it => it.overlaps(box)) is some(other) {
+      found.push("parts {other} and {at} overlap")
+    }
+  }
+
+  found.map(flaw => "at {width} by {height}, {flaw}")
+}
+
+// The fullest that each of the panel's screens gets.
+type Screen = three_ships | piloting_a_charter | victory
+
+fn open_screen(screen: Screen) -> BrowserTab {
+  tab = open_game()
+  tab.store(:local, "sweep-the-harbor", match screen {
+    :three_ships => `{"harbor":148,"orders":[[148,[null]]]}`
+    :piloting_a_charter | :victory => `{"charter":301,"orders":[[301,[null]]],"started_over":[301]}`
+  })
+
+  tab.reload()
+  match screen {
+    :three_ships => sweep(tab, [(2.5, 12.5), (4.5, 12.5)])
+    :piloting_a_charter => player.pilot(tab, 12, [(9.0, 11.0)])
+    :victory => player.win_first_charter(tab, 10)
+  }
+
+  wait(2s)
+  tab
+}
+
+test "from 320 by 240 up, the chart is 280 pixels long, and nothing overlaps or runs off the side" {
+  set_time_limit(240s)
+  tab = open_screen(each(Screen.all))
+  expect widths.flat_map(width => heights.flat_map(height => flaws(tab, width, height))) == []
+}
+
+test "in the smallest window, each dialog fits, and its last button can be pressed" {
+  (opener, closer) =
+    each(("How to play", "Back to the chart"), ("Pilchard Cove", "Close"), ("Start over", "Cancel"))
+  tab = open_game(width: 320, height: 240)
+  tab.store(:local, "sweep-the-harbor", `{"orders":[[1,[null]]]}`)
+  tab.click(opener)
+  wait(1s)
+  box = tab.bounding_box(css("dialog"))
+  expect box.x >= 0.0
+    and box.y >= 0.0
+    and box.x + box.width <= 320.0
+    and box.y + box.height <= 240.0
+  expect not tab.overflows_horizontally(css("dialog"))
+  tab.click(closer)
+  expect tab.count(css("dialog")) == 0
 }
