@@ -20,9 +20,15 @@ body { background: radial-gradient(circle at 35% 40%, #173349, #0b1825 75%) fixe
 h2 { font-family: var(--font-heading) }
 dialog h2 { font-size: 1.4rem; font-weight: normal }
 
+/* The table always has room for a chart that's 280px long. In a low window, the page scrolls. */
 .desk {
+  --least-height: 191px;
   display: grid;
-  grid-template: "masthead panel" auto "table panel" minmax(0, 1fr) "advice panel" auto / minmax(0, 1fr) 19.5rem;
+  grid-template:
+    "masthead panel" auto
+    "table panel" minmax(var(--least-height), 1fr)
+    "advice panel" auto
+    / minmax(280px, 1fr) minmax(0, 19.5rem);
   gap: 0.6rem 1.25rem;
   height: 100dvh;
   padding: 1rem;
@@ -53,17 +59,23 @@ dialog h2 { font-size: 1.4rem; font-weight: normal }
   to { clip-path: circle(110% at 85% 50%) }
 }
 
-/* On a tall screen the chart is turned, and the controls go under it. */
-@media (orientation: portrait) {
+@media (orientation: landscape) and (max-height: 32rem) {
+  .desk { gap: 0.25rem 0.5rem; padding: 0.25rem 0.5rem }
+}
+
+/* On a tall or narrow screen the controls go under the chart. The sheets in src/ have this query too.
+   The chart leaves some of the window free, since a finger on it draws and doesn't scroll. */
+@media (orientation: portrait), (width < 40rem) {
   .desk { display: flex; flex-direction: column; gap: 0.4rem; height: auto; padding: 0.4rem }
+  .table { height: clamp(var(--least-height), 100svh - 5.5rem, 100vw * 1632 / 2400) }
+}
+
+/* On a tall screen the chart is turned. */
+@media (orientation: portrait) {
   .desk:has(.notice) { --notice: 1.75rem }
   .desk:has(.load, .delivery) { --load: 1.75rem }
   .desk:has(.cap) { --cap: 1.5rem }
   .desk { --extra-rows: calc(var(--notice, 0rem) + var(--load, 0rem) + var(--cap, 0rem)) }
   .table { height: clamp(24rem, 100svh - 20.5rem - var(--extra-rows), 145vw) }
   .sheet { aspect-ratio: 1632 / 2400; width: min(100cqw, 100cqh * 1632 / 2400) }
-}
-
-@media (orientation: landscape) and (max-height: 32rem) {
-  .desk { gap: 0.25rem 0.5rem; padding: 0.25rem 0.5rem }
 }

@@ -19,3 +19,8 @@ span { color: var(--muted-foreground) }
 @media (max-width: 50rem), (max-height: 32rem) {
   .advice { padding: 0.1rem 0.6rem; font-size: 0.8rem; line-height: 1.3 }
 }
+
+/* The longest advice needs a fourth line here. It's under the chart, so that doesn't move. */
+@media (width < 24rem) {
+  .advice { height: auto; min-height: 3.6rem }
+}

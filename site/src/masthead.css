@@ -35,7 +35,7 @@ h1 {
 .harbors small { grid-column: span 2; color: var(--muted-foreground) }
 .stars { color: #f0b840; letter-spacing: 0.1em }
 
-@media (orientation: portrait) {
+@media (orientation: portrait), (width < 40rem) {
   header { order: -2; padding-inline-start: 0.3rem }
 }
 

@@ -8,6 +8,6 @@
   line-height: 1.35;
 }
 
-@media (orientation: portrait) {
+@media (orientation: portrait), (width < 40rem) {
   .notice { order: -1; padding: 0.1rem 0.5rem; font-size: 0.8rem }
 }

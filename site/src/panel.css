@@ -12,7 +12,7 @@
 
 .cap { margin: 0; color: #f0b840; line-height: 1.35 }
 
-.fleet { display: flex; gap: 0.4rem }
+.fleet { display: flex; flex-wrap: wrap; gap: 0.4rem }
 
 .fleet button {
   display: grid;
@@ -65,7 +65,7 @@
   .key { display: none }
 }
 
-@media (orientation: portrait) {
+@media (orientation: portrait), (width < 40rem) {
   .panel { display: contents }
   .cap { order: -1; padding: 0 0.3rem; font-size: 0.8rem }
   .controls { padding: 0 0.6rem 0.6rem }
