@@ -63,7 +63,7 @@ dialog h2 { font-size: 1.4rem; font-weight: normal }
   .desk { gap: 0.25rem 0.5rem; padding: 0.25rem 0.5rem }
 }
 
-/* On a tall or narrow screen the controls go under the chart. The sheets in src/ have this query too.
+/* On a tall or narrow screen the controls go under the chart. The parts repeat this query.
    The chart leaves some of the window free, since a finger on it draws and doesn't scroll. */
 @media (orientation: portrait), (width < 40rem) {
   .desk { display: flex; flex-direction: column; gap: 0.4rem; height: auto; padding: 0.4rem }

@@ -123,7 +123,10 @@ pub fn Sketch.fit_route(edit self, anchorage: Point, berth: Point) {
   }
 
   size = @route.size
-  while @route.last() is some(last) and line.distance(last, berth) < mooring_room { _ = @route.pop() }
+  while @route.last() is some(last) and line.distance(last, berth) < mooring_room {
+    _ = @route.pop()
+  }
+
   if @route.size < size { @route.push(berth) }
 }
 

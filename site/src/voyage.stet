@@ -165,6 +165,38 @@ pub fn Voyage.after(self, order: Order) -> Voyage? {
   if next.obey(order) { next } else { none }
 }
 
+pub fn Voyage.has_just_sailed(self) -> Bool {
+  @orders.last() is some(:sail(_, _) | :sail_laden(_, _))
+}
+
+// The depth of the last order, if that was a clean pass.
+pub fn Voyage.last_pass_depth(self) -> Meters? {
+  if @has_just_sailed() { none } else { @game.wire_down()?.depth }
+}
+
+fn Voyage.sweep(
+  edit self,
+  courses: Courses,
+  depth: Meters,
+  may_carry_on: Bool = false,
+  most_steps: Size? = none,
+) -> Bool {
+  (chart, fuel) = (copy @game.survey.chart, @game.fuel)
+  start: Start = if may_carry_on { @game.start_for(courses.wires(), depth) } else { :setting }
+  planned = @game.plan(courses, start: start).steps
+  sweep = @game.sweep(courses, depth, may_carry_on: may_carry_on, most_steps: most_steps)
+    else return false
+  @reports.push(Report {
+    last_step: planned[if sweep.snag is none { sweep.steps.size - 1 } else { sweep.steps.size }],
+    liters: fuel - @game.fuel,
+    gained: grid.all_squares()
+      .count(square => @game.survey.chart.depth(square) > chart.depth(square)),
+    sweep,
+  })
+
+  true
+}
+
 // A tow is given in the game `played`, and its order is obeyed again in `loaded`, which may have
 // had any other orders before it. There it goes no further, and proves no square and charts no rock
 // that it didn't at first.
@@ -213,36 +245,4 @@ spec fn adds_nothing_to(known: Survey, before: Survey, after: Survey) -> Bool {
 
 spec fn is_snagged(survey: Survey, square: Square) -> Bool {
   any made in survey.sweeps { made.snag == square }
-}
-
-pub fn Voyage.has_just_sailed(self) -> Bool {
-  @orders.last() is some(:sail(_, _) | :sail_laden(_, _))
-}
-
-// The depth of the last order, if that was a clean pass.
-pub fn Voyage.last_pass_depth(self) -> Meters? {
-  if @has_just_sailed() { none } else { @game.wire_down()?.depth }
-}
-
-fn Voyage.sweep(
-  edit self,
-  courses: Courses,
-  depth: Meters,
-  may_carry_on: Bool = false,
-  most_steps: Size? = none,
-) -> Bool {
-  (chart, fuel) = (copy @game.survey.chart, @game.fuel)
-  start: Start = if may_carry_on { @game.start_for(courses.wires(), depth) } else { :setting }
-  planned = @game.plan(courses, start: start).steps
-  sweep = @game.sweep(courses, depth, may_carry_on: may_carry_on, most_steps: most_steps)
-    else return false
-  @reports.push(Report {
-    last_step: planned[if sweep.snag is none { sweep.steps.size - 1 } else { sweep.steps.size }],
-    liters: fuel - @game.fuel,
-    gained: grid.all_squares()
-      .count(square => @game.survey.chart.depth(square) > chart.depth(square)),
-    sweep,
-  })
-
-  true
 }
