@@ -1,4 +1,3 @@
-import json
 import test_tabs { BrowserTab, css }
 import ./player {
   advice, along, choose, draw, fuel, north_tow, open_charter, open_game, pilot, south_tow,
@@ -7,6 +6,7 @@ import ./player {
 import ./rules/fixtures { straight }
 import ./rules/seabed { Meters }
 import ./voyage { Order }
+import ./saves { save_text, store, written }
 
 with test_tabs
 
@@ -277,20 +277,16 @@ test "a wire that's down too shallow for her, with no fuel to set it again, lose
   expect fuel(tab) == "2 L"
 }
 
-// Saves a game of the first charter that has `left` liters, and has charted the rock at O18. The
+// Puts the first charter in a state that has `left` liters, and has charted the rock at O18. The
 // wire is down at x = 15.5, unless `down` is none. If it `has_way`, proved water reaches her buoy
 // at 6 m.
-fn store_game(tab: BrowserTab, left: Int, down: Meters?, has_way: Bool) {
+fn leave_with(tab: BrowserTab, left: Int, down: Meters?, has_way: Bool) {
   snag = tow(15.5, 29.5, 7)
   var orders: List<Order> = [snag, tow(5.5, 29.5, if has_way { 6 } else { 5 })]
   orders += List.filled(2, tow(5.5, 29.5, 3))
   orders.push(tow(5.5, 5.5 + F64(28 - left) / 2.0, 3))
   orders.push(if down is some(depth) { tow(13.5, 15.5, depth) } else { snag })
-  tab.store(
-    :local,
-    "sweep-the-harbor",
-    "\{\"charter\":301,\"orders\":[[301,{json.encode(orders)}]]\}",
-  )
+  store(tab, save_text(charter: 301, games: [(301, written(orders))]))
   expect fuel(tab) == "{left} L"
 }
 
@@ -313,7 +309,7 @@ test "whatever the fuel and the wire, the advice suggests just the tows that can
   tab = open_charter()
   pilot(tab, 6, [(9.0, 11.0)])
   for down in [none, some(Meters(5)), some(Meters(6)), some(Meters(7))] {
-    store_game(tab, left, down, has_way)
+    leave_with(tab, left, down, has_way)
     deepest = if left >= 12 { 12 } else if left >= 2 { Int(down else 0) } else { 0 }
     is_hopeless = not has_way and deepest < 6
     for load in [6, 7] {
@@ -346,7 +342,7 @@ test "a shallower wire is suggested only with the fuel to set it" {
     (12, "Steer round it, or set the wire shallower."),
     (11, "Steer round it."),
   ] {
-    store_game(tab, left, 7, true)
+    leave_with(tab, left, 7, true)
     expect advice(tab) == "The wire would catch the rock at O18. {next}"
   }
 }

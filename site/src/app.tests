@@ -5,6 +5,7 @@ import ./harbors/layout
 import ./rules/grid
 import ./rules/line
 import ./player { color, draw, fuel, go, open_charter, open_game, sweep, tints, win_first_harbor }
+import ./saves { reload_with, save_text, store }
 
 with test_tabs
 
@@ -40,12 +41,16 @@ test "on a phone the chart is turned, a tow goes where it's drawn, and Sweep is 
   expect tab.texts(css(".cursor")) == ["N5, proved to 7 m"]
 }
 
+// This charter shows a notice, and says that it was started over.
+fn crowded_charter(number: Int) -> Text {
+  save_text(charter: number, games: [(number, ["null"])], started_over: [number])
+}
+
 test "on a phone, the last charter's chart, Load and main button are on the screen together" {
   set_time_limit(120s)
   tab = open_charter(name: catalog.name(catalog.last_charter), width: 390)
   if each(false, true) {
-    crowded = `{"charter":400,"orders":[[400,[null]]],"started_over":[400]}`
-    tab.store(:local, "sweep-the-harbor", crowded)
+    store(tab, crowded_charter(400))
     expect tab.count(css(".notice, .cap")) == 2
   }
 
@@ -153,12 +158,11 @@ type Screen = three_ships | piloting_a_charter | victory
 
 fn open_screen(screen: Screen) -> BrowserTab {
   tab = open_game()
-  tab.store(:local, "sweep-the-harbor", match screen {
-    :three_ships => `{"harbor":148,"orders":[[148,[null]]]}`
-    :piloting_a_charter | :victory => `{"charter":301,"orders":[[301,[null]]],"started_over":[301]}`
+  reload_with(tab, match screen {
+    :three_ships => save_text(harbor: 148, games: [(148, ["null"])])
+    :piloting_a_charter | :victory => crowded_charter(301)
   })
 
-  tab.reload()
   match screen {
     :three_ships => sweep(tab, [(2.5, 12.5), (4.5, 12.5)])
     :piloting_a_charter => player.pilot(tab, 12, [(9.0, 11.0)])
@@ -179,7 +183,7 @@ test "in the smallest window, each dialog fits, and its last button can be press
   (opener, closer) =
     each(("How to play", "Back to the chart"), ("Pilchard Cove", "Close"), ("Start over", "Cancel"))
   tab = open_game(width: 320, height: 240)
-  tab.store(:local, "sweep-the-harbor", `{"orders":[[1,[null]]]}`)
+  store(tab, save_text(games: [(1, ["null"])]))
   tab.click(opener)
   wait(1s)
   box = tab.bounding_box(css("dialog"))

@@ -1,4 +1,3 @@
-import json
 import test_tabs { BrowserTab, css, wait }
 import ./rules/line
 import ./voyage { Voyage }
@@ -6,6 +5,7 @@ import ./player {
   choose, draw, fuel, open_charter, open_game, result, sweep, tint, win_first_charter,
   win_first_harbor,
 }
+import ./saves { reload_with, save_text, saved_tow, store }
 
 with test_tabs
 
@@ -97,34 +97,20 @@ test "starting over in one tab wipes the chart in another" {
   expect fuel(second) == "200 L" and tint(second, "J13") == :blank
 }
 
-// A tow of this many squares from (7.5, 10.5) burns 10 L, and 2 L a square.
-fn save_of_tows(lengths: [Int]) -> Text {
-  orders = lengths.map(
-    length => json.fill(
-      `{"sweep":[{"abreast":[[{"x":480,"y":672},{"x":?,"y":672}],4]},7]}`,
-      480 + 64 * length,
-    )
-  )
-
-  "\{\"orders\":[[1,[{orders.join(",")}]]]\}"
-}
-
 test "a tab follows the saved orders whether they grow, shrink or only change" {
   set_time_limit(120s)
   tab = open_game()
   games: List<(List<Int>, Text)> = [([6, 2], "164 L"), ([6, 3], "162 L"), ([6], "178 L")]
   for (lengths, left) in games {
-    tab.store(:local, "sweep-the-harbor", save_of_tows(lengths))
+    store(tab, save_text(games: [(1, lengths.map(length => saved_tow(length, 7)))]))
     expect fuel(tab) == left
   }
 }
 
-// A tab that's frozen, or in the back/forward cache, isn't told of another tab's save.
 test "a tab that missed another's sweep doesn't save over it" {
   set_time_limit(120s)
   tab = open_game()
-  swept = `{"orders":[[1,[{"sweep":[{"abreast":[[{"x":480,"y":672},{"x":864,"y":672}],4]},7]}]]]}`
-  tab.store(:local, "sweep-the-harbor", swept, is_heard: false)
+  store(tab, save_text(games: [(1, [saved_tow(6, 7)])]), is_heard: false)
   draw(tab, [(20.5, 10.5), (24.5, 10.5)])
   tab.click("Sweep · 18 L")
   wait(3s)
@@ -139,7 +125,7 @@ test "a tab that missed another's sweep doesn't save over it" {
 test "a save in another harbor, heard or not, doesn't disturb a sweep that's being shown" {
   set_time_limit(120s)
   (first, second) = (open_game(), open_game())
-  first.store(:local, "sweep-the-harbor", `{"best_stars":[[5,1]]}`, is_heard: false)
+  store(first, save_text(best_stars: [(5, 1)]), is_heard: false)
   draw(first, [(7.5, 9.5), (27.5, 9.5)])
   first.click("Sweep · 50 L")
   choose(second, "Gannet Sound")
@@ -162,12 +148,8 @@ test "the game goes on while the storage is full, and is all saved once there's 
 
 test "a saved passage that was never certified isn't believed" {
   tab = open_game()
-  tab.store(
-    :local,
-    "sweep-the-harbor",
-    `{"orders":[[1,[{"sail":[0,[{"x":1952,"y":736}]]}]]],"best_stars":[[1,2]]}`,
-  )
-  tab.reload()
+  passage = `{"sail":[0,[{"x":1952,"y":736}]]}`
+  reload_with(tab, save_text(games: [(1, [passage])], best_stars: [(1, 2)]))
   expect tab.is_visible("draws 7 m")
   tab.click(css(".harbor"))
   expect tab.texts(css(".harbors .stars"))[0] == "★★☆"
@@ -245,8 +227,7 @@ test "a charter that's started over earns two stars at most, after a reload or i
 test "the cap holds in a tab that didn't hear of the start over" {
   set_time_limit(120s)
   tab = open_charter()
-  wiped = `{"charter":301,"orders":[[301,[]]],"started_over":[301]}`
-  tab.store(:local, "sweep-the-harbor", wiped, is_heard: false)
+  store(tab, save_text(charter: 301, games: [(301, [])], started_over: [301]), is_heard: false)
   win_first_charter(tab, 10)
   expect result(tab) == capped_result and first_charters_stars(tab) == "★★☆"
 }

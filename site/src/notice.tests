@@ -3,27 +3,25 @@ import test_tabs { BrowserTab, css }
 import ./player {
   advice, along, choose, fuel, open_charter, open_game, straight_tow, sweep, sweep_at, tints,
 }
+import ./saves { reload_with, save_text, saved_text, saved_tow, store, unread_key }
 
 with test_tabs
 
-const cove_sweep = `{"sweep":[{"abreast":[[{"x":480,"y":672},{"x":864,"y":672}],4]},7]}`
-const sound_sweep = `{"sweep":[{"abreast":[[{"x":480,"y":672},{"x":672,"y":672}],4]},8]}`
+const sound_sweep = saved_tow(3, 8)
 const bad_order = `{"sweep":[{"abreast":[[{"x":480,"y":672},{"x":1500,"y":672}],4]},99]}`
 
 // Pilchard Cove has one sweep, and Gannet Sound has these orders.
-fn save_with(orders: [Str]) -> Text {
-  games = "[[1,[{cove_sweep}]],[2,[{orders.join(",")}]]]"
-  "\{\"harbor\":1,\"orders\":{games},\"best_stars\":[[1,3],[3,2]]\}"
+fn with_sound_orders(orders: List<Text>, opened: Int = 1) -> Text {
+  games: List<(Int, List<Text>)> = [(1, [saved_tow(6, 7)]), (2, orders)]
+  save_text(harbor: opened, games: games, best_stars: [(1, 3), (3, 2)])
 }
 
 fn open_save(text: Str, width: Int = 1280) -> BrowserTab {
   tab = open_game(width: width)
-  tab.store(:local, "sweep-the-harbor", text)
-  tab.reload()
+  reload_with(tab, text)
   tab
 }
 
-fn saved_text(tab: BrowserTab) -> Text { tab.stored(:local, "sweep-the-harbor") else "" }
 fn notices(tab: BrowserTab) -> List<Text> { tab.texts(css(".notice")) }
 
 fn stars(tab: BrowserTab) -> List<Text> {
@@ -38,7 +36,7 @@ const all_unread = "The saved games couldn’t be read, so every harbor is new."
 
 test "an order that can't be read is left out, and kept until its harbor is started over" {
   set_time_limit(120s)
-  tab = open_save(save_with([bad_order, sound_sweep]))
+  tab = open_save(with_sound_orders([bad_order, sound_sweep]))
   expect fuel(tab) == "178 L" and notices(tab).is_empty()
   expect stars(tab) == ["★★★", "☆☆☆", "★★☆"]
   choose(tab, "Gannet Sound")
@@ -62,7 +60,7 @@ test "a save that's cut short opens as new, says so, and is kept aside" {
   tab = open_save(`{"orders":[[1,`)
   expect fuel(tab) == "200 L" and notices(tab) == [all_unread]
   sweep(tab, [(7.5, 10.5), (13.5, 10.5)])
-  expect tab.stored(:local, "sweep-the-harbor.unread") == `{"orders":[[1,`
+  expect tab.stored(:local, unread_key) == `{"orders":[[1,`
   tab.reload()
   expect fuel(tab) == "178 L" and notices(tab).is_empty()
 }
@@ -82,7 +80,7 @@ test "whatever part of a save is damaged, the page says what it couldn't read an
     (sound_sweep, "[".repeat(5000) + "]".repeat(5000), true),
   )
 
-  text = save_with([sound_sweep]).replace(part, damage)
+  text = with_sound_orders([sound_sweep]).replace(part, damage)
   tab = open_save(text)
   expect fuel(tab) == if is_in_order { "178 L" } else { "200 L" }
   expect notices(tab) == if is_in_order { [] } else { [all_unread] }
@@ -91,16 +89,16 @@ test "whatever part of a save is damaged, the page says what it couldn't read an
     expect fuel(tab) == "280 L" and notices(tab) == [one_unread]
     expect saved_text(tab) == text.replace(`"harbor":1`, `"harbor":2`)
   } else {
-    expect tab.stored(:local, "sweep-the-harbor.unread") == text
+    expect tab.stored(:local, unread_key) == text
   }
 }
 
 test "an order that another version saves meanwhile is kept, whether or not this tab hears of it" {
   set_time_limit(120s)
-  tab = open_save(save_with([]))
+  tab = open_save(with_sound_orders([]))
   choose(tab, "Gannet Sound")
-  newer = save_with([`{ "dredge": [ 1, "a b" ] }`])
-  tab.store(:local, "sweep-the-harbor", newer, is_heard: each(true, false))
+  newer = with_sound_orders([`{ "dredge": [ 1, "a b" ] }`])
+  store(tab, newer, is_heard: each(true, false))
   sweep(tab, [(7.5, 10.5), (10.5, 10.5)])
   expect fuel(tab) == "266 L" and notices(tab) == [one_unread]
   expect saved_text(tab).contains(`[{"dredge":[1,"a b"]},` + sound_sweep)
@@ -109,7 +107,7 @@ test "an order that another version saves meanwhile is kept, whether or not this
 test "on a phone, the notice and Sweep are both on the screen" {
   (text, notice) = each(
     (
-      save_with([bad_order, sound_sweep, "7"]).replace(`"harbor":1`, `"harbor":2`),
+      with_sound_orders([bad_order, sound_sweep, "7"], opened: 2),
       "2 saved orders couldn’t be read, and are left out.",
     ),
     ("\{", all_unread),
@@ -123,7 +121,7 @@ test "on a phone, the notice and Sweep are both on the screen" {
 }
 
 test "a harbor whose only order can't be read can be started over" {
-  tab = open_save(save_with([bad_order]))
+  tab = open_save(with_sound_orders([bad_order]))
   choose(tab, "Gannet Sound")
   expect notices(tab) == [one_unread]
   tab.click("Start over")
@@ -141,12 +139,7 @@ test "a tow that ran out of fuel goes no further once an earlier order is left o
   sweep_at(tab, 6, straight_tow)
   expect fuel(tab) == "0 L" and last_sweep(tab) == "+24 squares · 28 L"
 
-  tab.store(
-    :local,
-    "sweep-the-harbor",
-    saved_text(tab).replace(`[301,[{"sweep"`, `[301,[{"dredge"`),
-  )
-  tab.reload()
+  reload_with(tab, saved_text(tab).replace(`[301,[{"sweep"`, `[301,[{"dredge"`))
   expect notices(tab) == [one_unread]
   expect fuel(tab) == "58 L" and last_sweep(tab) == "+24 squares · 28 L"
   expect tints(tab, "O14 O15 O27") == [:proved, :too_shallow, :too_shallow]

@@ -1,4 +1,3 @@
-import json
 import test_tabs { BrowserTab, css, wait }
 import ./player {
   certificate, choose, color, draw, fuel, north_route, north_tow, open_charter, open_game, pixel,
@@ -6,6 +5,7 @@ import ./player {
 }
 import ./rules/fixtures { points }
 import ./voyage { Voyage }
+import ./saves { lines_key, reload_with, save_text, written }
 
 with test_tabs
 
@@ -313,17 +313,11 @@ fn game_after(last: LastOrder) -> Voyage {
   played
 }
 
-fn store(tab: BrowserTab, played: Voyage, opened: Int) {
-  orders = "[[{played.number},{json.encode(played.orders)}]]"
-  tab.store(:local, "sweep-the-harbor", "\{\"harbor\":{opened},\"orders\":{orders}\}")
-  tab.reload()
-}
-
 test "however a harbor is opened, Depth starts at the last order's if that was a clean pass" {
   set_time_limit(240s)
   last = each(LastOrder.all)
   tab = open_game()
-  store(tab, game_after(last), 3)
+  reload_with(tab, save_text(harbor: 3, games: [(3, written(game_after(last).orders))]))
   expect tab.value("Depth") == "{last.depth}"
 
   // Turning to another ship, and back again, goes by their drafts.
@@ -344,7 +338,7 @@ test "leaving a ship that the next harbor has too isn't taken for turning to ano
   tow_along(at_anchorage, 4, edit played)
   expect played.game.harbor.ships[1] == Voyage(14).game.harbor.ships[1]
   tab = open_game()
-  store(tab, played, 14)
+  reload_with(tab, save_text(harbor: 14, games: [(15, written(played.orders))]))
   tab.click(css(".fleet i", text: "Aurora"))
   choose(tab, "Cormorant Haven")
   expect tab.value("Depth") == "4"
@@ -413,5 +407,5 @@ test "no press on the ship that draws no route changes hers, or gives Undo anyth
 }
 
 fn route_state(tab: BrowserTab) -> (Text?, List<Text>, Bool) {
-  (tab.stored(:local, "sweep-the-harbor-lines"), certificate(tab), tab.is_enabled("Undo"))
+  (tab.stored(:local, lines_key), certificate(tab), tab.is_enabled("Undo"))
 }

@@ -14,6 +14,7 @@ import ./rules/tow
 import ./voyage { Report }
 import ./words
 import ./rules/seabed { Meters }
+import ./saves { reload_with, save_text }
 
 // It takes in all that an order's outcome depends on, and leaves out names and old soundings.
 fn fingerprint(game: Game) -> Text {
@@ -129,12 +130,6 @@ fn garbled(order: Order, garble: Garble) -> Text {
   }
 }
 
-// Harbors 1 and 2 have these orders, and harbors 1 and 3 have stars.
-fn save_of(last_opened: HarborNumber, games: [List<Text>], stars: Str) -> Text {
-  orders = "[[1,[{games[0].join(",")}]],[2,[{games[1].join(",")}]]]"
-  "\{\"harbor\":{last_opened},\"orders\":{orders},\"best_stars\":{stars}\}"
-}
-
 type Entries = List<(Bool, Garble?)> where it.size <= 6
 
 test "unreadable orders change no game or stars, and are saved again just where they were" (
@@ -154,8 +149,9 @@ test "unreadable orders change no game or stars, and are saved again just where 
     }
   }
 
-  stars = "[[1,3],[3,2]]"
-  var progress = from_text(save_of(2, texts, stars)) else panic("the whole save was refused")
+  stars = [(1, 3), (3, 2)]
+  damaged = save_text(harbor: 2, games: [(1, texts[0]), (2, texts[1])], best_stars: stars)
+  var progress = from_text(damaged) else panic("the whole save was refused")
   for number in 1..=2 {
     expect progress.voyage(number) == Voyage(number, orders: orders[number - 1])
   }
@@ -169,10 +165,12 @@ test "unreadable orders change no game or stars, and are saved again just where 
   order = careless_sweep(edit rng)
   expect progress.keep(order, progress.voyage(1), copy progress.orders_in(1))
   texts[0].push(json.encode(order))
-  expect to_text(progress) == save_of(1, texts, stars)
+  expect to_text(progress)
+    == save_text(harbor: 1, games: [(1, texts[0]), (2, texts[1])], best_stars: stars)
 
   progress.start_over(2)
-  expect to_text(progress) == save_of(2, [texts[0], []], stars)
+  expect to_text(progress)
+    == save_text(harbor: 2, games: [(1, texts[0]), (2, [])], best_stars: stars)
 }
 
 // The tests above run as native code, and players' games are replayed by the browser.
@@ -183,8 +181,7 @@ test "the browser replays careless sweeps just as native code does" with test_ta
   for _ in 0..20 { give(careless_sweep(edit rng), edit played, edit progress) }
 
   tab = open_game()
-  tab.store(:local, "sweep-the-harbor", to_text(progress))
-  tab.reload()
+  reload_with(tab, to_text(progress))
   expect fuel(tab) == "{played.game.fuel} L"
   expect tab.texts(css(".log li > :not(b)")) == played.reports.reversed().flat_map(report => [
     words.outcome(report, played.game.harbor.seabed),
@@ -196,8 +193,7 @@ const saved_win: [u8] = embed "golden/saved-win.json"
 
 test "a win that an earlier version saved is still a win in the browser" with test_tabs {
   tab = open_game()
-  tab.store(:local, "sweep-the-harbor", saved_win.utf8_lossy())
-  tab.reload()
+  reload_with(tab, saved_win.utf8_lossy())
   expect tab.is_visible("Safely in") and fuel(tab) == "290 L"
   expect tab.texts(css(".log li > *")) == [
     "11 m",

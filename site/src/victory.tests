@@ -4,6 +4,7 @@ import ./player {
   advice, certificate, choose, color, fuel, go, north_route, north_tow, open_charter, pilot, result,
   straight_tow, sweep_at, tint, tints, win_first_charter,
 }
+import ./saves { reload_with, save_text, saved_text, store }
 
 with test_tabs
 
@@ -83,7 +84,7 @@ test "a saved load that isn't proved, is out of range or is missing leaves her a
   set_time_limit(120s)
   tab = open_charter()
   win_first_charter(tab, 9)
-  (saved, order) = (tab.stored(:local, "sweep-the-harbor") else "", `"sail_laden":[9,`)
+  (saved, order) = (saved_text(tab), `"sail_laden":[9,`)
   expect saved.contains(order)
 
   for changed in [
@@ -93,8 +94,7 @@ test "a saved load that isn't proved, is out of range or is missing leaves her a
     `"sail_laden":[`,
     `"sail":[0,`,
   ] {
-    tab.store(:local, "sweep-the-harbor", saved.replace(order, changed))
-    tab.reload()
+    reload_with(tab, saved.replace(order, changed))
     expect tab.is_visible("draws 6 m") and result(tab).is_empty() and fuel(tab) == "163 L"
     expect tab.texts(css(".log li > *"))[..2] == ["10 m", "Clean pass"]
     expect tints(tab, "E18 I18") == [:proved, :blank]
@@ -110,10 +110,9 @@ test "a saved order that gives Marigold a load doesn't bring her in" {
   go(tab)
   expect tab.is_visible("✓ berthed")
 
-  saved = tab.stored(:local, "sweep-the-harbor") else ""
+  saved = saved_text(tab)
   lighter = saved.replace("4]},7]", "4]},6]").replace(`"sail":[0,`, `"sail_laden":[6,`)
-  tab.store(:local, "sweep-the-harbor", lighter)
-  tab.reload()
+  reload_with(tab, lighter)
   expect lighter.contains("sail_laden") and tab.count(css(".notice")) == 0
   expect tab.is_visible("draws 7 m") and tab.texts(css(".log b")) == ["6 m"]
   tab.click("Pilot the ship")
@@ -123,9 +122,7 @@ test "a saved order that gives Marigold a load doesn't bring her in" {
 test "on a phone, the whole of the true seabed and the result are on the screen together" {
   set_time_limit(120s)
   tab = open_charter(width: 390)
-  if each(false, true) {
-    tab.store(:local, "sweep-the-harbor", `{"charter":301,"started_over":[301]}`)
-  }
+  if each(false, true) { store(tab, save_text(charter: 301, started_over: [301])) }
 
   win_first_charter(tab, 10)
   wait(1s)
