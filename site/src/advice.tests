@@ -1,7 +1,7 @@
 import test_tabs { BrowserTab, css }
 import ./player {
-  advice, along, choose, draw, fuel, north_tow, open_charter, open_game, pilot, south_tow,
-  straight_tow, sweep, sweep_at, way_in,
+  advice, along, choose, color, draw, fuel, go, is_red, north_tow, open_charter, open_game, pilot,
+  south_tow, straight_tow, sweep, sweep_at, way_in,
 }
 import ./rules/fixtures { straight }
 import ./rules/seabed { Meters }
@@ -39,7 +39,7 @@ test "a rock is warned of once it has been charted, and not before" {
   tab.type("Spread", "2")
   draw(tab, [(13.5, 13.5), (25.5, 13.5)])
   expect headline(tab) == "A clean pass proves 11 more squares to 7 m."
-  player.go(tab)
+  go(tab)
   expect headline(tab) == "Snagged at N18, 5.9 m down."
   tab.click("Undo")
   expect headline(tab) == "The wire would catch the rock at N18."
@@ -67,7 +67,7 @@ test "a tow that would fully cross a shallow sounding is warned of the shallowes
   tab.type("Depth", "4")
   expect headline(tab) == "A clean pass proves 39 more squares to 4 m."
   tab.type("Depth", "7")
-  player.go(tab)
+  go(tab)
   expect headline(tab) == "Snagged at M19, 6.4 m down."
 
   // The charted rock comes first, though the sounding is shallower.
@@ -80,7 +80,7 @@ test "a sounding that's only partly crossed isn't warned of, even if the wire wi
   tab.type("Spread", "2")
   draw(tab, [(7.0, 13.5), (15.0, 13.5)])
   expect headline(tab) == "A clean pass proves 8 more squares to 7 m."
-  player.go(tab)
+  go(tab)
   expect headline(tab) == "Snagged at O13, 4.8 m down."
 }
 
@@ -92,7 +92,7 @@ test "a sounding as deep as the wire is named, and not the hidden rock that come
   expect headline(tab) == "A clean pass proves 3 more squares to 10 m."
   tab.type("Depth", "11")
   expect headline(tab) == "The wire would catch the 11.0 m sounding at O23."
-  player.go(tab)
+  go(tab)
   expect headline(tab).starts_with("Snagged at O22")
 }
 
@@ -127,7 +127,7 @@ test "the last of the fuel cuts a tow short, and then the game is lost" {
   draw(tab, [(2.5, 10.5), (27.5, 10.5)])
   expect fuel(tab) == "20 L" and headline(tab) == "There isn’t the fuel for all of that."
   expect tab.is_enabled("Sweep · 20 L")
-  player.go(tab)
+  go(tab)
   expect fuel(tab) == "0 L" and headline(tab) == "Out of fuel."
   draw(tab, [(2.5, 10.5), (27.5, 10.5)])
   expect tab.is_disabled("Sweep")
@@ -135,8 +135,7 @@ test "the last of the fuel cuts a tow short, and then the game is lost" {
 
 test "a route that leaves the chart isn't blamed on red squares" {
   tab = open_game()
-  tab.click("Pilot the ship")
-  draw(tab, [(8.0, 13.5), (0.2, 8.0)])
+  pilot(tab, [(8.0, 13.5), (0.2, 8.0)])
   expect headline(tab) == "Her hull leaves the chart."
   expect detail(tab) == "Drag the route’s dots away from the edge."
 }
@@ -145,8 +144,7 @@ test "a route that leaves the chart isn't blamed on red squares" {
 test "the advice speaks of red squares just when the certificate counts some" {
   end = each((4.9, 13.5), (8.5, 13.5), (0.2, 8.0), (30.5, 11.5))
   tab = open_game()
-  tab.click("Pilot the ship")
-  draw(tab, [end])
+  pilot(tab, [end])
   expect detail(tab).contains("red squares") == tab.has_text(css(".certificate"), "proved to 7 m")
 }
 
@@ -158,7 +156,7 @@ test "a charter's advice follows the load, and gives the deepest way along with 
   tab.type("Depth", "8")
   draw(tab, south_tow)
   expect detail(tab) == "That’s too shallow for Providence, who draws 9 m."
-  player.go(tab)
+  go(tab)
   expect fuel(tab) == "172 L" and headline(tab) == "Proved water reaches her buoy at 8 m."
 
   sweep_at(tab, 9, south_tow)
@@ -186,9 +184,9 @@ test "8 L is enough to carry on, as far as it goes, but not to set the wire agai
   tab.type("Depth", "6")
   expect tab.is_enabled("Sweep · 8 L")
   expect advice(tab) == "There isn’t the fuel for all of that. The tow will stop at the red bar."
-  bar = player.color(tab, 31.5, 13.1)
-  expect bar.r > bar.g + 90
-  player.go(tab)
+  bar = color(tab, 31.5, 13.1)
+  expect is_red(bar)
+  go(tab)
   expect fuel(tab) == "0 L"
 }
 
@@ -202,11 +200,11 @@ test "a charter with a way in at 6 m isn't lost when the fuel runs out, whatever
   expect advice(tab)
     == "Proved water reaches her buoy at 6 m. There’s no fuel for another tow, so load her and pilot her in."
 
-  pilot(tab, 10, [(30.5, 14.5)])
+  pilot(tab, [(30.5, 14.5)], load: 10)
   expect headline(tab) == "There’s no way in at 10 m yet."
   expect detail(tab).starts_with("Proved water reaches her buoy at 6 m. Lighten her load")
   tab.type("Load", "6")
-  player.go(tab)
+  go(tab)
   expect tab.is_visible("Safely in")
 }
 
@@ -240,7 +238,7 @@ test "with 8 L and the wire down at 6 m, only a tow at 6 m is suggested, and wit
   for _ in 0..4 { sweep_at(tab, 6, straight_tow) }
   expect fuel(tab) == "8 L"
   expect advice(tab) == "Proved water reaches her buoy at 6 m. Load her and pilot her in."
-  pilot(tab, 6, [(3.5, 14.5), (17.0, 10.0), (30.5, 14.5)])
+  pilot(tab, [(3.5, 14.5), (17.0, 10.0), (30.5, 14.5)], load: 6)
   expect detail(tab) == "{keep_clear}, or go back and sweep the red squares."
   tab.type("Load", "8")
   expect detail(tab) == "Proved water reaches her buoy at 6 m. Lighten her load."
@@ -273,7 +271,7 @@ test "a wire that's down too shallow for her, with no fuel to set it again, lose
 
   draw(tab, [(22.5, 10.5), (25.5, 10.5)])
   expect tab.is_enabled("Sweep · 6 L")
-  player.go(tab)
+  go(tab)
   expect fuel(tab) == "2 L"
 }
 
@@ -307,7 +305,7 @@ test "whatever the fuel and the wire, the advice suggests just the tows that can
   set_time_limit(240s)
   (left, has_way) = (each(1, 2, 11, 12), each(true, false))
   tab = open_charter()
-  pilot(tab, 6, [(9.0, 11.0)])
+  pilot(tab, [(9.0, 11.0)], load: 6)
   for down in [none, some(Meters(5)), some(Meters(6)), some(Meters(7))] {
     leave_with(tab, left, down, has_way)
     deepest = if left >= 12 { 12 } else if left >= 2 { Int(down else 0) } else { 0 }

@@ -2,9 +2,11 @@ import random
 import test_tabs { BrowserTab, css, wait }
 import ./harbors/catalog
 import ./harbors/layout
-import ./rules/grid
 import ./rules/line
-import ./player { color, draw, fuel, go, open_charter, open_game, sweep, tints, win_first_harbor }
+import ./player {
+  color, draw, fuel, go, open_charter, open_game, pilot, places_of, short_tow, sweep, tints,
+  win_first_charter, win_first_harbor,
+}
 import ./saves { reload_with, save_text, store }
 
 with test_tabs
@@ -33,7 +35,7 @@ test "on a phone the chart is turned, a tow goes where it's drawn, and Sweep is 
   expect chart.height > chart.width and button.y + button.height <= 800.0
   expect not tab.overflows_horizontally(css("html"))
 
-  sweep(tab, [(7.5, 10.5), (13.5, 10.5)])
+  sweep(tab, short_tow)
   expect fuel(tab) == "178 L" and tints(tab, "J9 L13 I9 K14") == [:proved, :proved, :blank, :blank]
 
   // Up on the screen is now east.
@@ -63,10 +65,6 @@ test "on a phone, the last charter's chart, Load and main button are on the scre
   expect not tab.overflows_horizontally(css("html"))
 }
 
-fn places(points: [grid.Point]) -> List<(F64, F64)> {
-  points.map(point => (F64(point.x) / 64.0, F64(point.y) / 64.0))
-}
-
 test "a harbor with two ships is won only when both are in" {
   set_time_limit(120s)
   tab = open_game()
@@ -77,9 +75,8 @@ test "a harbor with two ships is won only when both are in" {
   for channel in layout.lay_out(recipe, edit rng).channels {
     expect tab.count(css(".victory")) == 0
     tab.click("Sweep a strip")
-    sweep(tab, places([channel.ship.anchorage] + channel.waypoints))
-    tab.click("Pilot the ship")
-    draw(tab, places(line.simplified(channel.middle(), 8.0)))
+    sweep(tab, places_of([channel.ship.anchorage] + channel.waypoints))
+    pilot(tab, places_of(line.simplified(channel.middle(), 8.0)))
     go(tab)
   }
 
@@ -103,7 +100,7 @@ test "in a small window the chart is still there, and a tow can be drawn on it a
   chart = tab.bounding_box(css(".sheet"))
   expect max(chart.width, chart.height) >= 280.0
   expect not tab.bounding_box(css(".fuel")).overlaps(tab.bounding_box(css("h1")))
-  sweep(tab, [(7.5, 10.5), (13.5, 10.5)])
+  sweep(tab, short_tow)
   expect fuel(tab) == "178 L"
 }
 
@@ -165,8 +162,8 @@ fn open_screen(screen: Screen) -> BrowserTab {
 
   match screen {
     :three_ships => sweep(tab, [(2.5, 12.5), (4.5, 12.5)])
-    :piloting_a_charter => player.pilot(tab, 12, [(9.0, 11.0)])
-    :victory => player.win_first_charter(tab, 10)
+    :piloting_a_charter => pilot(tab, [(9.0, 11.0)], load: 12)
+    :victory => win_first_charter(tab, 10)
   }
 
   wait(2s)

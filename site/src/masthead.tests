@@ -1,15 +1,14 @@
-import test_tabs { BrowserTab, css, wait }
+import test_tabs { css, wait }
 import ./rules/line
 import ./voyage { Voyage }
 import ./player {
-  choose, draw, fuel, open_charter, open_game, result, sweep, tint, win_first_charter,
-  win_first_harbor,
+  choose, draw, fuel, go, listed_stars, north_route, north_tow, open_charter, open_game, pilot,
+  places_of, result, short_tow, sweep, sweep_at, tint, win_first_charter, win_first_harbor,
+  wipe_chart,
 }
 import ./saves { reload_with, save_text, saved_tow, store }
 
 with test_tabs
-
-const short_tow = [(7.5, 10.5), (13.5, 10.5)]
 
 test "a win is totted up, and leads on to the next harbor with a clean sketch" {
   tab = open_game()
@@ -56,13 +55,11 @@ test "starting over asks first, and keeps the stars" {
   expect not tab.has_text(css("dialog"), "two stars")
   tab.click("Cancel")
   expect fuel(tab) == "133 L"
-  tab.click("Start over")
-  tab.click("Wipe the chart")
+  wipe_chart(tab)
   expect fuel(tab) == "200 L" and tint(tab, "J13") == :blank
   tab.click("Pilot the ship")
   expect tab.is_disabled("Clear")
-  tab.click(css(".harbor"))
-  expect tab.texts(css(".harbors .stars"))[0] == "★★★"
+  expect listed_stars(tab, "Harbors")[0] == "★★★"
 }
 
 test "two tabs in one harbor draw on the same tank" {
@@ -92,8 +89,7 @@ test "starting over in one tab wipes the chart in another" {
   (first, second) = (open_game(), open_game())
   sweep(first, short_tow)
   expect fuel(second) == "178 L" and tint(second, "J13") == :proved
-  first.click("Start over")
-  first.click("Wipe the chart")
+  wipe_chart(first)
   expect fuel(second) == "200 L" and tint(second, "J13") == :blank
 }
 
@@ -117,7 +113,7 @@ test "a tab that missed another's sweep doesn't save over it" {
   expect fuel(tab) == "178 L" and tint(tab, "J13") == :proved
 
   // The player has now seen the true chart, and can give the order again.
-  player.go(tab)
+  go(tab)
   tab.reload()
   expect fuel(tab) == "160 L"
 }
@@ -151,11 +147,9 @@ test "a saved passage that was never certified isn't believed" {
   passage = `{"sail":[0,[{"x":1952,"y":736}]]}`
   reload_with(tab, save_text(games: [(1, [passage])], best_stars: [(1, 2)]))
   expect tab.is_visible("draws 7 m")
-  tab.click(css(".harbor"))
-  expect tab.texts(css(".harbors .stars"))[0] == "★★☆"
+  expect listed_stars(tab, "Harbors")[0] == "★★☆"
 
   // The game goes on from there.
-  tab.click("Close")
   sweep(tab, short_tow)
   tab.reload()
   expect fuel(tab) == "178 L" and tab.is_visible("draws 7 m")
@@ -165,8 +159,7 @@ test "choosing another ship sets the wire to her draft, and doesn't give her the
   tab = open_game()
   choose(tab, "Saint Abb’s Pool")
   expect tab.value("Depth") == "9"
-  tab.click("Pilot the ship")
-  draw(tab, [(12.0, 12.0)])
+  pilot(tab, [(12.0, 12.0)])
   tab.click(css(".fleet i", text: "Wren"))
   expect tab.is_disabled("Clear")
   tab.click("Sweep a strip")
@@ -196,31 +189,18 @@ test "with nothing saved, the list has 100 charters with different names, and th
 const cap = "You started this charter over, so two stars is the most."
 const capped_result: List<Text> = ["★★☆", "She came in at 10 m. The limit is 10 m.", cap]
 
-fn start_charter_over(tab: BrowserTab) {
-  tab.click("Start over")
-  expect tab.has_text(css("dialog"), "two stars will be the most")
-  tab.click("Wipe the chart")
-}
-
-fn first_charters_stars(tab: BrowserTab) -> Text {
-  tab.click(css(".harbor"))
-  stars = tab.texts(css(`ul[aria-label="Charters"] .stars`))[0]
-  tab.click("Close")
-  stars
-}
-
 test "a charter that's started over earns two stars at most, after a reload or in another tab" {
   set_time_limit(120s)
   (first, second) = (open_charter(), open_game())
   sweep(first, short_tow)
   expect not first.is_visible(cap) and fuel(second) == "218 L"
-  start_charter_over(first)
+  expect wipe_chart(first).contains("two stars will be the most")
   first.reload()
   expect first.is_visible(cap) and second.is_visible(cap)
 
   win_first_charter(if each(true, false) { first } else { second }, 10)
   expect result(first) == capped_result and result(second) == capped_result
-  expect first_charters_stars(first) == "★★☆"
+  expect listed_stars(first, "Charters")[0] == "★★☆"
 }
 
 // The saved orders are as this tab last saw them, so only the cap is news to it.
@@ -229,26 +209,26 @@ test "the cap holds in a tab that didn't hear of the start over" {
   tab = open_charter()
   store(tab, save_text(charter: 301, games: [(301, [])], started_over: [301]), is_heard: false)
   win_first_charter(tab, 10)
-  expect result(tab) == capped_result and first_charters_stars(tab) == "★★☆"
+  expect result(tab) == capped_result and listed_stars(tab, "Charters")[0] == "★★☆"
 }
 
 test "starting a charter over keeps its three stars, and doesn't cap the next" {
   set_time_limit(120s)
   tab = open_charter()
   win_first_charter(tab, 10)
-  start_charter_over(tab)
+  expect wipe_chart(tab).contains("two stars will be the most")
   expect tab.value("Load") == "6" and not tab.screen().contains("limit")
   win_first_charter(tab, 10)
-  expect result(tab) == capped_result and first_charters_stars(tab) == "★★★"
+  expect result(tab) == capped_result and listed_stars(tab, "Charters")[0] == "★★★"
 
   // The second charter's limit is 11 m.
   tab.click("On to Salt for Brixham")
   expect not tab.is_visible(cap)
   route = line.simplified(Voyage(302).game.harbor.charter?.best_route else [], 8.0)
-  places = route.map(point => (F64(point.x) / 64.0, F64(point.y) / 64.0))
-  player.sweep_at(tab, 11, places)
-  player.pilot(tab, 11, places)
-  player.go(tab)
+  places = places_of(route)
+  sweep_at(tab, 11, places)
+  pilot(tab, places, load: 11)
+  go(tab)
   expect result(tab) == ["★★★", "She came in at 11 m. The limit is 11 m."]
 }
 
@@ -262,8 +242,8 @@ test "the list's Close is on the screen, however long the list is" {
 test "a charter's stars aren't in the list while she's still shown under way" {
   set_time_limit(120s)
   tab = open_charter()
-  player.sweep_at(tab, 10, player.north_tow)
-  player.pilot(tab, 9, player.north_route)
+  sweep_at(tab, 10, north_tow)
+  pilot(tab, north_route, load: 9)
   tab.click("Bring her in")
   tab.click(css(".harbor"))
   wait(200ms)

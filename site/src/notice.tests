@@ -1,7 +1,8 @@
 // These open the page on saves that are damaged.
 import test_tabs { BrowserTab, css }
 import ./player {
-  advice, along, choose, fuel, open_charter, open_game, straight_tow, sweep, sweep_at, tints,
+  advice, along, choose, fuel, listed_stars, notices, open_charter, open_game, short_tow,
+  straight_tow, sweep, sweep_at, tints, wipe_chart,
 }
 import ./saves { reload_with, save_text, saved_text, saved_tow, store, unread_key }
 
@@ -22,15 +23,6 @@ fn open_save(text: Str, width: Int = 1280) -> BrowserTab {
   tab
 }
 
-fn notices(tab: BrowserTab) -> List<Text> { tab.texts(css(".notice")) }
-
-fn stars(tab: BrowserTab) -> List<Text> {
-  tab.click(css(".harbor"))
-  listed = tab.texts(css(".harbors .stars"))
-  tab.click("Close")
-  listed[..3]
-}
-
 const one_unread = "1 saved order couldn’t be read, and is left out."
 const all_unread = "The saved games couldn’t be read, so every harbor is new."
 
@@ -38,7 +30,7 @@ test "an order that can't be read is left out, and kept until its harbor is star
   set_time_limit(120s)
   tab = open_save(with_sound_orders([bad_order, sound_sweep]))
   expect fuel(tab) == "178 L" and notices(tab).is_empty()
-  expect stars(tab) == ["★★★", "☆☆☆", "★★☆"]
+  expect listed_stars(tab, "Harbors")[..3] == ["★★★", "☆☆☆", "★★☆"]
   choose(tab, "Gannet Sound")
   expect fuel(tab) == "266 L" and notices(tab) == [one_unread]
   expect tab.has_text(css(".log"), "Snagged at J10")
@@ -48,18 +40,17 @@ test "an order that can't be read is left out, and kept until its harbor is star
   expect fuel(tab) == "252 L" and notices(tab) == [one_unread]
   expect saved_text(tab).contains("[2,[{bad_order},{sound_sweep},{sound_sweep}]]")
 
-  tab.click("Start over")
-  tab.click("Wipe the chart")
+  wipe_chart(tab)
   expect fuel(tab) == "280 L" and notices(tab).is_empty()
   expect not saved_text(tab).contains(bad_order)
   choose(tab, "Pilchard Cove")
-  expect fuel(tab) == "178 L" and stars(tab) == ["★★★", "☆☆☆", "★★☆"]
+  expect fuel(tab) == "178 L" and listed_stars(tab, "Harbors")[..3] == ["★★★", "☆☆☆", "★★☆"]
 }
 
 test "a save that's cut short opens as new, says so, and is kept aside" {
   tab = open_save(`{"orders":[[1,`)
   expect fuel(tab) == "200 L" and notices(tab) == [all_unread]
-  sweep(tab, [(7.5, 10.5), (13.5, 10.5)])
+  sweep(tab, short_tow)
   expect tab.stored(:local, unread_key) == `{"orders":[[1,`
   tab.reload()
   expect fuel(tab) == "178 L" and notices(tab).is_empty()
@@ -124,8 +115,7 @@ test "a harbor whose only order can't be read can be started over" {
   tab = open_save(with_sound_orders([bad_order]))
   choose(tab, "Gannet Sound")
   expect notices(tab) == [one_unread]
-  tab.click("Start over")
-  tab.click("Wipe the chart")
+  wipe_chart(tab)
   expect notices(tab).is_empty() and tab.is_disabled("Start over")
 }
 

@@ -22,8 +22,7 @@ test "a route over unswept water is refused, and its unproved squares are counte
 test "a ship comes in along a swept channel" {
   tab = open_game()
   sweep(tab, way_in)
-  tab.click("Pilot the ship")
-  draw(tab, way_in)
+  pilot(tab, way_in)
   expect certificate(tab) == ["Certified for 7 m", "Every square under her hull is proved."]
   before = fuel(tab)
   tab.click("Bring her in")
@@ -37,8 +36,7 @@ test "a channel that's a meter short isn't certified until it's swept again" {
   tab = open_game()
   tab.type("Depth", "6")
   sweep(tab, way_in)
-  tab.click("Pilot the ship")
-  draw(tab, way_in)
+  pilot(tab, way_in)
   expect certificate(tab)[0] == "Not certified"
 
   tab.click("Sweep a strip")
@@ -51,8 +49,7 @@ test "a channel that's a meter short isn't certified until it's swept again" {
 test "bending a route out of the channel takes its certificate away, and Undo restores it" {
   tab = open_game()
   sweep(tab, way_in)
-  tab.click("Pilot the ship")
-  draw(tab, way_in)
+  pilot(tab, way_in)
   draw(tab, [(24.0, 16.0)])
   expect tab.is_disabled("Bring her in")
   tab.click("Undo")
@@ -70,7 +67,7 @@ test "the certificate follows the load, and gives the greatest that the route is
   expect fuel(tab) == "163 L" and tab.has_text(css(".log"), "Clean pass")
 
   // This route is proved as far as it goes, but it stops short of her buoy.
-  pilot(tab, 6, north_route[..2])
+  pilot(tab, north_route[..2], load: 6)
   expect certificate(tab) == ["Not certified", "Her route hasn’t reached her buoy."]
   draw(tab, north_route[2..])
   expect certificate(tab) == [
@@ -93,7 +90,7 @@ test "the certificate follows the load, and gives the greatest that the route is
 test "a route that's proved to under 6 m isn't said to be proved for any load" {
   tab = open_charter()
   sweep_at(tab, 5, north_tow)
-  pilot(tab, 6, north_route)
+  pilot(tab, north_route, load: 6)
   expect certificate(tab).size == 2 and certificate(tab)[1].ends_with("aren’t proved to 6 m.")
 }
 
@@ -118,7 +115,7 @@ test "one square that's proved a meter less than the rest sets the route's load"
     expect tab.texts(css(".cursor"))[0].starts_with(said)
   }
 
-  pilot(tab, 11, north_route)
+  pilot(tab, north_route, load: 11)
   expect certificate(tab)[1..]
     == ["1 square under her hull isn’t proved to 11 m.", "This route is proved for 10 m."]
   expect tint(tab, "G18") == :unproved

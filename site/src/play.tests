@@ -2,8 +2,8 @@
 import test_tabs { BrowserTab, css, wait }
 import ./rules/fixtures { square }
 import ./player {
-  along, certificate, choose, color, draw, fuel, go, open_charter, open_game, sweep, sweep_at, tint,
-  tints,
+  along, button, certificate, choose, color, draw, fuel, go, is_green, is_red, open_charter,
+  open_game, pilot, short_tow, sweep, sweep_at, tint, tints, wipe_chart,
 }
 
 with test_tabs
@@ -13,7 +13,7 @@ fn log(tab: BrowserTab) -> List<Text> { tab.texts(css(".log li > *")) }
 test "a clean pass proves its strip, burns what the button said, and is logged" {
   tab = open_game()
   expect tab.is_disabled("Sweep") and fuel(tab) == "200 L"
-  draw(tab, [(7.5, 10.5), (13.5, 10.5)])
+  draw(tab, short_tow)
   tab.click("Sweep · 22 L")
   wait(2s)
   expect fuel(tab) == "178 L"
@@ -32,7 +32,7 @@ test "a snag charts the rock, and proves nothing beyond it" {
 
 test "nothing gives the result away while the launches are out, and Skip ends the wait" {
   tab = open_game()
-  draw(tab, [(7.5, 10.5), (13.5, 10.5)])
+  draw(tab, short_tow)
   tab.double_click("Sweep · 22 L")
   wait(200ms)
   expect fuel(tab) == "200 L" and log(tab).is_empty() and tint(tab, "J13") == :blank
@@ -45,7 +45,7 @@ test "nothing gives the result away while the launches are out, and Skip ends th
 test "Undo brings the courses back for another depth, and refunds nothing" {
   tab = open_game()
   tab.type("Depth", "5")
-  sweep(tab, [(7.5, 10.5), (13.5, 10.5)])
+  sweep(tab, short_tow)
   expect tint(tab, "J9") == :too_shallow
   tab.click("Undo")
   tab.type("Depth", "8")
@@ -58,7 +58,7 @@ test "Undo brings the courses back for another depth, and refunds nothing" {
 test "someone who asks for less motion gets the result at once" {
   tab = open_game()
   tab.set_reduced_motion(true)
-  draw(tab, [(7.5, 10.5), (13.5, 10.5)])
+  draw(tab, short_tow)
   tab.click("Sweep · 22 L")
   expect fuel(tab) == "178 L"
 }
@@ -70,11 +70,11 @@ test "a snag leaves a cross on the rock, and a V that opens the way the launches
   peak = Voyage(1).game.harbor.seabed.peak_point(square("N18"))
   (x, y) = (F64(peak.x) / 64.0, F64(peak.y) / 64.0)
   cross = color(tab, x, y)
-  expect cross.r > cross.g + 90
+  expect is_red(cross)
 
   // Each launch ends a fifth of the way in toward the rock, and about a square and a half past it.
   (red, green) = (color(tab, x + 1.5, 10.0 + y / 5.0), color(tab, x + 1.5, 11.6 + y / 5.0))
-  expect red.r > red.g + 90 and green.g > green.r + 70
+  expect is_red(red) and is_green(green)
 }
 
 test "the tank shows what would be left after the tow that's drawn" {
@@ -85,8 +85,6 @@ test "the tank shows what would be left after the tow that's drawn" {
   expect ["spending", "left"].map(part => tab.attribute(css(".tank .{part}"), "style"))
     == [some("width: 75%;"), some("width: 50%;")]
 }
-
-fn button(tab: BrowserTab) -> Text { tab.texts(css(".go"))[0] }
 
 test "a tow that carries on doesn't pay to set the wire, even after a reload" {
   set_time_limit(120s)
@@ -114,8 +112,7 @@ test "another depth pays to set the wire, and so does the first tow after starti
   expect button(tab) == "Sweep · 38 L"
   tab.type("Depth", "6")
   expect button(tab) == "Sweep · 28 L"
-  tab.click("Start over")
-  tab.click("Wipe the chart")
+  wipe_chart(tab)
   draw(tab, along(15.5, 29.5))
   expect tab.value("Depth") == "6" and button(tab) == "Sweep · 38 L"
 }
@@ -160,7 +157,6 @@ test "the wire stays down in a harbor while another is visited" {
   for harbor in ["Gannet Sound", "Pilchard Cove"] { choose(tab, harbor) }
   sweep(tab, [(18.0, 9.0), (30.5, 11.5)])
   expect fuel(tab) == "131 L"
-  tab.click("Pilot the ship")
-  draw(tab, [(9.0, 11.0), (16.0, 9.0), (19.0, 9.0), (30.5, 11.5)])
+  pilot(tab, [(9.0, 11.0), (16.0, 9.0), (19.0, 9.0), (30.5, 11.5)])
   expect certificate(tab)[0] == "Certified for 7 m"
 }

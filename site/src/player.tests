@@ -1,6 +1,7 @@
 // Helpers for playing the page. Positions count squares from the chart's northwest corner.
 import test_tabs { BrowserTab, TestColor, css, open_blank_tab, wait }
 import ./rules/fixtures { square }
+import ./rules/grid { Point }
 
 pub fn open_game(width: Int = 1280, height: Int = 800) -> BrowserTab {
   tab = open_blank_tab()
@@ -17,6 +18,10 @@ pub fn pixel(tab: BrowserTab, x: F64, y: F64) -> (F64, F64) {
   size = max(box.width, box.height) / 37.5
   (east, south) = ((x + 0.75) * size, (y + 0.75) * size)
   if box.height > box.width { (south, box.height - east) } else { (east, south) }
+}
+
+pub fn places_of(points: [Point]) -> List<(F64, F64)> {
+  points.map(it => (F64(it.x) / 64.0, F64(it.y) / 64.0))
 }
 
 pub fn point(tab: BrowserTab, x: F64, y: F64) {
@@ -41,15 +46,19 @@ pub fn color(tab: BrowserTab, x: F64, y: F64, canvas: Str = "#chart") -> TestCol
   tab.color_at(css(canvas), left, top)
 }
 
+// These are the colors of the two launches. Red also marks a rock, a stop and an unproved square.
+pub fn is_red(found: TestColor) -> Bool { found.r > found.g + 90 }
+pub fn is_green(found: TestColor) -> Bool { found.g > found.r + 70 }
+
 pub type Tint = blank | planned | proved | too_shallow | unproved | other
 
 // How a square is colored in. This looks beside its number.
 pub fn tint(tab: BrowserTab, name: Str) -> Tint {
-  TestColor { r, g, b, a } =
-    color(tab, F64(square(name).column()) + 0.17, F64(square(name).row()) + 0.22)
+  found = color(tab, F64(square(name).column()) + 0.17, F64(square(name).row()) + 0.22)
+  TestColor { r, b, a, .. } = found
   if a == 0 {
     :blank
-  } else if r > g + 90 {
+  } else if is_red(found) {
     :unproved
   } else if r > b + 90 {
     :planned
@@ -66,9 +75,19 @@ pub fn tints(tab: BrowserTab, names: Str) -> List<Tint> {
   names.words().list().map(name => tint(tab, name))
 }
 
-pub fn sweep(tab: BrowserTab, places: [(F64, F64)]) {
-  draw(tab, places)
-  go(tab)
+pub fn fuel(tab: BrowserTab) -> Text { tab.texts(css(".fuel strong"))[0] }
+pub fn button(tab: BrowserTab) -> Text { tab.texts(css(".go"))[0] }
+pub fn advice(tab: BrowserTab) -> Text { tab.texts(css(".advice > *")).join(" ") }
+pub fn certificate(tab: BrowserTab) -> List<Text> { tab.texts(css(".certificate span > *")) }
+pub fn notices(tab: BrowserTab) -> List<Text> { tab.texts(css(".notice")) }
+pub fn result(tab: BrowserTab) -> List<Text> { tab.texts(css(".victory p:not(.tally)")) }
+
+// The best stars in the list of "Harbors" or of "Charters".
+pub fn listed_stars(tab: BrowserTab, list: Str) -> List<Text> {
+  tab.click(css(".harbor"))
+  stars = tab.texts(css("ul[aria-label=\"{list}\"] .stars"))
+  tab.click("Close")
+  stars
 }
 
 // Presses the main button, and skips what follows.
@@ -79,10 +98,47 @@ pub fn go(tab: BrowserTab) {
   wait(200ms)
 }
 
+pub fn sweep(tab: BrowserTab, places: [(F64, F64)]) {
+  draw(tab, places)
+  go(tab)
+}
+
+pub fn sweep_at(tab: BrowserTab, depth: Int, places: [(F64, F64)]) {
+  tab.type("Depth", "{depth}")
+  sweep(tab, places)
+}
+
+// Draws her route, and doesn't bring her in. Only a charter's ship has a load.
+pub fn pilot(tab: BrowserTab, route: [(F64, F64)], load: Int? = none) {
+  tab.click("Pilot the ship")
+  draw(tab, route)
+  if load is some(meters) { tab.type("Load", "{meters}") }
+}
+
+// Starts over, and gives the words of the question that the page asked first.
+pub fn wipe_chart(tab: BrowserTab) -> ignorable Text {
+  tab.click("Start over")
+  question = tab.texts(css("dialog"))[0]
+  tab.click("Wipe the chart")
+  question
+}
+
 pub fn choose(tab: BrowserTab, harbor: Str) {
   tab.click(css(".harbor"))
   tab.click(css(".harbors b", text: harbor))
   wait(200ms)
+}
+
+// In Pilchard Cove, this is a clean pass at 7 m, and burns 22 L.
+pub const short_tow = [(7.5, 10.5), (13.5, 10.5)]
+
+// This goes through the gap in Pilchard Cove's ledge, from the ship to her buoy.
+pub const way_in = [(3.5, 13.5), (9.0, 11.0), (16.0, 8.8), (19.0, 8.8), (30.5, 11.5)]
+
+pub fn win_first_harbor(tab: BrowserTab) {
+  sweep(tab, way_in)
+  pilot(tab, way_in)
+  go(tab)
 }
 
 pub const first_charter = "Coal for Aberlady"
@@ -91,18 +147,6 @@ pub fn open_charter(name: Str = first_charter, width: Int = 1280) -> BrowserTab 
   tab = open_game(width: width)
   choose(tab, name)
   tab
-}
-
-pub fn fuel(tab: BrowserTab) -> Text { tab.texts(css(".fuel strong"))[0] }
-
-// This goes through the gap in Pilchard Cove's ledge, from the ship to her buoy.
-pub const way_in = [(3.5, 13.5), (9.0, 11.0), (16.0, 8.8), (19.0, 8.8), (30.5, 11.5)]
-
-pub fn win_first_harbor(tab: BrowserTab) {
-  sweep(tab, way_in)
-  tab.click("Pilot the ship")
-  draw(tab, way_in)
-  go(tab)
 }
 
 // These go through the deeper gap of the first charter's ledge, and through the shallower one.
@@ -116,24 +160,8 @@ pub const straight_tow = [(5.5, 14.5), (29.5, 14.5)]
 // A part of that line, between these distances from the chart's west edge.
 pub fn along(from: F64, to: F64) -> List<(F64, F64)> { [(from, 14.5), (to, 14.5)] }
 
-pub fn sweep_at(tab: BrowserTab, depth: Int, places: [(F64, F64)]) {
-  tab.type("Depth", "{depth}")
-  sweep(tab, places)
-}
-
-pub fn pilot(tab: BrowserTab, load: Int, route: [(F64, F64)]) {
-  tab.click("Pilot the ship")
-  draw(tab, route)
-  tab.type("Load", "{load}")
-}
-
-pub fn advice(tab: BrowserTab) -> Text { tab.texts(css(".advice > *")).join(" ") }
-pub fn certificate(tab: BrowserTab) -> List<Text> { tab.texts(css(".certificate span > *")) }
-
 pub fn win_first_charter(tab: BrowserTab, load: Int) {
   sweep_at(tab, 10, north_tow)
-  pilot(tab, load, north_route)
+  pilot(tab, north_route, load: load)
   go(tab)
 }
-
-pub fn result(tab: BrowserTab) -> List<Text> { tab.texts(css(".victory p:not(.tally)")) }

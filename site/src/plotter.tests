@@ -1,7 +1,8 @@
 import test_tabs { BrowserTab, css, wait }
 import ./player {
-  certificate, choose, color, draw, fuel, north_route, north_tow, open_charter, open_game, pixel,
-  point, south_tow, sweep, sweep_at, tint, tints, way_in,
+  certificate, choose, color, draw, first_charter, fuel, is_green, is_red, north_route, north_tow,
+  open_charter, open_game, pilot, pixel, point, short_tow, south_tow, straight_tow, sweep, sweep_at,
+  tint, tints, way_in, wipe_chart,
 }
 import ./rules/fixtures { points }
 import ./voyage { Voyage }
@@ -45,7 +46,7 @@ test "each launch can have a course of its own, and green's follows red's" {
   draw(tab, [(8.5, 8.5), (14.5, 13.5)])
   expect tints(tab, "H11 K14 L10") == [:planned, :planned, :blank]
   (red, green) = (color(tab, 11.5, 6.5), color(tab, 11.5, 11.0))
-  expect red.r > red.g + 90 and green.g > green.r + 70
+  expect is_red(red) and is_green(green)
 
   tab.click("Clear")
   expect tint(tab, "H11") == :blank and color(tab, 11.5, 6.5) == red
@@ -95,15 +96,14 @@ test "Undo doesn't reach the launches' courses while the route is being drawn" {
 test "a ship's route is still there after a look at another ship" {
   tab = open_game()
   choose(tab, "Saint Abb’s Pool")
-  tab.click("Pilot the ship")
-  draw(tab, [(12.0, 12.0)])
+  pilot(tab, [(12.0, 12.0)])
   for ship in ["Wren", "Corinthia"] { tab.click(css(".fleet i", text: ship)) }
   expect tab.is_enabled("Clear")
 }
 
 test "a tow that's plotted is still there after a reload" {
   tab = open_game()
-  draw(tab, [(7.5, 10.5), (13.5, 10.5)])
+  draw(tab, short_tow)
   tab.reload()
   expect tab.is_visible("Sweep · 22 L") and tint(tab, "J13") == :planned
 }
@@ -111,7 +111,7 @@ test "a tow that's plotted is still there after a reload" {
 test "a line that was undone, cleared or swept doesn't come back after a reload" {
   button = each("Undo", "Clear", "Sweep · 22 L")
   tab = open_game()
-  draw(tab, [(7.5, 10.5), (13.5, 10.5)])
+  draw(tab, short_tow)
   tab.click(button)
   tab.reload()
   expect tab.is_disabled("Clear")
@@ -216,8 +216,7 @@ test "moving the load recolors the chart, and leaves the wire, the lines and the
   tab = open_charter()
   expect tab.value("Load") == "6" and tab.value("Depth") == "6"
   for depth in [8, 9] { sweep_at(tab, depth, south_tow) }
-  tab.click("Pilot the ship")
-  draw(tab, north_route)
+  pilot(tab, north_route)
   tab.click("Sweep a strip")
   tab.type("Depth", "10")
   draw(tab, north_tow)
@@ -249,10 +248,9 @@ test "a tow that carries on costs the same after a reload, or a visit to another
   expect sliders_and_price(tab) == ["10", "6", "Sweep · 38 L"]
   choose(tab, "Pilchard Cove")
   expect tab.value("Depth") == "7"
-  choose(tab, player.first_charter)
+  choose(tab, first_charter)
   expect sliders_and_price(tab) == ["10", "6", "Sweep · 38 L"]
-  tab.click("Start over")
-  tab.click("Wipe the chart")
+  wipe_chart(tab)
   expect tab.value("Depth") == "6"
 }
 
@@ -262,14 +260,13 @@ const into_the_pool = [(3.5, 13.5), (16.0, 8.5), (18.0, 8.5), (30.5, 11.5)]
 test "after a snag or a ship's passage, Depth opens at the waiting ship's draft" {
   set_time_limit(120s)
   tab = open_charter()
-  sweep_at(tab, 7, player.straight_tow)
+  sweep_at(tab, 7, straight_tow)
   tab.reload()
   expect tab.has_text(css(".log"), "Snagged at O18") and tab.value("Depth") == "6"
 
   choose(tab, "Saint Abb’s Pool")
   sweep_at(tab, 9, into_the_pool)
-  tab.click("Pilot the ship")
-  draw(tab, into_the_pool)
+  pilot(tab, into_the_pool)
   player.go(tab)
   tab.reload()
   expect tab.is_visible("✓ berthed") and tab.value("Depth") == "5"
@@ -348,8 +345,7 @@ test "a click or a wobble on the ship leaves her route alone, and a drag from he
   set_time_limit(120s)
   tab = open_game()
   sweep(tab, way_in)
-  tab.click("Pilot the ship")
-  draw(tab, way_in)
+  pilot(tab, way_in)
   draw(tab, [(3.5, 13.5)])
   expect certificate(tab)[0] == "Certified for 7 m"
   draw(tab, [(3.5, 13.5), (4.0, 13.5)])

@@ -1,6 +1,9 @@
 // These read the chart's drawings back from its pixels.
 import test_tabs { BrowserTab, css, wait }
-import ./player { along, color, draw, fuel, open_charter, open_game, pixel, sweep, tint, way_in }
+import ./player {
+  along, color, draw, fuel, is_green, is_red, open_charter, open_game, pilot, pixel, short_tow,
+  sweep, sweep_at, tint, way_in, wipe_chart,
+}
 import ./picture/figures
 import ./rules/fixtures { square }
 import ./rules/line { Vector, vector, vector_of }
@@ -24,7 +27,7 @@ test "a square is numbered with its own depth, and an old sounding is in its own
   set_time_limit(120s)
   tab = open_game()
   tab.type("Depth", "10")
-  sweep(tab, [(7.5, 10.5), (13.5, 10.5)])
+  sweep(tab, short_tow)
   expect 0 < ink_width(tab, "K3", "#chart") < 5 and ink_width(tab, "K11", "#chart") > 6
   expect ink_width(tab, "L18", "#paper") > 6 and ink_width(tab, "L19", "#paper") == 0
 }
@@ -56,7 +59,7 @@ test "a sounding that the advice could name is on the chart, even in a proved sq
 // R12 is on one of the second charter's ledges, and has a sounding of 10.2 m.
 test "in a charter, a proved square's sounding goes by the wire's depth and not by the load" {
   set_time_limit(120s)
-  tab = player.open_charter(name: "Salt for Brixham")
+  tab = open_charter(name: "Salt for Brixham")
   sweep(tab, [(10.0, 17.5), (13.0, 17.5)])
   expect tint(tab, "R12") == :proved
   for (depth, load, shows) in [("10", "12", false), ("11", "6", true)] {
@@ -75,8 +78,7 @@ test "a charted rock's square loses its old sounding, until the harbor is starte
   expect ink_width(tab, "O13", "#paper") > 6
   wait(4s)
   expect ink_width(tab, "O13", "#paper") == 0 and ink_width(tab, "P18", "#paper") > 6
-  tab.click("Start over")
-  tab.click("Wipe the chart")
+  wipe_chart(tab)
   expect ink_width(tab, "O13", "#paper") > 6
 }
 
@@ -133,7 +135,7 @@ test "each rock on a ledge has a bare cross, and a leader to a figure that fits 
 
     peak = harbor.seabed.peak_point(figure.rock)
     cross = color(tab, F64(peak.x) / 64.0, F64(peak.y) / 64.0)
-    expect cross.r > 200 and cross.r > cross.g + 90
+    expect cross.r > 200 and is_red(cross)
   }
 }
 
@@ -154,8 +156,7 @@ fn has_ship(tab: BrowserTab, x: F64, y: F64) -> Bool {
 test "a ship leaves her anchorage, and ends at her buoy" {
   tab = open_game()
   sweep(tab, way_in)
-  tab.click("Pilot the ship")
-  draw(tab, way_in)
+  pilot(tab, way_in)
   expect has_ship(tab, 3.25, 13.5)
   tab.click("Bring her in")
   wait(2s)
@@ -168,7 +169,7 @@ test "a ship leaves her anchorage, and ends at her buoy" {
 // (x, 16.5).
 fn wire_parts(tab: BrowserTab, x: F64) -> List<Bool> {
   (red, between, green) = (color(tab, x, 12.5), color(tab, x, 13.2), color(tab, x, 16.5))
-  [red.r > red.g + 90, between.a > 200 and between.r < 70, green.g > green.r + 70]
+  [is_red(red), between.a > 200 and between.r < 70, is_green(green)]
 }
 
 test "the wire is shown where the last clean pass left it, until starting over or a snag" {
@@ -185,11 +186,10 @@ test "the wire is shown where the last clean pass left it, until starting over o
   expect wire_parts(tab, 16.5) == shown
 
   if each(true, false) {
-    tab.click("Start over")
-    tab.click("Wipe the chart")
+    wipe_chart(tab)
   } else {
     tab.click("Clear")
-    player.sweep_at(tab, 12, [(14.0, 6.0), (21.0, 6.0)])
+    sweep_at(tab, 12, [(14.0, 6.0), (21.0, 6.0)])
     expect tab.count(css(".log .snagged")) == 1
   }
 

@@ -1,8 +1,8 @@
 // These bring ships in with a load. The first charter's limit is 10 m.
 import test_tabs { BrowserTab, css, wait }
 import ./player {
-  advice, certificate, choose, color, fuel, go, north_route, north_tow, open_charter, pilot, result,
-  straight_tow, sweep_at, tint, tints, win_first_charter,
+  advice, certificate, choose, color, fuel, go, open_charter, open_game, pilot, result,
+  straight_tow, sweep_at, tint, tints, way_in, win_first_charter,
 }
 import ./saves { reload_with, save_text, saved_text, store }
 
@@ -16,7 +16,7 @@ test "the straight way is proved to 6 m, and earns one star" {
   sweep_at(tab, 6, [(15.5, 14.5), (29.5, 14.5)])
   expect advice(tab).starts_with("Proved water reaches her buoy at 6 m.") and fuel(tab) == "168 L"
 
-  pilot(tab, 7, [(30.5, 14.5)])
+  pilot(tab, [(30.5, 14.5)], load: 7)
   expect certificate(tab)[1] == "11 squares under her hull aren’t proved to 7 m."
   expect List.filled_by(13, at => tint(tab, "O{17 + at}") == :unproved)
     == [false] + List.filled(11, true) + [false]
@@ -63,7 +63,7 @@ test "only once she's in is the limit given, and the seabed drawn with a route t
   set_time_limit(120s)
   tab = open_charter()
   sweep_at(tab, 6, straight_tow)
-  pilot(tab, 6, [(30.5, 14.5)])
+  pilot(tab, [(30.5, 14.5)], load: 6)
   tab.click("Bring her in")
   wait(500ms)
   expect tab.count(css("#seabed")) == 0
@@ -103,10 +103,9 @@ test "a saved load that isn't proved, is out of range or is missing leaves her a
 
 test "a saved order that gives Marigold a load doesn't bring her in" {
   set_time_limit(120s)
-  tab = player.open_game()
-  sweep_at(tab, 7, player.way_in)
-  tab.click("Pilot the ship")
-  player.draw(tab, player.way_in)
+  tab = open_game()
+  sweep_at(tab, 7, way_in)
+  pilot(tab, way_in)
   go(tab)
   expect tab.is_visible("✓ berthed")
 
