@@ -233,6 +233,17 @@ test "moving the load recolors the chart, and leaves the wire, the lines and the
   expect tab.value("Load") == "6" and tab.value("Depth") == "6"
 }
 
+test "choosing another ship sets the wire to her draft, and doesn't give her the other's route" {
+  tab = open_game()
+  choose(tab, "Saint Abb’s Pool")
+  expect tab.value("Depth") == "9"
+  pilot(tab, [(12.0, 12.0)])
+  tab.click(css(".fleet i", text: "Wren"))
+  expect tab.is_disabled("Clear")
+  tab.click("Sweep a strip")
+  expect tab.value("Depth") == "5"
+}
+
 fn sliders_and_price(tab: BrowserTab) -> List<Text> {
   [tab.value("Depth"), tab.value("Load")] + tab.texts(css(".go"))
 }

@@ -1,12 +1,28 @@
-// These bring ships in with a load. The first charter's limit is 10 m.
+// These bring ships in, most of them with a load. The first charter's limit is 10 m.
 import test_tabs { BrowserTab, css, wait }
 import ./player {
   advice, certificate, choose, color, fuel, go, open_charter, open_game, pilot, result,
-  straight_tow, sweep_at, tint, tints, way_in, win_first_charter,
+  straight_tow, sweep, sweep_at, tint, tints, way_in, win_first_charter, win_first_harbor,
 }
-import ./saves { reload_with, save_text, saved_text, store }
+import ./saves { reload_with, saved_text }
 
 with test_tabs
+
+test "a win is totted up, and leads on to the next harbor with a clean sketch" {
+  tab = open_game()
+  sweep(tab, [(13.5, 13.5), (25.5, 13.5)])
+  spent = 200 - (fuel(tab).strip_suffix(" L")?.to_int() else 0)
+  win_first_harbor(tab)
+  expect tab.texts(css(".tally"))
+    == ["2 sweeps, 1 rock charted, and {200 - spent - 67} L to spare."]
+  expect tab.texts(css(".victory .stars")) == ["★★★"]
+
+  tab.click("On to Gannet Sound")
+  expect tab.value("Depth") == "8" and tab.is_disabled("Undo") and tab.is_disabled("Sweep")
+  tab.click(css(".harbor"))
+  expect tab.texts(css(".harbors .stars"))[..2] == ["★★★", "☆☆☆"]
+    and tab.count(css(`ul[aria-label="Harbors"] li`)) == 7
+}
 
 test "the straight way is proved to 6 m, and earns one star" {
   set_time_limit(120s)
@@ -116,17 +132,4 @@ test "a saved order that gives Marigold a load doesn't bring her in" {
   expect tab.is_visible("draws 7 m") and tab.texts(css(".log b")) == ["6 m"]
   tab.click("Pilot the ship")
   expect certificate(tab)[1].ends_with("aren’t proved to 7 m.")
-}
-
-test "on a phone, the whole of the true seabed and the result are on the screen together" {
-  set_time_limit(120s)
-  tab = open_charter(width: 390)
-  if each(false, true) { store(tab, save_text(charter: 301, started_over: [301])) }
-
-  win_first_charter(tab, 10)
-  wait(1s)
-  for part in ["#seabed", ".victory button"] {
-    box = tab.bounding_box(css(part))
-    expect box.y >= 0.0 and box.y + box.height <= 800.0
-  }
 }

@@ -4,7 +4,7 @@ import ../rules/ship { Load }
 import ../voyage { Voyage }
 import ./catalog { last_charter }
 
-test "the first charter's ledge is as the ticket lays it out, in water that's deeper than 12 m" {
+test "the first charter's ledge has gaps of 10.4 m and 8.4 m, in water that's deeper than 12 m" {
   harbor = first()
   ledge = [94, 99, 104, 104, 104, 104, 99, 94, 89, 84, 79, 74, 69, 74, 79, 84, 84, 84, 84, 79]
   for it in grid.all_squares().filter(it => 2 <= it.row() <= 21 and it.column() < 34) {
@@ -45,7 +45,8 @@ test "the first charter's limit is 10 m, by the north tow and the north route" {
   expect game.fuel == 163 and game.delivery() == Delivery { load: 10, limit: 10 }
 }
 
-// This is the ticket's rule, worked out the slow way: water spreads until it can go no further.
+// This is README.md's rule for a charter's limit, worked out the slow way: water spreads until it
+// can go no further.
 fn is_joined(harbor: Harbor, depth: Int) -> Bool {
   var wet = Set.of([Square.under(harbor.ships[0].anchorage)].filter_map(it => it))
   deep = grid.all_squares().filter(it => harbor.seabed.depth(it) > 10 * depth)
