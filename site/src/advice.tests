@@ -34,6 +34,16 @@ test "the advice leads from the first tow to the certificate" {
   expect headline(tab) == "Her route is certified."
 }
 
+test "a lone dot, a tow over proved water and a route with no channel each have their advice" {
+  tab = open_game()
+  draw(tab, [(2.5, 13.5)])
+  expect headline(tab) == "The tow starts here."
+  draw(tab, [(4.5, 13.5)])
+  expect headline(tab) == "This would prove nothing new."
+  tab.click("Pilot the ship")
+  expect headline(tab) == "There’s no way in yet."
+}
+
 test "a rock is warned of once it has been charted, and not before" {
   tab = open_game()
   tab.type("Spread", "2")
@@ -170,6 +180,16 @@ test "a charter's advice follows the load, and gives the deepest way along with 
 
   sweep_at(tab, 10, north_tow)
   expect headline(tab) == "Proved water reaches her buoy at 10 m."
+}
+
+test "no deeper way is suggested once there's one for her full load" {
+  set_time_limit(120s)
+  tab = open_charter(name: "Copper for Fowey")
+  tab.type("Spread", "3")
+  sweep_at(tab, 12, [(3.5, 15.5), (6.0, 6.5), (27.0, 6.5), (30.5, 16.5)])
+  expect fuel(tab) == "148 L"
+  expect advice(tab)
+    == "Proved water reaches her buoy at 12 m. That’s her full load, so load her and pilot her in."
 }
 
 test "8 L is enough to carry on, as far as it goes, but not to set the wire again" {

@@ -1,5 +1,7 @@
 import test_tabs { BrowserTab, css, role, wait }
-import ./player { fuel, open_charter, open_game, point, tint }
+import ./player {
+  advice, button, draw, fuel, open_charter, open_game, point, short_tow, sweep_at, tint,
+}
 
 with test_tabs
 
@@ -43,6 +45,42 @@ test "in the middle of a drag, S does nothing and Escape drops the stroke" {
   point(tab, 16.5, 8.5)
   tab.pointer_up()
   expect tint(tab, "H11") == :blank and tab.is_disabled("Undo")
+}
+
+test "a pen's key goes back to sweeping, and the keys clear a course, undo that and join them" {
+  tab = open_game()
+  draw(tab, short_tow)
+  for key in ["p", "g"] { tab.press(key) }
+  expect tab.texts(css(`[role="tab"][aria-selected="true"]`)) == ["Sweep a strip"]
+  expect chosen_pen(tab) == ["Green"] and button(tab) == "Sweep · 22 L"
+  for key in ["r", "x"] { tab.press(key) }
+  expect advice(tab).starts_with("The red launch needs a course too.")
+  tab.press("ctrl+z")
+  expect button(tab) == "Sweep · 22 L"
+  tab.press("b")
+  expect chosen_pen(tab) == ["Both"] and button(tab) == "Sweep · 22 L"
+}
+
+fn chosen_pen(tab: BrowserTab) -> List<Text> { tab.texts(css(`.pens [aria-pressed="true"]`)) }
+
+test "a screen reader is told of a rock, a sounding, a buoy and land under the cursor" {
+  set_time_limit(120s)
+  tab = open_game()
+  tab.type("Spread", "2")
+  sweep_at(tab, 7, [(13.5, 13.5), (25.5, 13.5)])
+
+  // The cursor starts on the ship, at N4, and takes two presses to a square.
+  tab.focus(css("#chart"))
+  for (east, south, said) in [
+    (14, 0, "N18, not proved, rock at 5.9 m"),
+    (0, 2, "P18, not proved, sounded at 4.9 m"),
+    (13, -4, "L31, proved to 7 m, Marigold’s buoy"),
+    (5, 0, "L36, land"),
+  ] {
+    press_times(tab, "right", 2 * east)
+    press_times(tab, if south > 0 { "down" } else { "up" }, 2 * south.abs())
+    expect tab.texts(css(".cursor")) == [said]
+  }
 }
 
 test "the help opens from a key, and keeps the other keys from the game" {

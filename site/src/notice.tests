@@ -1,10 +1,10 @@
 // These open the page on saves that are damaged.
 import test_tabs { BrowserTab, css }
 import ./player {
-  advice, along, choose, fuel, listed_stars, notices, open_charter, open_game, short_tow,
-  straight_tow, sweep, sweep_at, tints, wipe_chart,
+  advice, along, button, choose, draw, fuel, listed_stars, notices, open_charter, open_game,
+  short_tow, straight_tow, sweep, sweep_at, tints, wipe_chart,
 }
-import ./saves { reload_with, save_text, saved_text, saved_tow, store, unread_key }
+import ./saves { lines_key, reload_with, save_text, saved_text, saved_tow, store, unread_key }
 
 with test_tabs
 
@@ -142,4 +142,43 @@ test "a tow that ran out of fuel goes no further once an earlier order is left o
     expect advice(tab).starts_with("Proved water reaches her buoy at 6 m.")
     tab.reload()
   }
+}
+
+test "Depth opens at the last clean pass when the snag after it is left out" {
+  set_time_limit(120s)
+  tab = open_charter()
+  sweep_at(tab, 8, along(5.5, 10.5))
+  sweep_at(tab, 7, straight_tow)
+  expect fuel(tab) == "186 L" and advice(tab).starts_with("Snagged at O18")
+  expect advice(tab).ends_with("toward either of its two gaps.")
+  reload_with(tab, saved_text(tab).replace(`,{"sweep"`, `,{"dredge"`))
+  expect notices(tab) == [one_unread] and fuel(tab) == "220 L" and tab.value("Depth") == "8"
+}
+
+test "a tow that ran out of fuel goes by the steps that are saved, unless they're negative" {
+  set_time_limit(120s)
+  tab = open_charter()
+  for _ in 0..4 { sweep_at(tab, 6, straight_tow) }
+  sweep(tab, along(26.5, 32.5))
+  saved = saved_text(tab)
+  expect saved.contains(",true,16]")
+  for (steps, left, sweeps) in [(8, 4, 5), (9999, 0, 5), (0, 8, 4), (-1, 8, 4)] {
+    reload_with(tab, saved.replace(",true,16]", ",true,{steps}]"))
+    expect fuel(tab) == "{left} L" and tab.count(css(".log li")) == sweeps
+    expect notices(tab) == if steps < 0 { [one_unread] } else { [] }
+  }
+}
+
+test "damage to the saved lines loses only the lines, with no notice" {
+  set_time_limit(120s)
+  next_tow = [(20.5, 10.5), (24.5, 10.5)]
+  tab = open_game()
+  sweep_at(tab, 7, short_tow)
+  draw(tab, next_tow)
+  tab.store(:local, lines_key, "\{")
+  tab.reload()
+  expect fuel(tab) == "178 L" and tab.is_disabled("Clear") and notices(tab).is_empty()
+  draw(tab, next_tow)
+  tab.reload()
+  expect button(tab) == "Sweep · 18 L"
 }

@@ -65,8 +65,8 @@ test "a charter's gauge has no star marks, though a harbor's has" {
   expect tab.count(css(".marks span")) == 2
 }
 
-fn is_amber(tab: BrowserTab, x: F64, y: F64) -> Bool {
-  found = color(tab, x, y, canvas: "#seabed")
+fn is_amber(tab: BrowserTab, x: F64, y: F64, canvas: Str = "#seabed") -> Bool {
+  found = color(tab, x, y, canvas: canvas)
   found.r > 240 and found.b < 80
 }
 
@@ -94,6 +94,27 @@ test "only once she's in is the limit given, and the seabed drawn with a route t
 
   // I18 is 9.9 m down, and H18 is 10.4 m.
   expect is_boulder(tab, 17.5, 8.5) and not is_boulder(tab, 17.5, 7.5)
+}
+
+// The layers of the chart that are amber in the ledge's deeper gap.
+fn amber_layers(tab: BrowserTab) -> List<Text> {
+  layers: List<Text> = ["#paper", "#seabed", "#chart"]
+  shown = layers.filter(layer => tab.count(css(layer)) > 0)
+  expect shown.size == tab.count(css(".sheet canvas"))
+  shown.filter(layer => is_amber(tab, 17.5, 6.0, canvas: layer))
+}
+
+test "no layer of the chart has the amber route until she's in" {
+  set_time_limit(120s)
+  tab = open_charter()
+  expect amber_layers(tab) == []
+  sweep_at(tab, 6, straight_tow)
+  pilot(tab, [(30.5, 14.5)], load: 6)
+  tab.click("Bring her in")
+  expect amber_layers(tab) == [] and advice(tab).starts_with("Under way.")
+  tab.click("Skip")
+  wait(2s)
+  expect amber_layers(tab) == ["#seabed"]
 }
 
 test "a saved load that isn't proved, is out of range or is missing leaves her at anchor" {
@@ -132,4 +153,16 @@ test "a saved order that gives Marigold a load doesn't bring her in" {
   expect tab.is_visible("draws 7 m") and tab.texts(css(".log b")) == ["6 m"]
   tab.click("Pilot the ship")
   expect certificate(tab)[1].ends_with("aren’t proved to 7 m.")
+}
+
+test "with 1 L left, a ship comes in over the channel that was proved first, for one star" {
+  set_time_limit(120s)
+  tab = open_game()
+  sweep_at(tab, 7, way_in)
+  for end in [27.5, 27.5, 18.5] { sweep_at(tab, 3, [(7.5, 10.5), (end, 10.5)]) }
+  expect fuel(tab) == "1 L"
+  expect advice(tab) == "Out of fuel. Pilot Marigold in over what you’ve proved, or start over."
+  pilot(tab, way_in)
+  go(tab)
+  expect result(tab) == ["★☆☆"]
 }
