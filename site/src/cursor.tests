@@ -2,7 +2,7 @@ import random
 import ./harbors/catalog
 import ./harbors/generator
 import ./harbors/layout
-import ./rules/game { Game }
+import ./rules/game { Game, TowOrder }
 
 const ways = [(1.0, 0.0), (-1.0, 0.0), (0.0, 1.0), (0.0, -1.0)].map(((x, y)) => line.vector(x, y))
 
@@ -28,7 +28,7 @@ test "every harbor's winning lines can be drawn with the keys, closely enough to
     ship = channel.ship
     tow = ([ship.anchorage] + channel.waypoints).map(it => steered(ship.anchorage, it))
     route = line.simplified(channel.middle(), 4.0)[1..].map(it => steered(ship.anchorage, it))
-    _ = game.sweep(:abreast(tow, layout.channel_spread), ship.draft)
+    _ = game.sweep(TowOrder(:abreast(tow, layout.channel_spread), ship.draft))
     expect game.sail(ship, route)
   }
 }

@@ -1,6 +1,7 @@
 // What would come of the lines that have been drawn, as far as the player can know.
 import ./play
 import ./plotter
+import ./rules/game { TowOrder }
 import ./rules/ship { Load }
 import ./rules/tow
 import ./rules/wire
@@ -9,11 +10,10 @@ live chart = play.game.survey.chart
 live courses = plotter.sketch.courses(plotter.spread)
 
 pub live wires = @courses.wires()
-live start = play.game.start_for(@wires, plotter.depth)
-pub live plan = play.game.plan(@courses, start: @start)
+pub live plan = play.game.plan(TowOrder(@courses, plotter.depth))
 
 // What the sweep would burn if it didn't snag. It's none if the launches can't set out.
-pub live cost: Int? = if @plan.steps.is_empty() { none } else { tow.cost(@plan.steps, @start) }
+pub live cost: Int? = if @plan.steps.is_empty() { none } else { tow.cost(@plan.steps, @plan.start) }
 
 // The squares that a clean pass would prove deeper than they're proved now.
 live crossed = wire.crossed_squares(@plan.steps)

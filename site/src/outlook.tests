@@ -1,4 +1,5 @@
 import ./rules/courses { Courses }
+import ./rules/game { TowOrder }
 import ./rules/grid { Point }
 import ./rules/fixtures { collier, harbor_with, points, square, straight }
 import ./rules/seabed { Decimeters }
@@ -19,9 +20,9 @@ test "a link needs the ship's draft all the way, and squares that meet at a corn
 
 test "only a rock that has been charted is warned of, and only at a depth that it would catch" {
   var game = Game(harbor_with([("F7", 55)]))
-  steps = game.plan(straight(1.0, 17.0, 5.5, 3)).steps
+  steps = game.plan(TowOrder(straight(1.0, 17.0, 5.5, 3), 7)).steps
   expect charted_rock_ahead(game, steps, 7) is none
-  _ = game.sweep(straight(1.0, 17.0, 5.5, 3), 7)
+  _ = game.sweep(TowOrder(straight(1.0, 17.0, 5.5, 3), 7))
   expect charted_rock_ahead(game, steps, 6) == square("F7")
   expect charted_rock_ahead(game, steps, 5) is none
 }
@@ -40,7 +41,7 @@ test "of several soundings, the shallowest is named, then the northernmost, then
     soundings,
   })
 
-  steps = game.plan(straight(17.0, 1.0, 5.5, 4)).steps
+  steps = game.plan(TowOrder(straight(17.0, 1.0, 5.5, 4), 6)).steps
   expect hazard_ahead(game, steps, 6) == some(:sounding(square(named)))
   expect hazard_ahead(game, steps, 5) is none
 }
@@ -48,7 +49,7 @@ test "of several soundings, the shallowest is named, then the northernmost, then
 test "an empty tank loses the game only if the channel isn't finished" {
   for (depth, is_finished) in [(7, true), (6, false)] {
     var game = Game(harbor_with([]))
-    for _ in 0..3 { _ = game.sweep(straight(1.0, 17.0, 5.5, 3), depth) }
+    for _ in 0..3 { _ = game.sweep(TowOrder(straight(1.0, 17.0, 5.5, 3), depth)) }
     expect game.fuel == 0 and is_lost(game) != is_finished
   }
 }
@@ -58,7 +59,7 @@ test "the fuel is out below 2 L while the wire is down, and otherwise below 12 L
   (depth, burned, left, is_out) =
     each((6, 42, 2, false), (6, 42, 1, true), (7, 21, 12, false), (7, 21, 11, true))
   var game = Game(Harbor { ..harbor_with([("F7", 65)]), fuel: u16(burned + left) })
-  _ = game.sweep(straight(1.0, 17.0, 5.5, 3), Meters(depth))
+  _ = game.sweep(TowOrder(straight(1.0, 17.0, 5.5, 3), Meters(depth)))
   expect game.fuel == left and is_out_of_fuel(game) == is_out and is_lost(game) == (left < 12)
 }
 
@@ -69,8 +70,8 @@ test "with the wire down, the game is lost if any waiting ship needs it deeper" 
   ends = points([(3.0, 12.5), (15.0, 12.5)])
   tender = Ship { ..collier(), name: "Tender", draft: 5, anchorage: ends[0], berth: ends[1] }
   var game = Game(Harbor { ..harbor_with([]), ships: [collier(), tender], fuel: 42 + 14 + 11 })
-  _ = game.sweep(straight(1.0, 17.0, 5.5, 3), if has_channel { 7 } else { 3 })
-  _ = game.sweep(straight(1.0, 3.0, 12.5, 3), Meters(depth))
+  _ = game.sweep(TowOrder(straight(1.0, 17.0, 5.5, 3), if has_channel { 7 } else { 3 }))
+  _ = game.sweep(TowOrder(straight(1.0, 3.0, 12.5, 3), Meters(depth)))
   expect game.fuel == 11 and is_lost(game) == is_over
 }
 

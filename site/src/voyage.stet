@@ -4,13 +4,13 @@ import ./harbors/catalog { GameNumber }
 import ./harbors/charters
 import ./harbors/generator
 import ./rules/courses { Courses }
-import ./rules/game { Arrival, Game }
+import ./rules/game { Arrival, Game, TowOrder }
 import ./rules/grid { Point, Square }
 import ./rules/seabed { Meters }
 import ./rules/ship { Load }
 import ./rules/survey { Survey }
 import ./rules/sweep { Sweep }
-import ./rules/tow { Start }
+import ./rules/tow { Start, Tow }
 import ./rules/wire { Step }
 
 // `ship` is a position in the harbor's list of ships. A charter's one ship comes in by
@@ -53,7 +53,7 @@ pub fn Voyage.new(number: GameNumber, orders: [Order] = []) -> Voyage {
 // The order for a tow that the player has plotted.
 pub fn Voyage.tow_order(self, courses: Courses, depth: Meters) -> Order {
   spec carries_on = @game.start_for(courses.wires(), depth) == :carrying_on
-  spec planned = @game.plan(courses, start: @game.start_for(courses.wires(), depth))
+  spec planned = plan_from(@game, courses, @game.start_for(courses.wires(), depth))
   claim result
     == if planned.limit == :fuel {
       Order.cut_short(courses, depth, carries_on, planned.steps.size)
@@ -63,13 +63,12 @@ pub fn Voyage.tow_order(self, courses: Courses, depth: Meters) -> Order {
       Order.sweep(courses, depth)
     }
 
-  start = @game.start_for(courses.wires(), depth)
-  plan = @game.plan(courses, start: start)
+  plan = @game.plan(TowOrder(courses, depth))
   if plan.limit == :fuel {
-    return :cut_short(courses, depth, start == :carrying_on, plan.steps.size)
+    return :cut_short(courses, depth, plan.start == :carrying_on, plan.steps.size)
   }
 
-  match start {
+  match plan.start {
     :setting => :sweep(courses, depth)
     :carrying_on => :carry_on(courses, depth)
   }
@@ -84,12 +83,16 @@ spec fn start_ordered(game: Game, order: Order) -> Start {
   }
 }
 
+spec fn plan_from(game: Game, courses: Courses, start: Start) -> Tow {
+  tow.plan(courses.wires(), game.harbor.seabed.coast(), game.fuel, start: start)
+}
+
 // The steps that it would make, if no rock stopped it.
 spec fn steps_ordered(game: Game, order: Order) -> [Step] {
   start = start_ordered(game, order)
   match order {
-    :sweep(courses, _) | :carry_on(courses, _) => game.plan(courses, start: start).steps
-    :cut_short(courses, _, _, steps) => game.plan(courses, start: start).up_to(steps)
+    :sweep(courses, _) | :carry_on(courses, _) => plan_from(game, courses, start).steps
+    :cut_short(courses, _, _, steps) => plan_from(game, courses, start).up_to(steps)
     else => []
   }
 }
@@ -132,7 +135,7 @@ pub fn Voyage.obey(edit self, order: Order) -> Bool {
         | :cut_short(courses, depth, _, _)
       and order == (old self).tow_order(courses, depth) {
     start = before.start_for(courses.wires(), depth)
-    quoted = tow.price(before.plan(courses, start: start).steps, start)
+    quoted = tow.price(plan_from(before, courses, start).steps, start)
     burned = before.fuel - @game.fuel
     @game.survey.sweeps.last() is some(made)
       and if made.snag is none { burned == quoted } else { burned <= quoted }
@@ -145,10 +148,10 @@ pub fn Voyage.obey(edit self, order: Order) -> Bool {
   }
 
   is_obeyed = not @game.is_won() and match order {
-    :sweep(courses, depth) => @sweep(courses, depth)
-    :carry_on(courses, depth) => @sweep(courses, depth, may_carry_on: true)
-    :cut_short(courses, depth, carries_on, steps) =>
-      @sweep(courses, depth, may_carry_on: carries_on, most_steps: steps)
+    :sweep(courses, depth) => @sweep(TowOrder { ..TowOrder(courses, depth), may_carry_on: false })
+    :carry_on(courses, depth) => @sweep(TowOrder(courses, depth))
+    :cut_short(courses, depth, may_carry_on, steps) =>
+      @sweep(TowOrder { courses, depth, may_carry_on, most_steps: steps })
     :sail(ship, route) =>
       copy @game.harbor.ships.get(ship) is some(found) and @game.sail(found, route)
     :sail_laden(load, route) =>
@@ -174,24 +177,15 @@ pub fn Voyage.last_pass_depth(self) -> Meters? {
   if @has_just_sailed() { none } else { @game.wire_down()?.depth }
 }
 
-fn Voyage.sweep(
-  edit self,
-  courses: Courses,
-  depth: Meters,
-  may_carry_on: Bool = false,
-  most_steps: Size? = none,
-) -> Bool {
+fn Voyage.sweep(edit self, order: TowOrder) -> Bool {
   (chart, fuel) = (copy @game.survey.chart, @game.fuel)
-  start: Start = if may_carry_on { @game.start_for(courses.wires(), depth) } else { :setting }
-  planned = @game.plan(courses, start: start).steps
-  sweep = @game.sweep(courses, depth, may_carry_on: may_carry_on, most_steps: most_steps)
-    else return false
+  outcome = @game.sweep(order) else return false
   @reports.push(Report {
-    last_step: planned[if sweep.snag is none { sweep.steps.size - 1 } else { sweep.steps.size }],
+    sweep: outcome.sweep,
+    last_step: outcome.last_step,
     liters: fuel - @game.fuel,
     gained: grid.all_squares()
       .count(square => @game.survey.chart.depth(square) > chart.depth(square)),
-    sweep,
   })
 
   true
@@ -227,7 +221,7 @@ pub proof fn replay_finds_nothing_new(
       loaded.game.fuel,
       restart,
     )
-    prove whole == played.game.plan(courses, start: start).steps
+    prove whole == plan_from(played.game, courses, start).steps
     prove part.is_prefix_of(whole)
     sweep.part_finds_no_more(seabed, part, whole, depth)
     prove first.game.survey.sweeps == played.game.survey.sweeps + [sweep.run(seabed, whole, depth)]

@@ -1,5 +1,5 @@
 import ../rules/fixtures { points, square }
-import ../rules/game { Delivery, Game }
+import ../rules/game { Delivery, Game, TowOrder }
 import ../rules/ship { Load }
 import ../voyage { Voyage }
 import ./catalog { last_charter }
@@ -39,7 +39,7 @@ test "the first charter starts with L2 to R6 and M29 to Q33 proved to 12 m, and 
 test "the first charter's limit is 10 m, by the north tow and the north route" {
   var game = Game(first())
   tow = points([(3.5, 14.5), (14.0, 6.0), (21.0, 6.0), (30.5, 14.5)])
-  _ = game.sweep(:abreast(tow, 4), 10)
+  _ = game.sweep(TowOrder(:abreast(tow, 4), 10))
   route = points([(14.0, 6.5), (21.0, 6.5), (30.5, 14.5)])
   expect game.sail(copy game.harbor.ships[0], route, load: 10)
   expect game.fuel == 163 and game.delivery() == Delivery { load: 10, limit: 10 }
@@ -85,7 +85,7 @@ test "every charter can be won at its limit on half the tank, by the route that 
   expect game.fuel == 240 and game.survey.rocks().is_empty()
   expect grid.all_squares().count(it => game.survey.chart.depth(it) == 12) == 5 * 7 + 5 * 5
 
-  _ = game.sweep(plan_of(number).channel.courses(), limit)
+  _ = game.sweep(TowOrder(plan_of(number).channel.courses(), limit))
   expect game.sail(harbor.ships[0], route, load: limit) and game.fuel >= 120
   expect game.delivery() == Delivery { load: limit, limit } and game.stars() == 3
 }

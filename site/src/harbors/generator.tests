@@ -1,5 +1,5 @@
 import ../rules/fixtures
-import ../rules/game { Game }
+import ../rules/game { Game, TowOrder }
 import ./catalog { HarborNumber }
 
 // Plays as someone who knows where the channels are, and sweeps each from end to end.
@@ -9,8 +9,9 @@ fn expect_winnable(number: HarborNumber) {
   expect game.survey.rocks().is_empty()
   for channel in layout.lay_out(recipe, edit rng).channels {
     expect not game.sail(channel.ship, channel.middle())
-    expect game.plan(channel.courses()).limit is none
-    _ = game.sweep(channel.courses(), channel.ship.draft)
+    order = TowOrder(channel.courses(), channel.ship.draft)
+    expect game.plan(order).limit is none
+    _ = game.sweep(order)
     expect game.sail(channel.ship, channel.middle())
   }
 
@@ -25,7 +26,8 @@ test "every harbor can be won with fuel to spare" {
 test "a straight sweep from the anchorage to the berth snags, in each chosen harbor" {
   var game = Game(build(catalog.find(each(1..=6)).recipe))
   ship = copy game.harbor.ships[0]
-  expect game.sweep(:abreast([ship.anchorage, ship.berth], 4), ship.draft)?.snag is not none
+  expect game.sweep(TowOrder(:abreast([ship.anchorage, ship.berth], 4), ship.draft))?.sweep.snag
+    is not none
 }
 
 test "a ledge gets half a meter deeper with each square toward its gap, as the help says" {

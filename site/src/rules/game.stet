@@ -10,7 +10,7 @@ import ./survey { Survey }
 import ./sweep { Sweep }
 import ./tow { Start, Tow }
 import ./ways { Waters }
-import ./wire { Wire, fully_crosses }
+import ./wire { Step, Wire, fully_crosses }
 
 // `ship` is as the harbor lists her, and `load` is the draft that a charter's ship came in at.
 pub data Arrival { ship: Ship, load: Load?, route: List<Point>, passage: Passage }
@@ -123,38 +123,49 @@ pub fn Game.start_for(self, wires: [Wire], depth: Meters) -> Start {
   if depth == down.depth and first.is_near(down.wire) { :carrying_on } else { :setting }
 }
 
-pub fn Game.plan(self, courses: Courses, start: Start = :setting) -> Tow {
-  tow.plan(courses.wires(), @harbor.seabed.coast(), @fuel, start: start)
+// What the launches are told to do. Without `may_carry_on`, they set the wire afresh wherever it
+// lies. They stop after `most_steps`, even if they have the fuel for more.
+pub data TowOrder { courses: Courses, depth: Meters, may_carry_on: Bool, most_steps: Size? }
+
+// A tow that the player has plotted carries on if it can, and goes as far as it can.
+pub fn TowOrder.new(courses: Courses, depth: Meters) -> TowOrder {
+  TowOrder { courses, depth, may_carry_on: true, most_steps: none }
+}
+
+// How a tow would begin, and how far the land, the wire's length and the fuel would let it go.
+pub fn Game.plan(self, order: TowOrder) -> Tow {
+  wires = order.courses.wires()
+  start: Start = if order.may_carry_on { @start_for(wires, order.depth) } else { :setting }
+  tow.plan(wires, @harbor.seabed.coast(), @fuel, start: start)
 }
 
 // What's shown before a sweep is the same whatever lies under the water.
-pub proof fn plan_gives_no_rock_away(one: Game, other: Game, courses: Courses, start: Start) {
+pub proof fn plan_gives_no_rock_away(one: Game, other: Game, order: TowOrder) {
   spec has_same_land = every square: Square {
     (one.harbor.seabed.depth(square) == 0) == (other.harbor.seabed.depth(square) == 0)
   }
 
-  claim if has_same_land and one.fuel == other.fuel {
-    one.plan(courses, start: start) == other.plan(courses, start: start)
+  spec (ours, theirs) = (one.plan(order), other.plan(order))
+  claim if one.wire_down() == other.wire_down() { ours.start == theirs.start }
+  claim if has_same_land and one.fuel == other.fuel and ours.start == theirs.start {
+    ours == theirs
   }
 }
 
-// Gives none if the launches can't set out. They only burn fuel as far as a snag. Without
-// `may_carry_on`, they set the wire afresh wherever it lies. They stop after `most_steps`, even if
-// they have the fuel for more.
-pub fn Game.sweep(
-  edit self,
-  courses: Courses,
-  depth: Meters,
-  may_carry_on: Bool = true,
-  most_steps: Size? = none,
-) -> Sweep? {
-  spec begun = if may_carry_on {
+// `last_step` is the one that snagged, if any did.
+pub data Outcome { sweep: Sweep, last_step: Step }
+
+// Gives none if the launches can't set out. They only burn fuel as far as a snag.
+pub fn Game.sweep(edit self, order: TowOrder) -> Outcome? {
+  spec courses = order.courses
+  spec depth = order.depth
+  spec begun = if order.may_carry_on {
     (old self).start_for(courses.wires(), depth)
   } else {
     Start.setting
   }
 
-  claim match result {
+  claim match result?.sweep {
     some(made) => @survey.sweeps == old @survey.sweeps + [made]
       and made.depth == depth
       and @fuel == old @fuel - tow.price(made.steps, begun)
@@ -162,16 +173,18 @@ pub fn Game.sweep(
   }
 
   // It's the plan for these courses, run over this harbor's seabed.
-  spec planned =
-    tow.plan(courses.wires(), old @harbor.seabed.coast(), old @fuel, start: begun).up_to(most_steps)
+  spec planned = tow.plan(courses.wires(), old @harbor.seabed.coast(), old @fuel, start: begun)
+    .up_to(order.most_steps)
   claim (result is none) == planned.is_empty()
-  claim if result is some(made) { made == sweep.run(@harbor.seabed, planned, depth) }
+  claim if result?.sweep is some(made) { made == sweep.run(@harbor.seabed, planned, depth) }
 
   // So the launches make the courses' own steps from the start, and skip none.
-  claim if result is some(made) { made.steps.is_prefix_of(wire.steps_between(courses.wires())) }
+  claim if result?.sweep is some(made) {
+    made.steps.is_prefix_of(wire.steps_between(courses.wires()))
+  }
 
   // A clean pass leaves the wire where it ended, and a snag hauls it in.
-  claim if result is some(made) {
+  claim if result?.sweep is some(made) {
     if made.snag is none {
       made.steps.last() is some(last) and @wire_down() == WireDown { wire: last.to, depth }
     } else {
@@ -182,22 +195,22 @@ pub fn Game.sweep(
   // Carrying on or not, it proves only the squares that its own wire fully crosses.
   claim every square: Square {
     @survey.chart.depth(square) == old @survey.chart.depth(square)
-      or (result is some(made) and fully_crosses(made.steps, square))
+      or (result?.sweep is some(made) and fully_crosses(made.steps, square))
   }
 
   claim @arrivals == old @arrivals and identical(@harbor, old @harbor)
 
-  start: Start = if may_carry_on { @start_for(courses.wires(), depth) } else { :setting }
-  plan = @plan(courses, start: start)
-  steps = plan.up_to(most_steps)
+  plan = @plan(order)
+  steps = plan.up_to(order.most_steps)
   if steps.is_empty() { return none }
-  made = @survey.sweep(steps, depth)
+  made = @survey.sweep(steps, order.depth)
 
   // The whole plan was within the fuel, so the part that was made is too.
-  proof tow.stopping_early_costs_less(made.steps, plan.steps, start)
-  @fuel -= tow.cost(made.steps, start)
-  @starts.push(start)
-  made
+  proof tow.stopping_early_costs_less(made.steps, plan.steps, plan.start)
+  @fuel -= tow.cost(made.steps, plan.start)
+  @starts.push(plan.start)
+  last_step = steps[if made.snag is none { made.steps.size - 1 } else { made.steps.size }]
+  Outcome { sweep: made, last_step }
 }
 
 // The player's sweeps, without the harbor master's.

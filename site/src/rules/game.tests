@@ -6,7 +6,7 @@ fn direct() -> List<Point> { [collier().berth] }
 test "a ship comes in along a strip that's swept to her draft, and only once" {
   var game = Game(harbor_with([]))
   expect not game.sail(collier(), direct())
-  _ = game.sweep(straight(1.0, 17.0, 5.5, 3), 7)
+  _ = game.sweep(TowOrder(straight(1.0, 17.0, 5.5, 3), 7))
   expect game.fuel == 58 and game.stars() == 0
   expect game.sail(collier(), direct()) and game.is_won() and game.stars() == 3
   expect not game.sail(collier(), direct())
@@ -14,26 +14,26 @@ test "a ship comes in along a strip that's swept to her draft, and only once" {
 
 test "a strip that's a meter too shallow, or stops short of her bow, won't do" {
   var game = Game(harbor_with([]))
-  _ = game.sweep(straight(1.0, 17.0, 5.5, 3), 6)
-  _ = game.sweep(straight(1.0, 16.0, 5.5, 3), 7)
+  _ = game.sweep(TowOrder(straight(1.0, 17.0, 5.5, 3), 6))
+  _ = game.sweep(TowOrder(straight(1.0, 16.0, 5.5, 3), 7))
   expect not game.sail(collier(), direct())
 }
 
 test "a route has to end at the berth" {
   var game = Game(harbor_with([]))
-  _ = game.sweep(straight(1.0, 17.0, 5.5, 3), 7)
+  _ = game.sweep(TowOrder(straight(1.0, 17.0, 5.5, 3), 7))
   expect not game.sail(collier(), points([(12.0, 5.5)])) and not game.sail(collier(), [])
 }
 
 test "a snag saves the fuel for the rest of the tow" {
   var game = Game(harbor_with([("F7", 40)]))
-  expect game.sweep(straight(1.0, 17.0, 5.5, 3), 7)?.snag == square("F7")
+  expect game.sweep(TowOrder(straight(1.0, 17.0, 5.5, 3), 7))?.sweep.snag == square("F7")
   expect game.fuel == 100 - 10 - 11
 }
 
 test "launches that can't set out cost nothing" {
   var game = Game(harbor_with([("F2", 0)]))
-  expect game.sweep(straight(1.0, 17.0, 5.5, 3), 7) is none
+  expect game.sweep(TowOrder(straight(1.0, 17.0, 5.5, 3), 7)) is none
   expect game.fuel == 100 and game.own_sweeps().is_empty()
 }
 
@@ -50,9 +50,9 @@ fn wire_at(red: (F64, F64), green: (F64, F64)) -> Wire {
 
 test "a clean pass leaves the wire where the launches finished, even if they stopped short" {
   var game = Game(harbor_with([("F13", 0)]))
-  _ = game.sweep(straight(1.0, 6.0, 5.5, 3), 7)
+  _ = game.sweep(TowOrder(straight(1.0, 6.0, 5.5, 3), 7))
   expect game.wire_down() == WireDown { wire: wire_at((6.0, 4.0), (6.0, 7.0)), depth: 7 }
-  _ = game.sweep(straight(1.0, 17.0, 5.5, 3), 8)
+  _ = game.sweep(TowOrder(straight(1.0, 17.0, 5.5, 3), 8))
   expect game.wire_down() == WireDown { wire: wire_at((11.75, 4.0), (11.75, 7.0)), depth: 8 }
 }
 
@@ -60,23 +60,24 @@ test "the harbor master doesn't leave the wire down, and a snag hauls it in" {
   old_sweeps: List<(Courses, Meters)> = [(straight(1.0, 5.0, 5.5, 3), 7)]
   var game = Game(Harbor { ..harbor_with([("F12", 40)]), old_sweeps })
   expect game.wire_down() is none
-  _ = game.sweep(straight(5.0, 9.0, 5.5, 3), 7)
+  _ = game.sweep(TowOrder(straight(5.0, 9.0, 5.5, 3), 7))
   expect game.fuel == 100 - 18
-  _ = game.sweep(straight(9.0, 17.0, 5.5, 3), 7)
+  _ = game.sweep(TowOrder(straight(9.0, 17.0, 5.5, 3), 7))
   expect game.fuel == 100 - 18 - 5 and game.wire_down() is none
 }
 
 test "a tow that carries on and snags in its first step burns nothing, but hauls the wire in" {
   var game = Game(harbor_with([("F12", 40)]))
-  _ = game.sweep(straight(5.0, 9.0, 5.5, 3), 7)
-  expect game.sweep(straight(11.375, 17.0, 5.5, 3), 7)?.snag == square("F12")
+  _ = game.sweep(TowOrder(straight(5.0, 9.0, 5.5, 3), 7))
+  expect game.sweep(TowOrder(straight(11.375, 17.0, 5.5, 3), 7))?.sweep.snag == square("F12")
   expect game.fuel == 100 - 18 and game.wire_down() is none
 }
 
 test "a tow that can't set out, and a ship that comes in, leave the wire alone" {
   var game = Game(harbor_with([("K2", 0)]))
-  _ = game.sweep(straight(1.0, 17.0, 5.5, 3), 7)
-  expect game.sweep(straight(1.0, 17.0, 10.5, 3), 8) is none and game.sail(collier(), direct())
+  _ = game.sweep(TowOrder(straight(1.0, 17.0, 5.5, 3), 7))
+  expect game.sweep(TowOrder(straight(1.0, 17.0, 10.5, 3), 8)) is none
+    and game.sail(collier(), direct())
   expect game.wire_down() == WireDown { wire: wire_at((17.0, 4.0), (17.0, 7.0)), depth: 7 }
 }
 
@@ -95,16 +96,16 @@ test "a tow carries on at the same depth, if each launch is within three squares
   )
 
   var game = Game(harbor_with([]))
-  _ = game.sweep(straight(1.0, 9.0, 6.0, 4), 7)
+  _ = game.sweep(TowOrder(straight(1.0, 9.0, 6.0, 4), 7))
   (reds, greens) = (points([red, (red.0 + 5.0, red.1)]), points([green, (green.0 + 5.0, green.1)]))
-  _ = game.sweep(:separate(reds, greens), Meters(depth))
+  _ = game.sweep(TowOrder(:separate(reds, greens), Meters(depth)))
   expect game.fuel == 74 - liters and game.own_sweeps().size == 2
 }
 
 test "carrying on from the middle of a square doesn't prove it" {
   var game = Game(harbor_with([]))
-  _ = game.sweep(straight(1.0, 8.5, 5.5, 3), 7)
-  _ = game.sweep(straight(8.5, 17.0, 5.5, 3), 7)
+  _ = game.sweep(TowOrder(straight(1.0, 8.5, 5.5, 3), 7))
+  _ = game.sweep(TowOrder(straight(8.5, 17.0, 5.5, 3), 7))
   expect game.fuel == 58
   expect ["F8", "F9", "F10"].map(name => game.survey.chart.depth(square(name))) == [7, 0, 7]
 }
@@ -112,7 +113,7 @@ test "carrying on from the middle of a square doesn't prove it" {
 test "two stars take a fifth of the fuel, and three take two fifths" {
   for (fuel, stars) in [(42, 1), (51, 1), (52, 2), (68, 2), (69, 3)] {
     var game = Game(Harbor { ..harbor_with([]), fuel: u16(fuel) })
-    _ = game.sweep(straight(1.0, 17.0, 5.5, 3), 7)
+    _ = game.sweep(TowOrder(straight(1.0, 17.0, 5.5, 3), 7))
     expect game.sail(collier(), direct()) and game.stars() == stars
   }
 }
@@ -121,7 +122,7 @@ test "two stars take a fifth of the fuel, and three take two fifths" {
 fn swept_charter(depth: Meters, fuel: u16 = 100) -> Game {
   charter = Charter { best_route: direct() }
   var game = Game(Harbor { ..harbor_with([("F16", 104)]), fuel, charter })
-  _ = game.sweep(straight(1.0, 17.0, 5.5, 3), depth)
+  _ = game.sweep(TowOrder(straight(1.0, 17.0, 5.5, 3), depth))
   game
 }
 
@@ -143,6 +144,6 @@ test "a charter's ship needs a load, and a route that's proved to it" {
 test "no other ship can be given a load, even if it's her own draft" {
   depth = each(Load(6), Load(7))
   var game = Game(harbor_with([]))
-  _ = game.sweep(straight(1.0, 17.0, 5.5, 3), depth)
+  _ = game.sweep(TowOrder(straight(1.0, 17.0, 5.5, 3), depth))
   expect not game.sail(collier(), direct(), load: depth)
 }

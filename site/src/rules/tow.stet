@@ -18,7 +18,7 @@ pub fn Start.liters(self) -> Int {
 pub type Limit = land | wire_length | fuel
 
 // `limit` says why the tow is shorter than what was plotted, if it is.
-pub data Tow { steps: List<Step>, limit: Limit? }
+pub data Tow { start: Start, steps: List<Step>, limit: Limit? }
 
 // Its first steps, or all of them if there's no `most`.
 pub fn Tow.up_to(self, most: Size?) -> [Step] {
@@ -30,6 +30,7 @@ pub fn Tow.up_to(self, most: Size?) -> [Step] {
 
 pub fn plan(wires: [Wire], coast: Coast, fuel: Int, start: Start = :setting) -> Tow {
   spec plotted = wire.steps_between(wires)
+  claim result.start == start
   claim result.steps.is_empty() or price(result.steps, start) <= fuel
   claim every step in result.steps { step.from.fits() and step.to.fits() }
   claim every step in result.steps {
@@ -54,17 +55,20 @@ pub fn plan(wires: [Wire], coast: Coast, fuel: Int, start: Start = :setting) -> 
   for step in wire.steps_between(wires) {
     invariant run == steps.sum(distance_run)
 
-    if not step.from.fits() or not step.to.fits() { return Tow { steps, limit: :wire_length } }
+    if not step.from.fits() or not step.to.fits() {
+      return Tow { start, steps, limit: :wire_length }
+    }
+
     if not is_afloat(step.from, coast) or not is_afloat(step.to, coast) {
-      return Tow { steps, limit: :land }
+      return Tow { start, steps, limit: :land }
     }
 
     run += distance_run(step)
-    if liters_for(run, start) > fuel { return Tow { steps, limit: :fuel } }
+    if liters_for(run, start) > fuel { return Tow { start, steps, limit: :fuel } }
     steps.push(step)
   }
 
-  Tow { steps, limit: none }
+  Tow { start, steps, limit: none }
 }
 
 // A tow that wasn't stopped by its fuel goes as far as any other along the same line.

@@ -9,7 +9,8 @@ test "a tow costs ten liters, and one for each square that each launch runs" {
 test "a tow ends where the fuel does" {
   tow = plan(eastward(1, 1, 8, 4), seabed_with([]).coast(), 16)
   expect tow.limit == :fuel and tow.steps.size == 12
-  expect plan(eastward(1, 1, 8, 4), seabed_with([]).coast(), 10) == Tow { steps: [], limit: :fuel }
+  expect plan(eastward(1, 1, 8, 4), seabed_with([]).coast(), 10)
+    == Tow { start: :setting, steps: [], limit: :fuel }
 }
 
 test "a tow that carries on pays only for its run, so the same fuel takes it further" {
@@ -31,7 +32,7 @@ test "a tow ends before the chart's edge" {
 test "the wire reaches across eight squares and no more" {
   expect plan(eastward(1, 1, 3, 9), seabed_with([]).coast(), 99).limit is none
   expect plan(eastward(1, 1, 3, 10), seabed_with([]).coast(), 99)
-    == Tow { steps: [], limit: :wire_length }
+    == Tow { start: :setting, steps: [], limit: :wire_length }
 }
 
 test "a plan gives no hidden rock away" {
