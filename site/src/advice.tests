@@ -5,7 +5,7 @@ import ./player {
 }
 import ./rules/fixtures { straight }
 import ./rules/seabed { Meters }
-import ./voyage { Order }
+import ./orders { Order }
 import ./saves { save_text, store, written }
 
 with test_tabs

@@ -1,11 +1,12 @@
 // The game that's being played, and the order that's being carried out on the screen.
 import storage
 import ./harbors/catalog { GameNumber }
+import ./orders { Order }
 import ./progress { Progress, from_text, to_text }
 import ./sailing { Sailing }
 import ./sound { Cue }
 import ./towing { Towing }
-import ./voyage { Order, Voyage }
+import ./voyage { Voyage }
 
 pub type Show = tow(Towing) | passage(Sailing)
 
@@ -75,11 +76,9 @@ pub fn give(order: Order) -> Bool {
   }
 
   @seen.push(order)
-  @show = match order {
-    :sweep(_, _) | :carry_on(_, _) | :cut_short(_, _, _, _) =>
-      :tow(Towing(next.reports[next.reports.size - 1]))
-    :sail(_, _) | :sail_laden(_, _) =>
-      :passage(Sailing(next.game.arrivals[next.game.arrivals.size - 1]))
+  @show = match order.errand() {
+    :tow(_) => :tow(Towing(next.reports[next.reports.size - 1]))
+    :passage(_, _, _) => :passage(Sailing(next.game.arrivals[next.game.arrivals.size - 1]))
   }
 
   @seconds = 0.0

@@ -2,7 +2,8 @@
 // chart only ever comes from the rules.
 import json { Json, RawJson }
 import ./harbors/catalog { CharterNumber, GameNumber, HarborNumber, first_charter, last_charter }
-import ./voyage { Order, Voyage }
+import ./orders { Order }
+import ./voyage { Voyage }
 
 type Stars = Int where 0 <= it <= 3
 

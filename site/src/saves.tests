@@ -1,7 +1,7 @@
 // Helpers for putting a save in the browser, and reading it back.
 import json
 import test_tabs { BrowserTab }
-import ./voyage { Order }
+import ./orders { Order }
 
 const games_key = "sweep-the-harbor"
 

@@ -1,30 +1,16 @@
 // A game, along with the orders that led to it and a report on each sweep.
-import json { Json }
 import ./harbors/catalog { GameNumber }
 import ./harbors/charters
 import ./harbors/generator
+import ./orders { Order }
 import ./rules/courses { Courses }
 import ./rules/game { Arrival, Game, TowOrder }
-import ./rules/grid { Point, Square }
+import ./rules/grid { Square }
 import ./rules/seabed { Meters }
-import ./rules/ship { Load }
 import ./rules/survey { Survey }
 import ./rules/sweep { Sweep }
 import ./rules/tow { Start, Tow }
 import ./rules/wire { Step }
-
-// `ship` is a position in the harbor's list of ships. A charter's one ship comes in by
-// `sail_laden`. A `sweep` always pays to set the wire, as it did when earlier versions saved it, so
-// a tow that carries on is a `carry_on`. One that hadn't the fuel to finish is a `cut_short`, with
-// the number of `steps` that it had fuel for, since there may be more fuel when it's loaded.
-pub type Order =
-  | sweep(courses: Courses, depth: Meters)
-  | sail(ship: Int, route: List<Point>)
-  | sail_laden(load: Load, route: List<Point>)
-  | carry_on(courses: Courses, depth: Meters)
-  | cut_short(courses: Courses, depth: Meters, carries_on: Bool, steps: Size)
-
-pub Order is Json
 
 // `last_step` is the one that snagged, if any did. `gained` counts the squares that are now proved
 // deeper than they were.
@@ -50,58 +36,49 @@ pub fn Voyage.new(number: GameNumber, orders: [Order] = []) -> Voyage {
   voyage
 }
 
-// The order for a tow that the player has plotted.
+// The order for a tow that the player has plotted. It records how the tow begins, and where the
+// fuel stops it, so that it does no more when it's loaded.
 pub fn Voyage.tow_order(self, courses: Courses, depth: Meters) -> Order {
-  spec carries_on = @game.start_for(courses.wires(), depth) == :carrying_on
-  spec planned = plan_from(@game, courses, @game.start_for(courses.wires(), depth))
-  claim result
-    == if planned.limit == :fuel {
-      Order.cut_short(courses, depth, carries_on, planned.steps.size)
-    } else if carries_on {
-      Order.carry_on(courses, depth)
-    } else {
-      Order.sweep(courses, depth)
-    }
+  spec start = @game.start_for(courses.wires(), depth)
+  spec planned = plan_from(@game, courses, start)
+  claim result.errand() is :tow(ordered)
+    and ordered.courses == courses
+    and ordered.depth == depth
+    and ordered.may_carry_on == (start == :carrying_on)
+    and ordered.most_steps == if planned.limit == :fuel { some(planned.steps.size) } else { none }
 
   plan = @game.plan(TowOrder(courses, depth))
-  if plan.limit == :fuel {
-    return :cut_short(courses, depth, plan.start == :carrying_on, plan.steps.size)
-  }
-
-  match plan.start {
-    :setting => :sweep(courses, depth)
-    :carrying_on => :carry_on(courses, depth)
-  }
-}
-
-// How an order's tow would begin in this game.
-spec fn start_ordered(game: Game, order: Order) -> Start {
-  match order {
-    :carry_on(courses, depth) | :cut_short(courses, depth, true, _) =>
-      game.start_for(courses.wires(), depth)
-    else => :setting
-  }
+  Order.for_tow(TowOrder {
+    courses,
+    depth,
+    may_carry_on: plan.start == :carrying_on,
+    most_steps: if plan.limit == :fuel { plan.steps.size } else { none },
+  })
 }
 
 spec fn plan_from(game: Game, courses: Courses, start: Start) -> Tow {
   tow.plan(courses.wires(), game.harbor.seabed.coast(), game.fuel, start: start)
 }
 
-// The steps that it would make, if no rock stopped it.
-spec fn steps_ordered(game: Game, order: Order) -> [Step] {
-  start = start_ordered(game, order)
-  match order {
-    :sweep(courses, _) | :carry_on(courses, _) => plan_from(game, courses, start).steps
-    :cut_short(courses, _, _, steps) => plan_from(game, courses, start).up_to(steps)
-    else => []
+// How a tow would begin in this game.
+spec fn start_ordered(game: Game, ordered: TowOrder) -> Start {
+  if ordered.may_carry_on {
+    game.start_for(ordered.courses.wires(), ordered.depth)
+  } else {
+    :setting
   }
 }
 
+// The steps that it would make, if no rock stopped it.
+spec fn steps_ordered(game: Game, ordered: TowOrder) -> [Step] {
+  plan_from(game, ordered.courses, start_ordered(game, ordered)).up_to(ordered.most_steps)
+}
+
 // Whether the one game is the other after this tow has been made and paid for.
-spec fn is_towed(after: Game, before: Game, order: Order, depth: Meters) -> Bool {
-  made = sweep.run(before.harbor.seabed, steps_ordered(before, order), depth)
+spec fn is_towed(after: Game, before: Game, ordered: TowOrder) -> Bool {
+  made = sweep.run(before.harbor.seabed, steps_ordered(before, ordered), ordered.depth)
   after.survey.sweeps == before.survey.sweeps + [made]
-    and after.fuel == before.fuel - tow.price(made.steps, start_ordered(before, order))
+    and after.fuel == before.fuel - tow.price(made.steps, start_ordered(before, ordered))
 }
 
 pub fn Voyage.obey(edit self, order: Order) -> Bool {
@@ -115,13 +92,9 @@ pub fn Voyage.obey(edit self, order: Order) -> Bool {
   // The order that's saved is the very one that was carried out.
   spec before = old @game
   claim if result {
-    match order {
-      :sweep(_, depth) | :carry_on(_, depth) | :cut_short(_, depth, _, _) =>
-        is_towed(@game, before, order, depth)
-      :sail(index, route) => before.harbor.ships.get(index) is some(ship)
-        and @game.arrivals
-          == before.arrivals + [Arrival { ship, load: none, route, passage: ship.passage(route) }]
-      :sail_laden(load, route) => before.harbor.ships.first() is some(ship)
+    match order.errand() {
+      :tow(ordered) => is_towed(@game, before, ordered)
+      :passage(index, load, route) => before.harbor.ships.get(index) is some(ship)
         and @game.arrivals
           == before.arrivals
             + [Arrival { ship, load, route, passage: ship.laden(load).passage(route) }]
@@ -130,12 +103,10 @@ pub fn Voyage.obey(edit self, order: Order) -> Bool {
 
   // A plotted tow's price is just what a clean pass burns, and a snag never burns more.
   claim if result
-      and order is :sweep(courses, depth)
-        | :carry_on(courses, depth)
-        | :cut_short(courses, depth, _, _)
-      and order == (old self).tow_order(courses, depth) {
-    start = before.start_for(courses.wires(), depth)
-    quoted = tow.price(plan_from(before, courses, start).steps, start)
+      and order.errand() is :tow(ordered)
+      and order == (old self).tow_order(ordered.courses, ordered.depth) {
+    start = before.start_for(ordered.courses.wires(), ordered.depth)
+    quoted = tow.price(plan_from(before, ordered.courses, start).steps, start)
     burned = before.fuel - @game.fuel
     @game.survey.sweeps.last() is some(made)
       and if made.snag is none { burned == quoted } else { burned <= quoted }
@@ -143,19 +114,14 @@ pub fn Voyage.obey(edit self, order: Order) -> Bool {
 
   // A tow that can set out is never refused before the harbor is won. That goes even for one that
   // can no longer carry on, because an earlier order was left out.
-  claim if order is :sweep(_, _) | :carry_on(_, _) | :cut_short(_, _, _, _) {
-    result == (not before.is_won() and not steps_ordered(before, order).is_empty())
+  claim if order.errand() is :tow(ordered) {
+    result == (not before.is_won() and not steps_ordered(before, ordered).is_empty())
   }
 
-  is_obeyed = not @game.is_won() and match order {
-    :sweep(courses, depth) => @sweep(TowOrder { ..TowOrder(courses, depth), may_carry_on: false })
-    :carry_on(courses, depth) => @sweep(TowOrder(courses, depth))
-    :cut_short(courses, depth, may_carry_on, steps) =>
-      @sweep(TowOrder { courses, depth, may_carry_on, most_steps: steps })
-    :sail(ship, route) =>
-      copy @game.harbor.ships.get(ship) is some(found) and @game.sail(found, route)
-    :sail_laden(load, route) =>
-      copy @game.harbor.ships.first() is some(found) and @game.sail(found, route, load: load)
+  is_obeyed = not @game.is_won() and match order.errand() {
+    :tow(ordered) => @sweep(ordered)
+    :passage(ship, load, route) =>
+      copy @game.harbor.ships.get(ship) is some(found) and @game.sail(found, route, load: load)
   }
 
   if is_obeyed { @orders.push(order) }
@@ -168,9 +134,7 @@ pub fn Voyage.after(self, order: Order) -> Voyage? {
   if next.obey(order) { next } else { none }
 }
 
-pub fn Voyage.has_just_sailed(self) -> Bool {
-  @orders.last() is some(:sail(_, _) | :sail_laden(_, _))
-}
+pub fn Voyage.has_just_sailed(self) -> Bool { @orders.last()?.errand() is some(:passage(_, _, _)) }
 
 // The depth of the last order, if that was a clean pass.
 pub fn Voyage.last_pass_depth(self) -> Meters? {
@@ -204,14 +168,17 @@ pub proof fn replay_finds_nothing_new(
 
   spec order = played.tow_order(courses, depth)
   claim if played.after(order) is some(first) and loaded.after(order) is some(again) {
-    steps_ordered(loaded.game, order).is_prefix_of(steps_ordered(played.game, order))
+    order.errand() is :tow(ordered)
+      and steps_ordered(loaded.game, ordered).is_prefix_of(steps_ordered(played.game, ordered))
       and adds_nothing_to(first.game.survey, loaded.game.survey, again.game.survey)
   }
 
-  if played.after(order) is some(first) and loaded.after(order) is some(again) {
-    (whole, part) = (steps_ordered(played.game, order), steps_ordered(loaded.game, order))
+  if order.errand() is :tow(ordered)
+      and played.after(order) is some(first)
+      and loaded.after(order) is some(again) {
+    (whole, part) = (steps_ordered(played.game, ordered), steps_ordered(loaded.game, ordered))
     seabed = played.game.harbor.seabed
-    (start, restart) = (start_ordered(played.game, order), start_ordered(loaded.game, order))
+    (start, restart) = (start_ordered(played.game, ordered), start_ordered(loaded.game, ordered))
     prove start == played.game.start_for(courses.wires(), depth)
     tow.only_fuel_holds_back(
       courses.wires(),

@@ -1,3 +1,4 @@
+import ./rules/grid { Point }
 import ./rules/hull
 import ./rules/fixtures { points, square, straight }
 
