@@ -95,8 +95,10 @@ pub fn Progress.open(edit self, number: GameNumber) {
   claim @last_opened() == number
   claim identical(self, Progress { ..old self, harbor: @harbor, charter: @charter })
 
-  @charter = CharterNumber.of(number)
-  if HarborNumber.of(number) is some(harbor) { @harbor = harbor }
+  match catalog.kind_of(number) {
+    :harbor(harbor) => (@harbor, @charter) = (harbor, none)
+    :charter(charter) => @charter = charter
+  }
 }
 
 pub fn Progress.orders_in(self, number: GameNumber) -> List<Order> { @orders.get(number) else [] }
@@ -170,7 +172,7 @@ pub fn Progress.start_over(edit self, number: GameNumber) {
       == (old @is_capped(other) or (other == number and number > catalog.harbor_count))
   }
 
-  if number >= first_charter {
+  if catalog.kind_of(number) is :charter(_) {
     var numbers = @started_over else Set<Int>()
     numbers.add(number)
     @started_over = numbers

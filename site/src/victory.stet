@@ -1,14 +1,14 @@
 // The card that takes the place of the controls once every ship is in.
-import ./harbors/catalog { CharterNumber, GameNumber }
+import ./harbors/catalog { GameNumber }
 import ./play
 import ./words
 
 pub view Victory() {
   live sweeps = play.voyage.reports.size.with_noun("sweep", "sweeps")
   live rocks = play.game.survey.rocks().size.with_noun("rock", "rocks")
-  live next: GameNumber = match CharterNumber.of(play.voyage.number) {
-    some(charter) => play.progress.next_charter(charter)
-    none => play.progress.first_unwon(play.voyage.number % catalog.harbor_count + 1)
+  live next: GameNumber = match catalog.kind_of(play.voyage.number) {
+    :charter(charter) => play.progress.next_charter(charter)
+    :harbor(harbor) => play.progress.first_unwon(harbor % catalog.harbor_count + 1)
   }
 
   <section class="victory" aria-label="Result">

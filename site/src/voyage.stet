@@ -25,10 +25,9 @@ pub type Voyage {
 
 // Any order that the rules refuse is left out.
 pub fn Voyage.new(number: GameNumber, orders: [Order] = []) -> Voyage {
-  harbor = if number <= catalog.harbor_count {
-    generator.build(catalog.find(number).recipe)
-  } else {
-    charters.build(number)
+  harbor = match catalog.kind_of(number) {
+    :harbor(harbor_number) => generator.build(catalog.find(harbor_number).recipe)
+    :charter(charter_number) => charters.build(charter_number)
   }
 
   var voyage = Voyage { number, game: Game(harbor) }

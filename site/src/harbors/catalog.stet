@@ -15,6 +15,17 @@ pub type CharterNumber = Int where first_charter <= it <= last_charter
 // A harbor's number or a charter's.
 pub type GameNumber = Int where 1 <= it <= last_charter
 
+pub type Kind = harbor(HarborNumber) | charter(CharterNumber)
+
+pub fn kind_of(number: GameNumber) -> Kind {
+  claim match result {
+    :harbor(harbor) => harbor == number
+    :charter(charter) => charter == number
+  }
+
+  if number < first_charter { :harbor(number) } else { :charter(number) }
+}
+
 pub data Entry { name: Text, blurb: Text, recipe: Recipe }
 
 pub const chosen: List<Entry> = [
@@ -107,9 +118,15 @@ const ports: List<Text> = [
   "Lerwick",
 ]
 
-// Each cargo goes to each port once.
 pub fn name(number: GameNumber) -> Text {
-  if number <= harbor_count { return find(number).name }
+  match kind_of(number) {
+    :harbor(harbor) => find(harbor).name
+    :charter(charter) => charter_name(charter)
+  }
+}
+
+// Each cargo goes to each port once.
+fn charter_name(number: CharterNumber) -> Text {
   at = number - first_charter
   "{cargoes[at % 10]} for {ports[(at + at / 10) % 10]}"
 }
