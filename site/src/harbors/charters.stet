@@ -9,13 +9,13 @@ import ../rules/ship { Ship, heaviest_load, lightest_load }
 import ./catalog { CharterNumber, first_charter }
 import ./generator { block_round }
 import ./layout { Channel, Vessel, place_of, point_at }
-import ./ledges { Gap, Ledge, gap_rows }
+import ./charter_ledges { Gap, CharterLedge, gap_rows }
 
 // In decimeters. Open water is at least this deep, which is deeper than any gap.
 const open_water = 131
 
 // The channel goes through the deeper gap of each ledge.
-data Plan { ledges: List<Ledge>, channel: Channel }
+data Plan { ledges: List<CharterLedge>, channel: Channel }
 
 // She has Northern Star's outline, and is listed at her lightest.
 fn ship_between(anchorage: Vector, berth: Vector) -> Ship {
@@ -26,7 +26,11 @@ fn first_plan() -> Plan {
   berth = vector(30.5, 14.5)
   Plan {
     ledges: [
-      Ledge { column: 17, deep: Gap { top: 4, depth: 104 }, shallow: Gap { top: 17, depth: 84 } },
+      CharterLedge {
+        column: 17,
+        deep: Gap { top: 4, depth: 104 },
+        shallow: Gap { top: 17, depth: 84 },
+      },
     ],
     channel: Channel {
       ship: ship_between(vector(3.5, 14.5), berth),
@@ -78,10 +82,10 @@ fn random_plan(edit dice: Dice) -> Plan {
   limit = dice.hidden.between(8, heaviest_load)
   loop {
     tightest = columns[dice.hidden.below(columns.size)]
-    var found = List<Ledge>()
+    var found = List<CharterLedge>()
     for column in columns {
       load = if column == tightest { limit } else { dice.hidden.between(limit, heaviest_load) }
-      found.push(Ledge.random(column, load, edit dice.hidden))
+      found.push(CharterLedge.random(column, load, edit dice.hidden))
     }
 
     plan = Plan { channel: channel_through(found, ship), ledges: found }
@@ -97,7 +101,7 @@ const longest_course = 50.0 * F64(grid.side)
 fn Plan.course(self) -> List<Point> { [@channel.ship.anchorage] + @channel.waypoints }
 
 // The wire has to be square to a ledge as it goes through, since the gap is no wider than it is.
-fn channel_through(crossed: [Ledge], ship: Ship) -> Channel {
+fn channel_through(crossed: [CharterLedge], ship: Ship) -> Channel {
   gates = crossed.flat_map(ledge => {
     middle = vector(F64(ledge.column) + 0.5, F64(ledge.deep.top + gap_rows / 2))
     [point_at(middle - vector(2.0, 0.0)), point_at(middle + vector(2.0, 0.0))]

@@ -11,11 +11,11 @@ pub data Vessel { name: Text, draft: Meters }
 // The fleet is listed deepest first. Each of the `ledges` runs from shore to shore and has one gap.
 pub data Recipe { seed: Int, fleet: List<Vessel>, ledges: Int, pinnacles: Int, islets: Int }
 
-// A ledge runs roughly north and south through its gap. `lean` is how far east it goes for each
-// square south.
-pub data Ledge { gap: Vector, lean: F64 }
+// A harbor's ledge runs roughly north and south through its one gap. `lean` is how far east it goes
+// for each square south.
+pub data HarborLedge { gap: Vector, lean: F64 }
 
-pub fn Ledge.x_at(self, y: F64) -> F64 {
+pub fn HarborLedge.x_at(self, y: F64) -> F64 {
   @gap.x + @lean * (y - @gap.y) + 0.8 * ((y - @gap.y) / 2.5).sin()
 }
 
@@ -30,7 +30,7 @@ pub fn Channel.courses(self) -> Courses { :abreast([@ship.anchorage] + @waypoint
 // The middle of the strip that such a sweep covers, which rounds off the corners at the waypoints.
 pub fn Channel.middle(self) -> List<Point> { @courses().wires().map(wire => wire.middle()) }
 
-pub data Layout { roads: Vector, ledges: List<Ledge>, channels: List<Channel> }
+pub data Layout { roads: Vector, ledges: List<HarborLedge>, channels: List<Channel> }
 
 pub fn point_at(place: Vector) -> Point { line.nearest_point(place * F64(grid.side)) }
 pub fn place_of(point: Point) -> Vector { line.vector_of(point) / F64(grid.side) }
@@ -58,15 +58,15 @@ pub fn lay_out(recipe: Recipe, edit rng: Rng) -> Layout {
 
 // Each gap is well to one side of the last, so that no straight line gets through. Where the
 // ledges are close together it's less far, or a long ship couldn't make the bends.
-fn place_ledges(count: Int, start_y: F64, edit rng: Rng) -> List<Ledge> {
+fn place_ledges(count: Int, start_y: F64, edit rng: Rng) -> List<HarborLedge> {
   spacing = 21.0 / F64(count)
-  var ledges = List<Ledge>(), y = start_y
+  var ledges = List<HarborLedge>(), y = start_y
   for at in 0..count {
     shift = min(3.5 + 2.5 * rng.float(), 0.55 * spacing)
     goes_south = y - shift < 6.0 or (y + shift < 18.0 and rng.chance(0.5))
     y += if goes_south { shift } else { -shift }
     x = 6.5 + spacing * (F64(at) + 0.5)
-    ledges.push(Ledge { gap: vector(x, y), lean: 0.3 * (rng.float() - 0.5) })
+    ledges.push(HarborLedge { gap: vector(x, y), lean: 0.3 * (rng.float() - 0.5) })
   }
 
   ledges

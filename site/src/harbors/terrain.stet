@@ -5,7 +5,7 @@ import shading
 import ../rules/grid { Square }
 import ../rules/line { Vector, vector }
 import ../rules/seabed { Peak, Seabed }
-import ./layout { Channel, Layout, Ledge, Recipe, place_of }
+import ./layout { Channel, Layout, HarborLedge, Recipe, place_of }
 
 // A ledge rises by this much for each square from its gap, which tells the player where to look.
 const ledge_slope = 0.5
@@ -125,7 +125,7 @@ fn Terrain.depth(self, place: Vector) -> F64 {
   depth
 }
 
-fn Terrain.ledge_depth(self, ledge: Ledge, place: Vector) -> F64 {
+fn Terrain.ledge_depth(self, ledge: HarborLedge, place: Vector) -> F64 {
   from_gap = (place.y - ledge.gap.y).abs() - channel_reach
   crest = max(@deepest_draft() - ledge_slope * from_gap, 1.0)
   from_crest = (place.x - ledge.x_at(place.y)).abs()
