@@ -32,7 +32,9 @@ pub Progress is Json {
   skip unreadable
 }
 
-// The same layout, with each order left as text so that it can be read by itself.
+// The same layout, with each order left as text so that it can be read by itself. A field that's
+// added to Progress has to be added here too, and a test fails until it is. All but the orders pass
+// between the two as JSON.
 data Save is Json {
   harbor: HarborNumber = 1,
   charter: CharterNumber? = none,
@@ -50,13 +52,7 @@ pub fn from_text(text: Str) -> Progress? {
 // Gives none if the damage isn't just in some of the orders.
 fn salvage(text: Str) -> Progress? {
   save = try json.try_decode<Save>(text)
-  var progress = Progress {
-    harbor: save.harbor,
-    charter: save.charter,
-    best_stars: save.best_stars,
-    started_over: save.started_over,
-  }
-
+  var progress = try json.try_decode<Progress>(json.encode(Save { ..save, orders: Map() }))
   for number, saved in save.orders {
     progress.orders[number] = []
     for at, raw in saved {
@@ -71,13 +67,13 @@ fn salvage(text: Str) -> Progress? {
 }
 
 pub fn to_text(progress: Progress) -> Text {
-  var save = Save {
-    harbor: progress.harbor,
-    charter: progress.charter,
-    best_stars: progress.best_stars,
-    started_over: progress.started_over,
-  }
+  if progress.unreadable.is_empty() { json.encode(progress) } else { with_unreadable(progress) }
+}
 
+// The text of a save, with each unreadable order back in its place.
+fn with_unreadable(progress: Progress) -> Text {
+  var save = json.try_decode<Save>(json.encode(Progress { ..progress, orders: Map() }))
+    else panic("a Save has the layout of a Progress")
   for number, orders in progress.orders {
     var saved = orders.map(order => json.encode_raw(order))
     for unread in progress.unreadable.get(number) else [] { saved.insert(unread.at, unread.raw) }

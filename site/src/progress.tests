@@ -95,15 +95,12 @@ test "any game is the same after it has been saved and loaded" (number: GameNumb
 }
 
 test "a save with no damage is written and read in the layout that saved/ records" (
-  harbor: HarborNumber,
-  charter: CharterNumber?,
-  orders: Map<Int, List<Order>>,
-  best_stars: Map<Int, Stars>,
-  started_over: Set<Int>?,
+  drawn: Progress,
 ) {
-  recorded = Progress { harbor, charter, orders, best_stars, started_over }
+  recorded = Progress { ..drawn, unreadable: Map() }
   text = json.encode(recorded)
-  expect from_text(text) == recorded and salvage(text) == recorded and to_text(recorded) == text
+  expect from_text(text) == recorded and salvage(text) == recorded
+  expect to_text(recorded) == text and with_unreadable(recorded) == text
 }
 
 test "a charter's number isn't saved where an earlier version looks for a harbor's" {
