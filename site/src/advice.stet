@@ -15,6 +15,7 @@ data Advice { headline: Text, detail: Text, tone: Tone = :plain }
 live name = plotter.ship.name
 live is_linked = outlook.is_linked(play.game.survey.chart, plotter.ship.laden(plotter.load))
 live linked_load = outlook.linked_load(play.game, plotter.ship)
+live budget = outlook.budget(play.game)
 live is_lost = outlook.is_lost(play.game)
 
 pub view AdviceLine() {
@@ -55,7 +56,7 @@ fn current_advice() -> Advice {
 
   if @is_lost { return on_loss() }
   if plotter.job == :piloting { return on_route() }
-  if outlook.is_out_of_fuel(play.game) {
+  if @budget is :out_of_fuel {
     if @linked_load is some(load) { return on_linked_load(load) }
     return warning("Out of fuel.", "Pilot {@name} in over what you’ve proved, or start over.")
   }
@@ -65,7 +66,7 @@ fn current_advice() -> Advice {
 
 fn on_loss() -> Advice {
   next = "The channel isn’t finished, so start this {words.kind(play.game.harbor)} over or choose another."
-  if outlook.is_out_of_fuel(play.game) { return warning("Out of fuel.", next) }
+  if @budget is :out_of_fuel { return warning("Out of fuel.", next) }
 
   // The wire is down and can still be towed, but it's too shallow.
   warning("Out of fuel for setting the wire.", "The game is lost. {next}")
@@ -73,7 +74,7 @@ fn on_loss() -> Advice {
 
 // Offers a tow as another way out, if the player can pay for its depth.
 fn or_tow(first: Str, tow: Str, depth: Int) -> Text {
-  if outlook.can_pay_for(play.game, depth) { "{first}, or {tow}." } else { "{first}." }
+  if @budget.pays_for(depth) { "{first}, or {tow}." } else { "{first}." }
 }
 
 fn on_route() -> Advice {
@@ -131,7 +132,7 @@ fn on_courses() -> Advice {
   if outlook.hazard_ahead(play.game, steps, depth) is some(hazard) {
     return warning(
       "The wire would catch the {words.hazard(hazard, play.game.harbor.seabed)}.",
-      if outlook.can_set_wire(play.game) {
+      if @budget is :any_tow {
         "Steer round it, or set the wire shallower."
       } else {
         "Steer round it."
@@ -203,7 +204,7 @@ fn reaches_buoy(load: Load) -> Text { "Proved water reaches her buoy at {load} m
 
 // The player may go on for a deeper way, so a snag is still news.
 fn on_linked_load(load: Load) -> Advice {
-  next = if outlook.is_out_of_fuel(play.game) {
+  next = if @budget is :out_of_fuel {
     "There’s no fuel for another tow, so load her and pilot her in."
   } else if load == heaviest_load {
     "That’s her full load, so load her and pilot her in."

@@ -47,33 +47,36 @@ pub proof fn linked_load_is_really_there(game: Game, ship: Ship) {
 // The shortest useful tow takes each launch one square.
 const shortest_run = 2
 
-pub fn is_out_of_fuel(game: Game) -> Bool {
-  claim result == (game.fuel < if game.wire_down() is none { 12 } else { 2 })
+// The tows that there's fuel for: any, just one that carries on with the wire that's down, or none.
+pub type Budget = any_tow | only_carrying_on(depth: Meters) | out_of_fuel
 
-  cheapest: Start = if game.wire_down() is none { :setting } else { :carrying_on }
-  game.fuel < cheapest.liters() + shortest_run
-}
+pub fn budget(game: Game) -> Budget {
+  claim (result is :any_tow) == (game.fuel >= 12)
+  claim (result is :out_of_fuel) == (game.fuel < if game.wire_down() is none { 12 } else { 2 })
+  claim every depth: Int { result.pays_for(depth) == can_pay_for(game, depth) }
 
-pub fn can_set_wire(game: Game) -> Bool {
-  claim result == (game.fuel >= 12)
-
-  game.fuel >= Start.setting.liters() + shortest_run
+  if game.fuel >= Start.setting.liters() + shortest_run { return :any_tow }
+  down = game.wire_down() else return :out_of_fuel
+  if game.fuel >= shortest_run { :only_carrying_on(down.depth) } else { :out_of_fuel }
 }
 
 // Whether there's the fuel for a tow that's at least this deep.
-pub fn can_pay_for(game: Game, depth: Int) -> Bool {
-  claim result
-    == (game.fuel >= 12
-      or (game.fuel >= 2 and game.wire_down() is some(down) and down.depth >= depth))
+pub fn Budget.pays_for(self, depth: Int) -> Bool {
+  match self {
+    :any_tow => true
+    :only_carrying_on(lying) => lying >= depth
+    :out_of_fuel => false
+  }
+}
 
-  if can_set_wire(game) { return true }
-  not is_out_of_fuel(game) and game.wire_down() is some(lying) and lying.depth >= depth
+spec fn can_pay_for(game: Game, depth: Int) -> Bool {
+  game.fuel >= 12 or (game.fuel >= 2 and game.wire_down() is some(down) and down.depth >= depth)
 }
 
 // No game is given up while a tow that's deep enough could still be of use. That takes over 1 L of
 // running, which is tested.
 pub proof fn unpaid_depth_is_out_of_reach(game: Game, needed: Int, wires: [Wire], depth: Meters) {
-  require not can_pay_for(game, needed), depth >= needed
+  require not budget(game).pays_for(needed), depth >= needed
 
   spec start = game.start_for(wires, depth)
   claim tow.running_price(
@@ -88,8 +91,9 @@ pub fn is_lost(game: Game) -> Bool {
       and not can_pay_for(game, ship.draft)
   }
 
+  left = budget(game)
   game.waiting()
-    .any(ship => not can_pay_for(game, ship.draft) and not is_linked(game.survey.chart, ship))
+    .any(ship => not left.pays_for(ship.draft) and not is_linked(game.survey.chart, ship))
 }
 
 // Something on the chart that would catch a wire.

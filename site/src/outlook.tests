@@ -60,7 +60,9 @@ test "the fuel is out below 2 L while the wire is down, and otherwise below 12 L
     each((6, 42, 2, false), (6, 42, 1, true), (7, 21, 12, false), (7, 21, 11, true))
   var game = Game(Harbor { ..harbor_with([("F7", 65)]), fuel: u16(burned + left) })
   _ = game.sweep(TowOrder(straight(1.0, 17.0, 5.5, 3), Meters(depth)))
-  expect game.fuel == left and is_out_of_fuel(game) == is_out and is_lost(game) == (left < 12)
+  expect game.fuel == left
+    and (budget(game) is :out_of_fuel) == is_out
+    and is_lost(game) == (left < 12)
 }
 
 // The last tow burns 14 L, and the one before it finishes the deeper ship's channel or doesn't.
