@@ -1,8 +1,9 @@
 // The line under the chart, which says what has happened and what to do next.
 import ./forecast
-import ./outlook
+import ./outlook { Hazard }
 import ./play
 import ./plotter
+import ./rules/seabed { Meters }
 import ./rules/ship { Load, heaviest_load }
 import ./rules/tow { Limit }
 import ./voyage { Report }
@@ -27,44 +28,75 @@ pub view AdviceLine() {
   </p>
 }
 
+// This is the whole ranking, and the first line that applies wins. The functions that it calls only
+// choose the words.
+fn current_advice() -> Advice {
+  // An order is being shown, or the game is over.
+  if play.show is some(:tow(tow)) { return towing(tow.report.sweep.depth) }
+  if play.is_busy { return under_way() }
+  if play.game.is_won() { return won() }
+  if @is_lost { return lost() }
+
+  // Her route is being drawn.
+  if plotter.job == :piloting {
+    if forecast.is_certified { return certified() }
+    if forecast.verdict is :off_chart { return off_chart() }
+    if @linked_load is some(load) and load < plotter.draft { return too_heavy(load) }
+    if forecast.verdict is :unproved(_) { return over_red_squares() }
+    if not @is_linked { return no_way_in() }
+    return draw_route()
+  }
+
+  // No tow can be made, whatever is plotted.
+  if @budget is :out_of_fuel {
+    if @linked_load is some(load) { return last_way_found(load) }
+    return out_of_fuel()
+  }
+
+  // A tow is plotted.
+  if not forecast.wires.is_empty() {
+    hazard = outlook.hazard_ahead(play.game, forecast.plan.steps, plotter.depth)
+    if hazard is some(ahead) { return would_snag(ahead) }
+    if forecast.plan.limit is some(limit) { return stops_short(limit) }
+    if forecast.gains.is_empty() { return proves_nothing() }
+    if plotter.depth < plotter.draft { return too_shallow() }
+    return ready_to_sweep()
+  }
+
+  // A tow is half plotted.
+  sketch = plotter.sketch
+  if sketch.is_separate and sketch.red.is_empty() != sketch.green.is_empty() { return one_course() }
+  if plotter.can_clear { return one_dot() }
+
+  // Nothing is plotted.
+  if @linked_load is some(load) { return way_found(load) }
+  if @is_linked { return channel_finished() }
+  if not play.voyage.has_just_sailed() and play.voyage.reports.last() is some(report) {
+    return last_sweep(report)
+  }
+
+  first_tow()
+}
+
 fn plain(headline: Str, detail: Str) -> Advice { Advice { headline, detail } }
 fn good(headline: Str, detail: Str) -> Advice { Advice { headline, detail, tone: :good } }
 fn warning(headline: Str, detail: Str) -> Advice { Advice { headline, detail, tone: :warning } }
 
-fn current_advice() -> Advice {
-  if play.show is some(:tow(tow)) {
-    return plain("Towing.", "The wire is set at {tow.report.sweep.depth} m.")
-  }
+fn towing(depth: Meters) -> Advice { plain("Towing.", "The wire is set at {depth} m.") }
+fn under_way() -> Advice { good("Under way.", "{@name} is following your route.") }
 
-  if play.is_busy {
-    return good("Under way.", "{@name} is following your route.")
-  }
-
-  if play.delivery is some(delivered) {
-    return good(
-      "Well piloted.",
-      "Here is the seabed as it really lies, with the rocks that could catch {@name} at {delivered.limit} m. The amber route clears them all.",
-    )
-  }
-
-  if play.game.is_won() {
-    return good(
-      "Well piloted.",
-      "Here is the seabed as it really lies, with the rocks that could have caught {@name}.",
-    )
-  }
-
-  if @is_lost { return on_loss() }
-  if plotter.job == :piloting { return on_route() }
-  if @budget is :out_of_fuel {
-    if @linked_load is some(load) { return on_linked_load(load) }
-    return warning("Out of fuel.", "Pilot {@name} in over what you’ve proved, or start over.")
-  }
-
-  if not forecast.wires.is_empty() { on_courses() } else { before_courses() }
+fn won() -> Advice {
+  good(
+    "Well piloted.",
+    if play.delivery is some(delivered) {
+      "Here is the seabed as it really lies, with the rocks that could catch {@name} at {delivered.limit} m. The amber route clears them all."
+    } else {
+      "Here is the seabed as it really lies, with the rocks that could have caught {@name}."
+    },
+  )
 }
 
-fn on_loss() -> Advice {
+fn lost() -> Advice {
   next = "The channel isn’t finished, so start this {words.kind(play.game.harbor)} over or choose another."
   if @budget is :out_of_fuel { return warning("Out of fuel.", next) }
 
@@ -72,52 +104,78 @@ fn on_loss() -> Advice {
   warning("Out of fuel for setting the wire.", "The game is lost. {next}")
 }
 
-// Offers a tow as another way out, if the player can pay for its depth.
-fn or_tow(first: Str, tow: Str, depth: Int) -> Text {
-  if @budget.pays_for(depth) { "{first}, or {tow}." } else { "{first}." }
+fn certified() -> Advice {
+  good("Her route is certified.", "Bring her in when you’re ready.")
 }
 
-fn on_route() -> Advice {
-  if forecast.is_certified {
-    return good("Her route is certified.", "Bring her in when you’re ready.")
+fn off_chart() -> Advice {
+  warning("Her hull leaves the chart.", "Drag the route’s dots away from the edge.")
+}
+
+fn too_heavy(load: Load) -> Advice {
+  next = if @budget.pays_for(load + 1) {
+    "Lighten her load, or go back and look for a deeper way."
+  } else {
+    "Lighten her load."
   }
 
-  if forecast.verdict is :off_chart {
-    return warning("Her hull leaves the chart.", "Drag the route’s dots away from the edge.")
-  }
+  warning("There’s no way in at {plotter.draft} m yet.", "{reaches_buoy(load)} {next}")
+}
 
-  if @linked_load is some(load) and load < plotter.draft {
-    return warning(
-      "There’s no way in at {plotter.draft} m yet.",
-      or_tow(
-        "{reaches_buoy(load)} Lighten her load",
-        "go back and look for a deeper way",
-        load + 1,
-      ),
-    )
-  }
+fn over_red_squares() -> Advice {
+  warning(
+    "Her hull leaves proved water.",
+    if @budget.pays_for(plotter.draft) {
+      "Drag the route’s dots to keep her clear, or go back and sweep the red squares."
+    } else {
+      "Drag the route’s dots to keep her clear."
+    },
+  )
+}
 
-  if forecast.verdict is :unproved(_) {
-    return warning(
-      "Her hull leaves proved water.",
-      or_tow(
-        "Drag the route’s dots to keep her clear",
-        "go back and sweep the red squares",
-        plotter.draft,
-      ),
-    )
-  }
+fn no_way_in() -> Advice {
+  plain(
+    "There’s no way in yet.",
+    "You can still draw a route from {@name} to her buoy, to see which squares she needs.",
+  )
+}
 
-  if not @is_linked {
-    return plain(
-      "There’s no way in yet.",
-      "You can still draw a route from {@name} to her buoy, to see which squares she needs.",
-    )
-  }
-
+fn draw_route() -> Advice {
   plain(
     "Draw her route.",
     "Drag from {@name} to her buoy, keeping her whole hull on the blue squares.",
+  )
+}
+
+fn last_way_found(load: Load) -> Advice {
+  news_of_way(load, "There’s no fuel for another tow, so load her and pilot her in.")
+}
+
+fn out_of_fuel() -> Advice {
+  warning("Out of fuel.", "Pilot {@name} in over what you’ve proved, or start over.")
+}
+
+fn would_snag(hazard: Hazard) -> Advice {
+  warning(
+    "The wire would catch the {words.hazard(hazard, play.game.harbor.seabed)}.",
+    if @budget is :any_tow {
+      "Steer round it, or set the wire shallower."
+    } else {
+      "Steer round it."
+    },
+  )
+}
+
+fn stops_short(limit: Limit) -> Advice {
+  warning(
+    limit_headline(limit),
+    if not forecast.plan.steps.is_empty() {
+      "The tow will stop at the red bar."
+    } else if limit == :fuel and play.game.wire_down() is some(down) {
+      "You can only carry on from where the wire lies, at {down.depth} m."
+    } else {
+      "The tow can’t start there."
+    },
   )
 }
 
@@ -127,108 +185,85 @@ table limit_headline(limit: Limit) -> Str {
   :fuel        => "There isn’t the fuel for all of that."
 }
 
-fn on_courses() -> Advice {
-  (steps, depth) = (forecast.plan.steps, plotter.depth)
-  if outlook.hazard_ahead(play.game, steps, depth) is some(hazard) {
-    return warning(
-      "The wire would catch the {words.hazard(hazard, play.game.harbor.seabed)}.",
-      if @budget is :any_tow {
-        "Steer round it, or set the wire shallower."
-      } else {
-        "Steer round it."
-      },
-    )
-  }
-
-  if forecast.plan.limit is some(limit) {
-    return warning(
-      limit_headline(limit),
-      if not steps.is_empty() {
-        "The tow will stop at the red bar."
-      } else if limit == :fuel and play.game.wire_down() is some(down) {
-        "You can only carry on from where the wire lies, at {down.depth} m."
-      } else {
-        "The tow can’t start there."
-      },
-    )
-  }
-
-  if forecast.gains.is_empty() {
-    return warning(
-      "This would prove nothing new.",
-      "The wire has to cross the whole of a square, deeper than before.",
-    )
-  }
-
-  headline = "A clean pass proves {forecast.gains.size.with_noun("more square", "more squares")} to {depth} m."
-  if depth < plotter.draft {
-    return warning(headline, "That’s too shallow for {@name}, who draws {plotter.draft} m.")
-  }
-
-  plain(headline, "Drag a dot to adjust the course, or press Sweep.")
-}
-
-fn before_courses() -> Advice {
-  sketch = plotter.sketch
-  if sketch.is_separate and sketch.red.is_empty() != sketch.green.is_empty() {
-    missing = if sketch.red.is_empty() { "red" } else { "green" }
-    return plain(
-      "The {missing} launch needs a course too.",
-      "Draw it the same way, up to 8 squares from the other.",
-    )
-  }
-
-  if plotter.can_clear {
-    return plain("The tow starts here.", "Click where it goes next.")
-  }
-
-  if @linked_load is some(load) { return on_linked_load(load) }
-  if @is_linked {
-    return good(
-      "Proved water reaches {@name}’s buoy.",
-      "Choose “Pilot the ship”, and draw her route.",
-    )
-  }
-
-  if play.voyage.reports.last() is some(report) and not play.voyage.has_just_sailed() {
-    return on_report(report)
-  }
-
-  plain(
-    "{@name} draws {plotter.draft} m, and needs a proved channel to her buoy.",
-    "Drag across the water to plot a tow for the launches.",
+fn proves_nothing() -> Advice {
+  warning(
+    "This would prove nothing new.",
+    "The wire has to cross the whole of a square, deeper than before.",
   )
 }
 
-fn reaches_buoy(load: Load) -> Text { "Proved water reaches her buoy at {load} m." }
+fn too_shallow() -> Advice {
+  warning(gains_headline(), "That’s too shallow for {@name}, who draws {plotter.draft} m.")
+}
 
-// The player may go on for a deeper way, so a snag is still news.
-fn on_linked_load(load: Load) -> Advice {
-  next = if @budget is :out_of_fuel {
-    "There’s no fuel for another tow, so load her and pilot her in."
-  } else if load == heaviest_load {
-    "That’s her full load, so load her and pilot her in."
-  } else {
-    or_tow("Load her and pilot her in", "look for a deeper way", load + 1)
-  }
+fn ready_to_sweep() -> Advice {
+  plain(gains_headline(), "Drag a dot to adjust the course, or press Sweep.")
+}
 
+fn gains_headline() -> Text {
+  "A clean pass proves {forecast.gains.size.with_noun("more square", "more squares")} to {plotter.depth} m."
+}
+
+fn one_course() -> Advice {
+  plain(
+    if plotter.sketch.red.is_empty() {
+      "The red launch needs a course too."
+    } else {
+      "The green launch needs a course too."
+    },
+    "Draw it the same way, up to 8 squares from the other.",
+  )
+}
+
+fn one_dot() -> Advice { plain("The tow starts here.", "Click where it goes next.") }
+
+fn way_found(load: Load) -> Advice {
+  news_of_way(
+    load,
+    if load == heaviest_load {
+      "That’s her full load, so load her and pilot her in."
+    } else if @budget.pays_for(load + 1) {
+      "Load her and pilot her in, or look for a deeper way."
+    } else {
+      "Load her and pilot her in."
+    },
+  )
+}
+
+// The player may have gone on for a deeper way, so a snag is still news.
+fn news_of_way(load: Load, next: Str) -> Advice {
   if play.voyage.reports.last() is some(report) and report.sweep.snag is not none {
-    snag = words.outcome(report, play.game.harbor.seabed)
-    return warning("{snag}.", "{reaches_buoy(load)} {next}")
+    return warning(outcome(report), "{reaches_buoy(load)} {next}")
   }
 
   good(reaches_buoy(load), next)
 }
 
-fn on_report(report: Report) -> Advice {
-  headline = "{words.outcome(report, play.game.harbor.seabed)}."
+fn reaches_buoy(load: Load) -> Text { "Proved water reaches her buoy at {load} m." }
+fn outcome(report: Report) -> Text { "{words.outcome(report, play.game.harbor.seabed)}." }
+
+fn channel_finished() -> Advice {
+  good("Proved water reaches {@name}’s buoy.", "Choose “Pilot the ship”, and draw her route.")
+}
+
+fn last_sweep(report: Report) -> Advice {
   if report.sweep.snag is none {
-    return good(headline, "Start the next tow on proved water, so that the strips join.")
+    return good(outcome(report), "Start the next tow on proved water, so that the strips join.")
   }
 
-  gap = if play.game.harbor.is_charter() { "either of its two gaps" } else { "its gap" }
   warning(
-    headline,
-    "Nothing beyond it is proved. If it’s part of a ledge, that gets half a meter deeper with each square toward {gap}.",
+    outcome(report),
+    if play.game.harbor.is_charter() {
+      "Nothing beyond it is proved. If it’s part of a ledge, that gets half a meter deeper with each square toward either of its two gaps."
+    } else {
+      "Nothing beyond it is proved. If it’s part of a ledge, that gets half a meter deeper with each square toward its gap."
+    },
+  )
+}
+
+fn first_tow() -> Advice {
+  plain(
+    "{@name} draws {plotter.draft} m, and needs a proved channel to her buoy.",
+    "Drag across the water to plot a tow for the launches.",
   )
 }
