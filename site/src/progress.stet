@@ -32,9 +32,8 @@ pub Progress is Json {
   skip unreadable
 }
 
-// The same layout, with each order left as text so that it can be read by itself. A field that's
-// added to Progress has to be added here too, and a test fails until it is. All but the orders pass
-// between the two as JSON.
+// The same layout, with each order left as text so that it can be read by itself. The other fields
+// pass between the two as JSON, so one that's added to Progress only has to be added here too.
 data Save is Json {
   harbor: HarborNumber = 1,
   charter: CharterNumber? = none,

@@ -95,9 +95,13 @@ test "any game is the same after it has been saved and loaded" (number: GameNumb
 }
 
 test "a save with no damage is written and read in the layout that saved/ records" (
-  drawn: Progress,
+  harbor: HarborNumber,
+  charter: CharterNumber?,
+  orders: Map<Int, List<Order>>,
+  best_stars: Map<Int, Stars>,
+  started_over: Set<Int>?,
 ) {
-  recorded = Progress { ..drawn, unreadable: Map() }
+  recorded = Progress { harbor, charter, orders, best_stars, started_over }
   text = json.encode(recorded)
   expect from_text(text) == recorded and salvage(text) == recorded
   expect to_text(recorded) == text and with_unreadable(recorded) == text
