@@ -1,12 +1,13 @@
 // The player's pencil: the sketch, the settings for the next order, and the gesture in progress.
 import storage
 import extra/undo
+import ./gesture { Gesture }
 import ./play
 import ./rules/courses { Spread }
 import ./rules/grid { Point }
 import ./rules/seabed { Meters }
 import ./rules/ship { Load, Ship, lightest_load }
-import ./sketch { Dot, Pen, Sketch, is_amidships, is_on_ship, leaves_ship }
+import ./sketch { Pen, Sketch }
 import ./sketchbook { Sketchbook }
 
 pub const shallowest_wire = 3
@@ -17,17 +18,10 @@ pub table Job | label: Str {
   piloting    | "Pilot the ship"
 }
 
-// `from` is the first point of the stroke that's being drawn. A stroke that's still `on_ship` is
-// held back from the sketch, since it may turn out to be only a click.
-type Grip = drawing(pen: Pen, from: Int) | moving(Dot) | on_ship(stroke: List<Point>, reach: F64)
-
-// `before` is the sketch as it was when the pointer went down.
-data Gesture { pointer: Int, grip: Grip, before: Sketch }
-
 live book = storage.slot("sweep-the-harbor-lines", Sketchbook())
 
 pub var job = Job.sweeping
-pub var sketch = Sketch {}
+var kept = Sketch {}
 pub var spread: Spread = 4
 pub var depth: Meters = 7
 var history = undo.History<Sketch>.new(max_steps: 100)
@@ -53,6 +47,9 @@ pub live load: Load? = if play.game.harbor.is_charter() { @chosen_load } else { 
 pub live draft = @ship.laden(@load).draft
 pub live can_load = @load is not none and play.show is not some(:passage(_))
 
+// A gesture works on its own copy of the sketch, so to cancel it is just to drop it.
+pub live sketch = @gesture?.sketch else @kept
+
 pub live pen: Pen = if @job == :piloting {
   :route
 } else if @sketch.is_separate {
@@ -70,7 +67,7 @@ task open_sketch {
 
   cancel()
   (@job, @launch, @chosen_ship, @chosen_load) = (:sweeping, :red, none, lightest_load)
-  @sketch = saved_sketch()
+  @kept = saved_sketch()
   set_depth(play.voyage.last_pass_depth() else @ship.draft)
   @depth_set_for = @ship
 }
@@ -79,7 +76,7 @@ task turn_to_next_ship {
   restart on @ship, play.visits
 
   cancel()
-  @sketch.route = saved_sketch().route
+  @kept.route = saved_sketch().route
   @history.clear()
   if @ship != @depth_set_for { (@depth, @depth_set_for) = (@ship.draft, @ship) }
 }
@@ -87,13 +84,14 @@ task turn_to_next_ship {
 fn saved_sketch() -> Sketch { @book.value.sketch(play.voyage.number, @ship.name) }
 
 fn save_change_from(before: Sketch) {
-  (number, name, after) = (play.voyage.number, copy @ship.name, copy @sketch)
+  (number, name, after) = (play.voyage.number, copy @ship.name, copy @kept)
   @book.change(it => it.keep(number, name, before, after))
 }
 
 // Ends a change that Undo can take back.
-fn record_change_from(before: Sketch) {
-  if @sketch == before { return }
+fn keep(changed: Sketch) {
+  if changed == @kept { return }
+  before = replace(edit @kept, changed)
   @history.record(before)
   save_change_from(before)
 }
@@ -114,72 +112,21 @@ task cancel_when_window_is_left {
 
 pub fn press(pointer: Int, point: Point, reach: F64) {
   if @is_drawing or not play.takes_orders { return }
-  before = copy @sketch
-  grip: Grip = if @pen == :route and is_on_ship(@ship, point) {
-    :on_ship([point], reach)
-  } else {
-    grip_at(point, reach)
-  }
-
-  @gesture = Gesture { pointer, grip, before }
-}
-
-// A press on a dot or a leg takes hold of it, and one anywhere else adds to the line.
-fn grip_at(point: Point, reach: F64) -> Grip {
-  if take_hold(point, reach) is some(dot) { :moving(dot) } else { start_stroke(point) }
-}
-
-fn take_hold(point: Point, reach: F64) -> Dot? {
-  pens: List<Pen> = if @pen is :red | :green { [:red, :green] } else { [@pen] }
-  if @sketch.dot_near(pens, point, reach) is some(dot) { return dot }
-  if @pen != :route { return @sketch.bend(@pen, none, point, reach / 2.0) }
-
-  // A drag from the ship starts her route again. One that has reached her berth can only be bent.
-  if is_amidships(@ship, point) { @sketch.route.clear() }
-  is_complete = @sketch.route.last() == @ship.berth
-  @sketch.bend(
-    :route,
-    @ship.anchorage,
-    point,
-    if is_complete { F64.infinity() } else { reach / 2.0 },
-  )
-}
-
-fn start_stroke(point: Point) -> Grip {
-  @sketch.extend(@pen, point)
-  :drawing(@pen, @sketch.line(@pen).size - 1)
+  @gesture = Gesture(pointer, @kept, @pen, @ship, point, reach)
 }
 
 pub fn drag(pointer: Int, point: Point) {
   if @gesture?.pointer != pointer { return }
-  held = copy @gesture else return
-  match held.grip {
-    :drawing(pen, _) => @sketch.extend(pen, point)
-    :moving(dot) => @sketch.move(dot, point)
-    :on_ship(stroke, reach) => if leaves_ship(@ship, stroke[0], point) {
-      @gesture = Gesture { ..held, grip: grip_at(stroke[0], reach) }
-      for later in stroke[1..] + [point] { drag(pointer, later) }
-    } else {
-      @gesture = Gesture { ..held, grip: :on_ship(stroke + [point], reach) }
-    }
-  }
+  if edit @gesture is some(held) { held.drag(point) }
 }
 
 pub fn release(pointer: Int) {
   if @gesture?.pointer != pointer { return }
   ended = @gesture.take() else return
-  if ended.grip is :drawing(pen, from) {
-    @sketch.tidy(pen, from)
+  keep(ended.finished())
 
-    // Once red's course has been drawn in one stroke, green's is the next thing to draw.
-    if pen == :red and @sketch.red.size > from + 1 and @sketch.green.is_empty() { @launch = :green }
-  }
-
-  @sketch.fit_route(@ship.anchorage, @ship.berth)
-
-  // A stroke that comes to no route at all doesn't replace the one that she had.
-  if ended.grip is :drawing(:route, _) and @sketch.route.is_empty() { @sketch = ended.before }
-  record_change_from(ended.before)
+  // Once red's course has been drawn in one stroke, green's is the next thing to draw.
+  if ended.has_drawn(:red) and @kept.green.is_empty() { @launch = :green }
 }
 
 // The browser has taken this pointer away, as it does when it decides that a touch was a palm.
@@ -195,25 +142,21 @@ pub fn add_point(point: Point) {
 }
 
 // Puts the sketch back as it was before the gesture in progress, if there is one.
-pub fn cancel() {
-  if @gesture.take() is some(ended) { @sketch = ended.before }
-}
+pub fn cancel() { @gesture = none }
 
 // Makes a change that Undo can take back.
 fn change(make_change: fn(edit Sketch)) {
   cancel()
-  before = copy @sketch
-  var changed = copy before
+  var changed = copy @kept
   make_change(edit changed)
-  @sketch = changed
-  record_change_from(before)
+  keep(changed)
 }
 
 pub fn undo() {
-  before = copy @sketch
+  before = copy @kept
   if @is_drawing {
     cancel()
-  } else if @can_undo and @history.undo(edit @sketch) {
+  } else if @can_undo and @history.undo(edit @kept) {
     save_change_from(before)
   }
 }

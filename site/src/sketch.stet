@@ -2,7 +2,6 @@
 import ./rules/courses { Courses, Spread }
 import ./rules/grid { Point, side }
 import ./rules/line
-import ./rules/ship { Ship }
 
 // `middle` is the line that the launches run on either side of, and `route` is the ship's.
 pub type Pen = middle | red | green | route
@@ -12,10 +11,10 @@ pub type Pen = middle | red | green | route
 const longest_line = F64(4 * grid.width)
 
 // A line that's drawn freehand is kept to within this much of where the pointer went.
-const tolerance = F64(side) / 5.0
+pub const tolerance = F64(side) / 5.0
 
 // A route has no dots this near to either of its ends.
-const mooring_room = 1.25 * F64(side)
+pub const mooring_room = 1.25 * F64(side)
 
 // The launches are abreast unless `is_separate`.
 pub data Sketch {
@@ -128,20 +127,4 @@ pub fn Sketch.fit_route(edit self, anchorage: Point, berth: Point) {
   }
 
   if @route.size < size { @route.push(berth) }
-}
-
-// Whether a point is within a square of a waiting ship's middle.
-pub fn is_amidships(ship: Ship, point: Point) -> Bool {
-  line.distance(point, ship.anchorage) < F64(side)
-}
-
-// This takes in her bow and stern too. She lies heading east.
-pub fn is_on_ship(ship: Ship, point: Point) -> Bool {
-  (ahead, abeam) = (point.x - ship.anchorage.x, point.y - ship.anchorage.y)
-  is_amidships(ship, point) or (2 * ahead.abs() <= ship.length and 2 * abeam.abs() <= ship.beam)
-}
-
-// Whether a stroke from a press on a ship has become more than a wobble.
-pub fn leaves_ship(ship: Ship, press: Point, point: Point) -> Bool {
-  line.distance(point, ship.anchorage) >= mooring_room and line.distance(point, press) >= tolerance
 }
