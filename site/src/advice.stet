@@ -1,4 +1,5 @@
 // The line under the chart, which says what has happened and what to do next.
+import ./choices
 import ./forecast
 import ./outlook { Hazard }
 import ./play
@@ -13,9 +14,9 @@ type Tone = plain | good | warning
 
 data Advice { headline: Text, detail: Text, tone: Tone = :plain }
 
-live name = plotter.ship.name
-live is_linked = outlook.is_linked(play.game.survey.chart, plotter.ship.laden(plotter.load))
-live linked_load = outlook.linked_load(play.game, plotter.ship)
+live name = choices.ship.name
+live is_linked = outlook.is_linked(play.game.survey.chart, choices.ship.laden(choices.load))
+live linked_load = outlook.linked_load(play.game, choices.ship)
 live budget = outlook.budget(play.game)
 live is_lost = outlook.is_lost(play.game)
 
@@ -41,7 +42,7 @@ fn current_advice() -> Advice {
   if plotter.job == :piloting {
     if forecast.is_certified { return certified() }
     if forecast.verdict is :off_chart { return off_chart() }
-    if @linked_load is some(load) and load < plotter.draft { return too_heavy(load) }
+    if @linked_load is some(load) and load < choices.draft { return too_heavy(load) }
     if forecast.verdict is :unproved(_) { return over_red_squares() }
     if not @is_linked { return no_way_in() }
     return draw_route()
@@ -55,11 +56,11 @@ fn current_advice() -> Advice {
 
   // A tow is plotted.
   if not forecast.wires.is_empty() {
-    hazard = outlook.hazard_ahead(play.game, forecast.plan.steps, plotter.depth)
+    hazard = outlook.hazard_ahead(play.game, forecast.plan.steps, choices.depth)
     if hazard is some(ahead) { return would_snag(ahead) }
     if forecast.plan.limit is some(limit) { return stops_short(limit) }
     if forecast.gains.is_empty() { return proves_nothing() }
-    if plotter.depth < plotter.draft { return too_shallow() }
+    if choices.depth < choices.draft { return too_shallow() }
     return ready_to_sweep()
   }
 
@@ -119,13 +120,13 @@ fn too_heavy(load: Load) -> Advice {
     "Lighten her load."
   }
 
-  warning("There’s no way in at {plotter.draft} m yet.", "{reaches_buoy(load)} {next}")
+  warning("There’s no way in at {choices.draft} m yet.", "{reaches_buoy(load)} {next}")
 }
 
 fn over_red_squares() -> Advice {
   warning(
     "Her hull leaves proved water.",
-    if @budget.pays_for(plotter.draft) {
+    if @budget.pays_for(choices.draft) {
       "Drag the route’s dots to keep her clear, or go back and sweep the red squares."
     } else {
       "Drag the route’s dots to keep her clear."
@@ -193,7 +194,7 @@ fn proves_nothing() -> Advice {
 }
 
 fn too_shallow() -> Advice {
-  warning(gains_headline(), "That’s too shallow for {@name}, who draws {plotter.draft} m.")
+  warning(gains_headline(), "That’s too shallow for {@name}, who draws {choices.draft} m.")
 }
 
 fn ready_to_sweep() -> Advice {
@@ -201,7 +202,7 @@ fn ready_to_sweep() -> Advice {
 }
 
 fn gains_headline() -> Text {
-  "A clean pass proves {forecast.gains.size.with_noun("more square", "more squares")} to {plotter.depth} m."
+  "A clean pass proves {forecast.gains.size.with_noun("more square", "more squares")} to {choices.depth} m."
 }
 
 fn one_course() -> Advice {
@@ -263,7 +264,7 @@ fn last_sweep(report: Report) -> Advice {
 
 fn first_tow() -> Advice {
   plain(
-    "{@name} draws {plotter.draft} m, and needs a proved channel to her buoy.",
+    "{@name} draws {choices.draft} m, and needs a proved channel to her buoy.",
     "Drag across the water to plot a tow for the launches.",
   )
 }

@@ -1,5 +1,6 @@
 // The keyboard's shortcuts.
 import widgets/shortcuts { Command }
+import ./choices
 import ./help
 import ./play
 import ./plotter
@@ -47,9 +48,9 @@ pub fn hear(event: KeyEvent) {
       plotter.choose_job(:sweeping)
       plotter.choose_pen(pen)
     }
-    :depth(change) => plotter.set_depth(plotter.depth + change)
-    :spread(change) => plotter.set_spread(plotter.spread + change)
-    :load(change) => plotter.set_load(plotter.draft + change)
+    :depth(change) => choices.set_depth(choices.depth + change)
+    :spread(change) => choices.set_spread(choices.spread + change)
+    :load(change) => choices.set_load(choices.draft + change)
     :undo => plotter.undo()
     :clear => if plotter.can_clear { plotter.clear() }
     :cancel => plotter.cancel()

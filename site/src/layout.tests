@@ -1,7 +1,9 @@
 // The page in windows of each size.
 import test_tabs { BrowserTab, css, wait }
 import ./harbors/catalog
-import ./player { fuel, open_charter, open_game, pilot, short_tow, sweep, tints, win_first_charter }
+import ./player {
+  at_anchorage, fuel, open_charter, open_game, pilot, short_tow, sweep, tints, win_first_charter,
+}
 import ./saves { reload_with, save_text, store }
 
 with test_tabs
@@ -129,7 +131,7 @@ fn open_screen(screen: Screen) -> BrowserTab {
   })
 
   match screen {
-    :three_ships => sweep(tab, [(2.5, 12.5), (4.5, 12.5)])
+    :three_ships => sweep(tab, at_anchorage)
     :piloting_a_charter => pilot(tab, [(9.0, 11.0)], load: 12)
     :victory => win_first_charter(tab, 10)
   }

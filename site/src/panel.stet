@@ -1,6 +1,7 @@
 // The controls beside the chart.
 import icons { Icon }
 import widgets/tabs
+import ./choices
 import ./forecast
 import ./gauges { Fuel, Logbook }
 import ./help { Legend }
@@ -26,7 +27,7 @@ pub view Panel() {
 
 view Orders() {
   <section class="controls" aria-label="Orders">
-    if plotter.load is some(load) { <LoadSlider load={load}/> }
+    if choices.load is some(load) { <LoadSlider load={load}/> }
     <tabs.Tabs
       id="jobs"
       aria-label="Job"
@@ -53,9 +54,9 @@ view LoadSlider(load: Load) {
       aria-label="Load"
       min={lightest_load}
       max={heaviest_load}
-      disabled={not plotter.can_load}
+      disabled={not choices.can_load}
       value={load}
-      on.input={plotter.set_load(value)}
+      on.input={choices.set_load(value)}
     />
     <output>"{load} m"</output>
   </label>
@@ -67,9 +68,9 @@ view Fleet() {
       is_in = play.game.arrival_of(ship) is not none
       <button
         class="plain"
-        aria-pressed={ship == plotter.ship and not is_in}
+        aria-pressed={ship == choices.ship and not is_in}
         disabled={is_in or play.is_busy}
-        on.click={plotter.choose_ship(ship)}
+        on.click={choices.choose_ship(ship)}
       >
         <i>{ship.name}</i>
         <small>
@@ -78,7 +79,7 @@ view Fleet() {
           } else if is_in {
             "✓ berthed"
           } else {
-            "draws {ship.laden(plotter.load).draft} m"
+            "draws {ship.laden(choices.load).draft} m"
           }
         </small>
       </button>
@@ -91,9 +92,9 @@ view PilotControls() {
     <Icon name={if forecast.is_certified { icons.badge_check } else { icons.badge_alert }}/>
     <span>
       <strong>
-        if forecast.is_certified { "Certified for {plotter.draft} m" } else { "Not certified" }
+        if forecast.is_certified { "Certified for {choices.draft} m" } else { "Not certified" }
       </strong>
-      <small>{words.verdict(forecast.verdict, forecast.reaches_berth, plotter.draft)}</small>
+      <small>{words.verdict(forecast.verdict, forecast.reaches_berth, choices.draft)}</small>
       if forecast.proved_load is some(load) { <small>"This route is proved for {load} m."</small> }
     </span>
   </p>
@@ -114,12 +115,12 @@ view SweepControls() {
     <input
       type="range"
       aria-label="Depth"
-      min={plotter.shallowest_wire}
-      max={plotter.deepest_wire}
-      value={plotter.depth}
-      on.input={plotter.set_depth(value)}
+      min={choices.shallowest_wire}
+      max={choices.deepest_wire}
+      value={choices.depth}
+      on.input={choices.set_depth(value)}
     />
-    <output>"{plotter.depth} m"</output>
+    <output>"{choices.depth} m"</output>
   </label>
   <label class="slider">
     <span>"Spread"</span>
@@ -129,10 +130,10 @@ view SweepControls() {
       min="2"
       max="7"
       disabled={plotter.sketch.is_separate}
-      value={plotter.spread}
-      on.input={plotter.set_spread(value)}
+      value={choices.spread}
+      on.input={choices.set_spread(value)}
     />
-    <output>"{plotter.spread} squares"</output>
+    <output>"{choices.spread} squares"</output>
   </label>
   <div class="actions">
     <Erasers/>

@@ -141,6 +141,9 @@ pub fn win_first_harbor(tab: BrowserTab) {
   go(tab)
 }
 
+// A tow here proves nothing new in Saint Abb's Pool.
+pub const at_anchorage = [(2.5, 12.5), (4.5, 12.5)]
+
 pub const first_charter = "Coal for Aberlady"
 
 pub fn open_charter(name: Str = first_charter, width: Int = 1280) -> BrowserTab {

@@ -1,17 +1,12 @@
 // The player's pencil: the sketch, the settings for the next order, and the gesture in progress.
 import storage
 import extra/undo
+import ./choices
 import ./gesture { Gesture }
 import ./play
-import ./rules/courses { Spread }
 import ./rules/grid { Point }
-import ./rules/seabed { Meters }
-import ./rules/ship { Load, Ship, lightest_load }
 import ./sketch { Pen, Sketch }
 import ./sketchbook { Sketchbook }
-
-pub const shallowest_wire = 3
-pub const deepest_wire = 12
 
 pub table Job | label: Str {
   sweeping    | "Sweep a strip"
@@ -22,30 +17,11 @@ live book = storage.slot("sweep-the-harbor-lines", Sketchbook())
 
 pub var job = Job.sweeping
 var kept = Sketch {}
-pub var spread: Spread = 4
-pub var depth: Meters = 7
 var history = undo.History<Sketch>.new(max_steps: 100)
 var gesture: Gesture? = none
-var chosen_ship: Ship? = none
-var chosen_load: Load = lightest_load
-
-// The ship that the depth was last set for, so that opening a harbor isn't taken for turning to
-// her.
-var depth_set_for: Ship? = none
 
 // The launch that's being drawn for, while they have separate courses.
 var launch = Pen.red
-
-// The ship that the player is working for. Once all of them are in, it's the deepest.
-pub live ship: Ship = (play.game.waiting().first_where(it => it == @chosen_ship)
-    else play.game.waiting().first())
-  else play.game.harbor.ships[0]
-
-// Only a charter's ship has a load. It's kept out of `ship`, so that moving it isn't taken for
-// turning to another ship.
-pub live load: Load? = if play.game.harbor.is_charter() { @chosen_load } else { none }
-pub live draft = @ship.laden(@load).draft
-pub live can_load = @load is not none and play.show is not some(:passage(_))
 
 // A gesture works on its own copy of the sketch, so to cancel it is just to drop it.
 pub live sketch = @gesture?.sketch else @kept
@@ -66,25 +42,23 @@ task open_sketch {
   restart on play.visits
 
   cancel()
-  (@job, @launch, @chosen_ship, @chosen_load) = (:sweeping, :red, none, lightest_load)
+  (@job, @launch) = (:sweeping, :red)
   @kept = saved_sketch()
-  set_depth(play.voyage.last_pass_depth() else @ship.draft)
-  @depth_set_for = @ship
+  @history.clear()
 }
 
 task turn_to_next_ship {
-  restart on @ship, play.visits
+  restart on choices.ship
 
   cancel()
   @kept.route = saved_sketch().route
   @history.clear()
-  if @ship != @depth_set_for { (@depth, @depth_set_for) = (@ship.draft, @ship) }
 }
 
-fn saved_sketch() -> Sketch { @book.value.sketch(play.voyage.number, @ship.name) }
+fn saved_sketch() -> Sketch { @book.value.sketch(play.voyage.number, choices.ship.name) }
 
 fn save_change_from(before: Sketch) {
-  (number, name, after) = (play.voyage.number, copy @ship.name, copy @kept)
+  (number, name, after) = (play.voyage.number, copy choices.ship.name, copy @kept)
   @book.change(it => it.keep(number, name, before, after))
 }
 
@@ -112,7 +86,7 @@ task cancel_when_window_is_left {
 
 pub fn press(pointer: Int, point: Point, reach: F64) {
   if @is_drawing or not play.takes_orders { return }
-  @gesture = Gesture(pointer, @kept, @pen, @ship, point, reach)
+  @gesture = Gesture(pointer, @kept, @pen, choices.ship, point, reach)
 }
 
 pub fn drag(pointer: Int, point: Point) {
@@ -164,7 +138,7 @@ pub fn undo() {
 pub fn clear() { change(it => it.line(@pen).clear()) }
 
 pub fn choose_pen(pen: Pen) {
-  change(it => if pen == :middle { it.join(@spread) } else { it.separate(@spread) })
+  change(it => if pen == :middle { it.join(choices.spread) } else { it.separate(choices.spread) })
   if pen != :middle { @launch = pen }
 }
 
@@ -175,26 +149,20 @@ pub fn choose_job(job: Job) {
   @job = job
 }
 
-pub fn choose_ship(ship: Ship) { @chosen_ship = ship }
-pub fn set_spread(spread: Int) { @spread = Spread.of(spread) else return }
-pub fn set_depth(depth: Int) { @depth = depth.clamp(shallowest_wire, deepest_wire) }
-
-pub fn set_load(load: Int) {
-  if @can_load { @chosen_load = Load.of(load) else return }
-}
-
 // Gives the order that has been drawn. A sweep's courses are then cleared, and Undo brings them
 // back to try at another depth.
 pub fn go() {
   if @is_drawing { return }
   match @job {
-    :sweeping => if play.give(play.voyage.tow_order(@sketch.courses(@spread), @depth)) {
+    :sweeping => if play.give(
+      play.voyage.tow_order(@sketch.courses(choices.spread), choices.depth)
+    ) {
       change(it => it.clear_courses())
       @launch = :red
     }
-    :piloting => if @load is some(load) {
+    :piloting => if choices.load is some(load) {
       _ = play.give(:sail_laden(load, @sketch.route))
-    } else if play.game.harbor.ships.find(@ship) is some(index) {
+    } else if play.game.harbor.ships.find(choices.ship) is some(index) {
       _ = play.give(:sail(index, @sketch.route))
     }
   }

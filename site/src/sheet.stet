@@ -1,6 +1,7 @@
 // The chart on the screen. It's a stack of canvases, so that the printed ones are seldom painted
 // again.
 import browser
+import ./choices
 import ./cursor { moved }
 import ./picture/brush { Brush }
 import ./picture/figures
@@ -129,5 +130,5 @@ fn steer(event: KeyEvent) {
 // The cursor starts on the ship.
 fn move_cursor(right: F64, down: F64, is_fine: Bool) {
   way = (@frame else return).way(right, down)
-  @cursor = moved(@cursor else plotter.ship.anchorage, way, is_fine)
+  @cursor = moved(@cursor else choices.ship.anchorage, way, is_fine)
 }

@@ -1,4 +1,5 @@
 // Everything that's drawn over the printed chart, from the bottom up.
+import ../choices
 import ../forecast
 import ../play
 import ../plotter
@@ -16,7 +17,7 @@ import ./sweeps
 // The scene has to be painted again whenever any of these changes.
 pub live inputs = (
   (play.visits, play.voyage.orders, play.is_busy, play.seconds),
-  (plotter.sketch, plotter.spread, plotter.depth, plotter.job, plotter.ship, plotter.draft),
+  (plotter.sketch, choices.spread, choices.depth, plotter.job, choices.ship, choices.draft),
 )
 
 live charted = play.game.survey.rocks()
@@ -40,13 +41,13 @@ pub fn paint(brush: Brush, figures: [Figure]) {
   if play.game.is_won() {
     marks.paint_swept_water(brush, play.game.survey.chart)
   } else {
-    marks.paint_proved(brush, chart, plotter.draft, uncovered)
+    marks.paint_proved(brush, chart, choices.draft, uncovered)
   }
 
-  marks.paint_berths(brush, play.game, plotter.ship)
+  marks.paint_berths(brush, play.game, choices.ship)
   if play.takes_orders and not plotter.sketch.route.is_empty() { paint_hull_check(brush) }
   sweeps.paint_snags(brush, play.voyage.reports, seabed)
-  marks.paint_ships(brush, play.game, plotter.ship, under_way())
+  marks.paint_ships(brush, play.game, choices.ship, under_way())
   if play.takes_orders and plotter.job == :sweeping and play.game.wire_down() is some(down) {
     sweeps.paint_wire_down(brush, down.wire)
   }
@@ -71,7 +72,7 @@ fn uncovered_soundings(chart: Chart) -> List<Square> {
   if play.game.is_won() { return [] }
   play.game.harbor.soundings_without(@rocks).filter(
     square => chart.depth(square) > 0
-      and not play.game.harbor.seabed.is_deeper_than(square, plotter.depth)
+      and not play.game.harbor.seabed.is_deeper_than(square, choices.depth)
   )
 }
 
@@ -91,11 +92,11 @@ fn paint_sketch(brush: Brush) {
   sketch = plotter.sketch
   if plotter.job == :sweeping {
     if play.voyage.number == 1 and play.voyage.orders.is_empty() and sketch == Sketch {} {
-      plans.paint_invitation(brush, plotter.ship)
+      plans.paint_invitation(brush, choices.ship)
     }
 
     plans.paint_tow(brush, sketch, forecast.wires, forecast.plan, forecast.gains)
   } else if not sketch.route.is_empty() {
-    routes.paint_route(brush, plotter.ship, sketch.route, forecast.poses)
+    routes.paint_route(brush, choices.ship, sketch.route, forecast.poses)
   }
 }
