@@ -1,6 +1,7 @@
 // The keyboard's shortcuts.
 import widgets/shortcuts { Command }
 import ./choices
+import ./dispatch
 import ./help
 import ./play
 import ./plotter
@@ -42,7 +43,7 @@ pub fn hear(event: KeyEvent) {
   shortcut = @listener.press(event, commands) else return
   match shortcut {
     :go if event.repeat => {}
-    :go => if play.is_busy { play.skip_show() } else { plotter.go() }
+    :go => if play.is_busy { play.skip_show() } else { dispatch.go() }
     :switch_job => plotter.choose_job(if plotter.job == :sweeping { :piloting } else { :sweeping })
     :pen(pen) => {
       plotter.choose_job(:sweeping)

@@ -1,10 +1,10 @@
 // The bar above the chart, and the list of harbors that it opens.
 import icons { Icon }
 import widgets/dialog
+import ./dispatch
 import ./harbors/catalog { GameNumber }
 import ./help
 import ./play
-import ./plotter
 import ./sound
 import ./words
 
@@ -64,7 +64,7 @@ action ask_to_start_over() {
     accept: "Wipe the chart",
     is_destructive: true,
   ) {
-    plotter.start_over()
+    dispatch.start_over()
   }
 }
 

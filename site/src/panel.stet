@@ -2,9 +2,11 @@
 import icons { Icon }
 import widgets/tabs
 import ./choices
+import ./dispatch
 import ./forecast
 import ./gauges { Fuel, Logbook }
 import ./help { Legend }
+import ./lines
 import ./notice { Notice }
 import ./play
 import ./plotter { Job }
@@ -159,7 +161,7 @@ view Erasers() {
     class="icon"
     aria-label="Undo"
     data-tip="Undo"
-    disabled={not plotter.can_undo}
+    disabled={not lines.can_undo}
     on.click={plotter.undo()}
   >
     <Icon name={icons.undo_2}/>
@@ -182,7 +184,7 @@ view GoButton(label: Str, is_ready: Bool) {
     class.primary={not play.is_busy}
     disabled={not is_ready and not play.is_busy}
     on.click={
-      if not play.is_busy { plotter.go() } else if event.click_count < 2 { play.skip_show() }
+      if not play.is_busy { dispatch.go() } else if event.click_count < 2 { play.skip_show() }
     }
   >
     if play.is_busy { "Skip" } else { {label} }

@@ -1,30 +1,24 @@
-// The player's pencil: the sketch, the settings for the next order, and the gesture in progress.
-import storage
-import extra/undo
+// The player's pencil: which line it's drawing, and the gesture in progress.
 import ./choices
 import ./gesture { Gesture }
+import ./lines
 import ./play
 import ./rules/grid { Point }
 import ./sketch { Pen, Sketch }
-import ./sketchbook { Sketchbook }
 
 pub table Job | label: Str {
   sweeping    | "Sweep a strip"
   piloting    | "Pilot the ship"
 }
 
-live book = storage.slot("sweep-the-harbor-lines", Sketchbook())
-
 pub var job = Job.sweeping
-var kept = Sketch {}
-var history = undo.History<Sketch>.new(max_steps: 100)
 var gesture: Gesture? = none
 
 // The launch that's being drawn for, while they have separate courses.
 var launch = Pen.red
 
-// A gesture works on its own copy of the sketch, so to cancel it is just to drop it.
-pub live sketch = @gesture?.sketch else @kept
+// This is the sketch to show. A gesture works on its own copy, so to cancel one is just to drop it.
+pub live sketch = @gesture?.sketch else lines.sketch
 
 pub live pen: Pen = if @job == :piloting {
   :route
@@ -35,45 +29,19 @@ pub live pen: Pen = if @job == :piloting {
 }
 
 pub live is_drawing = @gesture is not none
-pub live can_undo = play.takes_orders and @history.can_undo()
 pub live can_clear = play.takes_orders and not @sketch.line(@pen).is_empty()
 
-task open_sketch {
+task begin_visit {
   restart on play.visits
 
-  cancel()
   (@job, @launch) = (:sweeping, :red)
-  @kept = saved_sketch()
-  @history.clear()
 }
 
-task turn_to_next_ship {
-  restart on choices.ship
+// The gesture was on lines that have now been put away.
+task cancel_when_lines_are_swapped {
+  restart on play.visits, choices.ship
 
   cancel()
-  @kept.route = saved_sketch().route
-  @history.clear()
-}
-
-fn saved_sketch() -> Sketch { @book.value.sketch(play.voyage.number, choices.ship.name) }
-
-fn save_change_from(before: Sketch) {
-  (number, name, after) = (play.voyage.number, copy choices.ship.name, copy @kept)
-  @book.change(it => it.keep(number, name, before, after))
-}
-
-// Ends a change that Undo can take back.
-fn keep(changed: Sketch) {
-  if changed == @kept { return }
-  before = replace(edit @kept, changed)
-  @history.record(before)
-  save_change_from(before)
-}
-
-pub fn start_over() {
-  number = play.voyage.number
-  @book.change(it => it.erase(number))
-  play.start_over()
 }
 
 // A button that's let go in another window is never reported.
@@ -86,7 +54,7 @@ task cancel_when_window_is_left {
 
 pub fn press(pointer: Int, point: Point, reach: F64) {
   if @is_drawing or not play.takes_orders { return }
-  @gesture = Gesture(pointer, @kept, @pen, choices.ship, point, reach)
+  @gesture = Gesture(pointer, lines.sketch, @pen, choices.ship, point, reach)
 }
 
 pub fn drag(pointer: Int, point: Point) {
@@ -97,10 +65,10 @@ pub fn drag(pointer: Int, point: Point) {
 pub fn release(pointer: Int) {
   if @gesture?.pointer != pointer { return }
   ended = @gesture.take() else return
-  keep(ended.finished())
+  lines.change_to(ended.finished())
 
   // Once red's course has been drawn in one stroke, green's is the next thing to draw.
-  if ended.has_drawn(:red) and @kept.green.is_empty() { @launch = :green }
+  if ended.has_drawn(:red) and lines.sketch.green.is_empty() { @launch = :green }
 }
 
 // The browser has taken this pointer away, as it does when it decides that a touch was a palm.
@@ -115,27 +83,26 @@ pub fn add_point(point: Point) {
   release(keyboard)
 }
 
-// Puts the sketch back as it was before the gesture in progress, if there is one.
 pub fn cancel() { @gesture = none }
 
 // Makes a change that Undo can take back.
 fn change(make_change: fn(edit Sketch)) {
   cancel()
-  var changed = copy @kept
+  var changed = copy lines.sketch
   make_change(edit changed)
-  keep(changed)
+  lines.change_to(changed)
 }
 
 pub fn undo() {
-  before = copy @kept
-  if @is_drawing {
-    cancel()
-  } else if @can_undo and @history.undo(edit @kept) {
-    save_change_from(before)
-  }
+  if @is_drawing { cancel() } else { lines.undo() }
 }
 
 pub fn clear() { change(it => it.line(@pen).clear()) }
+
+pub fn clear_courses() {
+  change(it => it.clear_courses())
+  @launch = :red
+}
 
 pub fn choose_pen(pen: Pen) {
   change(it => if pen == :middle { it.join(choices.spread) } else { it.separate(choices.spread) })
@@ -145,25 +112,6 @@ pub fn choose_pen(pen: Pen) {
 // Undo would otherwise change a line that isn't being shown.
 pub fn choose_job(job: Job) {
   cancel()
-  if job != @job { @history.clear() }
+  if job != @job { lines.forget_history() }
   @job = job
-}
-
-// Gives the order that has been drawn. A sweep's courses are then cleared, and Undo brings them
-// back to try at another depth.
-pub fn go() {
-  if @is_drawing { return }
-  match @job {
-    :sweeping => if play.give(
-      play.voyage.tow_order(@sketch.courses(choices.spread), choices.depth)
-    ) {
-      change(it => it.clear_courses())
-      @launch = :red
-    }
-    :piloting => if choices.load is some(load) {
-      _ = play.give(:sail_laden(load, @sketch.route))
-    } else if play.game.harbor.ships.find(choices.ship) is some(index) {
-      _ = play.give(:sail(index, @sketch.route))
-    }
-  }
 }
