@@ -36,12 +36,3 @@
 .log b { grid-row: span 2; color: #7fcbe4 }
 .log .snagged b { color: #ff9484 }
 .log small { color: var(--muted-foreground) }
-
-@media (orientation: portrait), (width < 40rem) {
-  .fuel { display: grid; order: -1; grid-template-columns: auto 1fr; column-gap: 0.75rem; padding: 0 0.3rem }
-  .fuel p:first-child { grid-row: span 2; gap: 0.5rem }
-  .fuel strong { font-size: 1.15rem }
-  .marks { height: 0.9rem }
-  .tank:last-child { grid-row: span 2; align-self: center; margin: 0 }
-  .log { order: 1; padding: 0.4rem }
-}

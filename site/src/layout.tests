@@ -74,7 +74,7 @@ test "in a small window the chart is still there, and a tow can be drawn on it a
   expect fuel(tab) == "178 L"
 }
 
-// These are on either side of each size at which the layout changes, and at the extremes.
+// These are on either side of each size at which style.css changes the layout, and at the extremes.
 const widths = [320, 427, 513, 615, 639, 640, 644, 801, 1057, 2560]
 const heights = [240, 320, 426, 512, 513, 705, 1440]
 

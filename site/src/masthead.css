@@ -34,14 +34,3 @@ h1 {
 .harbors b { font: 1.15rem var(--font-heading) }
 .harbors small { grid-column: span 2; color: var(--muted-foreground) }
 .stars { color: #f0b840; letter-spacing: 0.1em }
-
-@media (orientation: portrait), (width < 40rem) {
-  header { order: -2; padding-inline-start: 0.3rem }
-}
-
-@media (max-width: 66rem) {
-  .help-words { display: none }
-  header { gap: 0 }
-  h1 { width: min-content; margin: 0; font-size: 0.85rem; line-height: 1.1; white-space: normal; min-width: 4.2rem }
-  .harbor { padding-inline: 0.4rem; font-size: 1rem }
-}

@@ -7,7 +7,3 @@
   color: #ffa595;
   line-height: 1.35;
 }
-
-@media (orientation: portrait), (width < 40rem) {
-  .notice { order: -1; padding: 0.1rem 0.5rem; font-size: 0.8rem }
-}

@@ -1,3 +1,4 @@
+/* style.css has this panel's rules for small windows, and says what to change for a new row. */
 .panel { grid-area: panel; display: flex; flex-direction: column; gap: 0.9rem; min-height: 0; overflow-y: auto }
 
 .controls {
@@ -60,21 +61,3 @@
 
 .actions { display: flex; gap: 0.5rem }
 .go { flex: 1; font-weight: 600; font-variant-numeric: tabular-nums }
-
-@media (max-height: 44rem) {
-  .key { display: none }
-}
-
-@media (orientation: portrait), (width < 40rem) {
-  .panel { display: contents }
-  .cap { order: -1; padding: 0 0.3rem; font-size: 0.8rem }
-  .controls { padding: 0 0.6rem 0.6rem }
-  .job { grid-template-columns: 1fr 1fr; gap: 0.4rem 1rem; padding-top: 0.4rem }
-  .pens, .actions, .certificate { grid-column: span 2 }
-  .slider { grid-template-columns: auto 1fr; gap: 0; font-size: 0.8rem }
-  .slider input { grid-area: 2 / 1 / auto / span 2; height: 1.5rem; min-height: 0 }
-  .load { grid-template-columns: auto 1fr 2.2rem; gap: 0.6rem; padding: 0.25rem 0 0 }
-  .load input { grid-area: auto }
-  .certificate { min-height: 5rem; padding: 0.4rem 0.75rem }
-  .fleet, .key { order: 1 }
-}
