@@ -1,9 +1,13 @@
 import random
-import test_tabs { css }
+import test_tabs { BrowserTab, css, wait }
 import ./harbors/catalog
 import ./harbors/layout
+import ./rules/fixtures { square }
 import ./rules/line
-import ./player { color, draw, go, open_game, pilot, places_of, sweep, tints, win_first_harbor }
+import ./player {
+  advice, certificate, color, draw, fuel, go, open_game, pilot, places_of, result, sweep, tints,
+  win_first_harbor,
+}
 
 with test_tabs
 
@@ -13,6 +17,29 @@ test "the chart opens with sea in the west, land in the east, and two patches al
   expect sea.g > sea.r and land.r > land.g
   expect tints(tab, "K2 Q6 J29 N33") == [:proved, :proved, :proved, :proved]
   expect tints(tab, "J2 Q7 J28 O33") == [:blank, :blank, :blank, :blank]
+}
+
+fn click_squares(tab: BrowserTab, names: Str) {
+  for name in names.words() { draw(tab, places_of([square(name).center()])) }
+}
+
+test "the first game in README.md goes as it's written" {
+  set_time_limit(120s)
+  tab = open_game()
+  expect fuel(tab) == "200 L" and tab.texts(css("output")) == ["7 m", "4 squares"]
+  click_squares(tab, "N4 J15 J21 L31")
+  expect tints(tab, "J18") == [:planned]
+  tab.click("Sweep · 66 L")
+  wait(10s)
+  expect tints(tab, "J18") == [:proved]
+  expect advice(tab).starts_with("Proved water reaches Marigold’s buoy.")
+
+  tab.click("Pilot the ship")
+  click_squares(tab, "J15 J21 L31")
+  expect certificate(tab)[0] == "Certified for 7 m"
+  tab.click("Bring her in")
+  wait(10s)
+  expect fuel(tab) == "134 L" and result(tab) == ["★★★"]
 }
 
 test "the seabed is shown only after a win, with the ledge paler than the water in its gap" {
